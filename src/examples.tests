@@ -1,0 +1,47 @@
+// Small values that several modules' tests share.
+import ./samples { FileId, Occupant, ProcessId, ProcessSample, Reading, Sample, Slot, Stamp }
+import ./stays { Ending, Stay }
+
+pub const board = ProcessId { pid: 40, started: 7 }
+
+// Sample n is taken n seconds into 1970.
+pub fn stamp(number: Size) -> Stamp { Stamp { number, time: Moment.from_seconds(number) } }
+
+pub fn file(inode: Int) -> Occupant {
+  Occupant { kind: :file, file: FileId { device: 1, inode }, is_writable: true }
+}
+
+// A sample in which the board's descriptor 2 reads this way.
+pub fn sample(number: Size, reading: Reading) -> Sample {
+  var processes = Map<ProcessId, ProcessSample>(), descriptors = Map<Size, Reading>()
+  if reading is :holds(_, _) { descriptors[2] = reading }
+  match reading {
+    :holds(_, _) | :closed => processes[board] = ProcessSample { name: "bbs", descriptors }
+    :unreadable => processes[board] = ProcessSample { name: "bbs", descriptors: none }
+    :exited => {}
+  }
+
+  Sample { stamp: stamp(number), processes }
+}
+
+pub fn stay(
+  inode: Int,
+  paths: [Str],
+  first: Size = 1,
+  last: Size = 1,
+  descriptor: Size = 2,
+) -> Stay {
+  Stay {
+    slot: Slot { process: board, descriptor },
+    program: "bbs",
+    occupant: file(inode),
+    paths: paths.map(path => copy path),
+    first: stamp(first),
+    last: stamp(last),
+  }
+}
+
+// The same stay, found to be over at the next sample.
+pub fn replaced(earlier: Stay) -> Stay {
+  Stay { ..earlier, ending: Ending { cause: :replaced, noticed: stamp(earlier.last.number + 1) } }
+}

@@ -1,0 +1,36 @@
+// What one look at the board's processes shows.
+
+// Samples are ordered by their numbers. The time is for people, and can step backward.
+pub data Stamp { number: Size, time: Moment }
+
+// Linux reuses a pid, so a process is also known by when it started, in ticks since boot.
+pub data ProcessId { pid: Size, started: Size }
+
+pub data Slot { process: ProcessId, descriptor: Size }
+
+pub type Kind = file | folder | pipe | socket | device | other
+
+// A new file often gets the inode of one that was just removed. `born` tells the two apart, in
+// nanoseconds since 1970, on the disks that record it.
+pub data FileId { device: Int, inode: Int, born: Int? = none }
+
+// What a descriptor is open on. Its path is no part of it, since a rename changes no descriptor.
+pub data Occupant { kind: Kind, file: FileId, is_writable: Bool }
+
+// There's no path for a pipe, a socket or a file that has been removed.
+pub type Reading = holds(occupant: Occupant, path: Text?) | closed | exited | unreadable
+
+// `descriptors` is none if they couldn't be listed.
+pub data ProcessSample { name: Text, descriptors: Map<Size, Reading>? }
+
+pub data Sample { stamp: Stamp, processes: Map<ProcessId, ProcessSample> }
+
+pub fn Sample.reading(self, slot: Slot) -> Reading {
+  claim if @processes.get(slot.process) is some(seen) and seen.descriptors is none {
+    result is :unreadable
+  }
+
+  process = @processes.get(slot.process) else return :exited
+  descriptors = process.descriptors else return :unreadable
+  descriptors.get(slot.descriptor) else :closed
+}
