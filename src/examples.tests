@@ -1,4 +1,5 @@
 // Small values that several modules' tests share.
+import ./roles { Place }
 import ./samples { FileId, Occupant, ProcessId, ProcessSample, Reading, Sample, Slot, Stamp }
 import ./stays { Ending, Stay }
 
@@ -44,4 +45,12 @@ pub fn stay(
 // The same stay, found to be over at the next sample.
 pub fn replaced(earlier: Stay) -> Stay {
   Stay { ..earlier, ending: Ending { cause: :replaced, noticed: stamp(earlier.last.number + 1) } }
+}
+
+pub fn places() -> List<Place> {
+  [
+    Place { path: "/bbs", role: :data },
+    Place { path: "/bbs/error.log", role: :log },
+    Place { path: "/var/log", role: :log },
+  ]
 }
