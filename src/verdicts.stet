@@ -1,0 +1,105 @@
+// Decides what each change of occupant means.
+import ./roles { Place, role_of }
+import ./stays { Stay }
+
+// `message_slots` are the descriptors that every process uses for messages from its start.
+pub data Policy { places: List<Place>, message_slots: List<Size> }
+
+// A `suspect` is as harmful as a `dangerous` change, but no sample has the occupant before it.
+pub table Verdict | label: Str   | is_alarm: Bool {
+  first_seen      | "first seen" | false
+  rotation        | "rotation"   | false
+  reuse           | "reuse"      | false
+  dangerous       | "DANGEROUS"  | true
+  suspect         | "SUSPECT"    | true
+}
+
+// `is_message_slot` says whether the slot was used for messages when the stay began.
+pub data Judgment { verdict: Verdict, is_message_slot: Bool }
+
+fn Policy.is_data(self, stay: Stay) -> Bool { role_of(@places, stay) == :data }
+
+fn Policy.writes_log(self, stay: Stay) -> Bool {
+  stay.occupant.is_writable and role_of(@places, stay) == :log
+}
+
+// A file that messages go to is a log, even if nobody has declared it one.
+fn Policy.is_log(self, stay: Stay, is_message_slot: Bool) -> Bool {
+  role = role_of(@places, stay) else return is_message_slot and stay.occupant.kind is :file
+  role is :log
+}
+
+// Any of the old file's paths counts, since a sample may have seen it after it was moved aside.
+fn is_fresh_file_at_same_path(earlier: Stay, later: Stay) -> Bool {
+  later.occupant.kind is :file
+    and later.occupant.file != earlier.occupant.file
+    and later.paths.any(path => earlier.paths.has(path))
+}
+
+fn Policy.verdict(self, stays: [Stay], at: Size, is_message_slot: Bool) -> Verdict {
+  require at < stays.size
+
+  is_exposed = is_message_slot and @is_data(stays[at])
+  if at == 0 {
+    return if is_exposed { :suspect } else { :first_seen }
+  }
+
+  if is_exposed { return :dangerous }
+
+  earlier = stays[at - 1]
+  if @is_log(earlier, is_message_slot) and is_fresh_file_at_same_path(earlier, stays[at]) {
+    return :rotation
+  }
+
+  :reuse
+}
+
+// Judges each of one slot's stays, which are in the order that they happened.
+pub fn Policy.judge(self, descriptor: Size, stays: [Stay]) -> List<Judgment> {
+  claim result.size == stays.size
+  claim every at in 0..stays.size {
+    result[at].verdict == @verdict(stays, at, @carries_messages(descriptor, stays[..at]))
+  }
+
+  var judgments = List<Judgment>(), is_message_slot = @message_slots.has(descriptor)
+  for at, stay in stays {
+    invariant is_message_slot == @carries_messages(descriptor, stays[..at])
+    invariant judgments.size == at
+    invariant every done in 0..at {
+      judgments[done].verdict == @verdict(stays, done, @carries_messages(descriptor, stays[..done]))
+    }
+
+    judgments.push(Judgment { verdict: @verdict(stays, at, is_message_slot), is_message_slot })
+    if @writes_log(stay) { is_message_slot = true }
+  }
+
+  judgments
+}
+
+spec fn Policy.carries_messages(self, descriptor: Size, earlier: [Stay]) -> Bool {
+  @message_slots.has(descriptor)
+    or earlier.any(stay => stay.occupant.is_writable and role_of(@places, stay) == :log)
+}
+
+// Every data file in a message slot raises an alarm, and nothing else does.
+pub proof fn alarms_are_exact(policy: Policy, descriptor: Size, stays: [Stay], at: Size) {
+  require at < stays.size
+  claim policy.judge(descriptor, stays)[at].verdict.is_alarm
+    == (role_of(policy.places, stays[at]) == :data
+      and policy.carries_messages(descriptor, stays[..at]))
+}
+
+// A log that's replaced by a fresh log at a path that it once had is rotation, in any slot.
+pub proof fn a_replaced_log_is_rotation(
+  policy: Policy,
+  descriptor: Size,
+  stays: [Stay],
+  at: Size,
+  path: Text,
+) {
+  require 0 < at < stays.size
+  require role_of(policy.places, stays[at - 1]) == :log and stays[at - 1].paths.has(path)
+  require role_of(policy.places, stays[at]) == :log and stays[at].paths.has(path)
+  require stays[at - 1].occupant.file != stays[at].occupant.file
+  claim policy.judge(descriptor, stays)[at].verdict == :rotation
+}
