@@ -1,0 +1,50 @@
+import system { FakeDisk }
+import ./examples { board, replaced, stamp, stay }
+
+with Fs, Disk, FileInfo, FileControl = FakeDisk.new()
+
+fn load_bytes(contents: [u8]) -> History {
+  Fs.files["history"] = contents
+  load("history")
+}
+
+fn entries() -> List<Entry> {
+  [
+    :started(stamp(1)),
+    :stay(stay(5, ["/log"])),
+    :blind_spot(BlindSpot { process: board, program: "bbs", stamp: stamp(2) }),
+    :stay(replaced(stay(5, ["/log"], 1, 3))),
+    :stay(stay(6, ["/two\nlines"], 4, 4)),
+    :stopped(stamp(4)),
+  ]
+}
+
+test "a stay's latest entry counts" {
+  history = load_bytes(encode(entries()))
+  expect history.slots.values()
+    == [[replaced(stay(5, ["/log"], 1, 3)), stay(6, ["/two\nlines"], 4, 4)]]
+  expect history.blind_spots.size == 1 and history.stopped == stamp(4)
+}
+
+test "a history that's cut at any byte gives its whole lines, and doesn't look finished" {
+  whole = encode(entries())
+  for size in encode(entries()[..1]).size..whole.size {
+    part = whole.bytes[..size]
+    lines = part.count(byte => byte == '\n')
+    expect load_bytes(part) == load_bytes(encode(entries()[..lines]))
+    expect load_bytes(part).stopped is none
+  }
+}
+
+test "what isn't one watch's history is refused" {
+  expect load_bytes("") fails Damaged { line_number: 1 }
+  expect load_bytes("From: sysop\n") fails Damaged { line_number: 1 }
+  expect load_bytes(encode(entries()[1..])) fails Damaged { line_number: 1 }
+  expect load_bytes(encode(entries() + entries())) fails Damaged { line_number: 7 }
+}
+
+test "a new occupant is refused if the old one's last sample is missing" {
+  var damaged = entries()
+  _ = damaged.remove(3)
+  expect load_bytes(encode(damaged)) fails Damaged { line_number: 4 }
+}
