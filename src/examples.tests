@@ -54,3 +54,8 @@ pub fn places() -> List<Place> {
     Place { path: "/var/log", role: :log },
   ]
 }
+
+// The contents of /proc/PID/stat, as far as the start time and a little beyond.
+pub fn stat_line(id: ProcessId, parent: Int, name: Str) -> Text {
+  "{id.pid} ({name}) S {parent} 1 1 0 -1 4194304 142 0 1 0 0 0 0 0 20 0 1 0 {id.started} 2990080\n"
+}
