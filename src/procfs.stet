@@ -13,6 +13,9 @@ pub type Presence = running(Status) | gone | unreadable
 // How often to read a descriptor that changes while it's being read.
 const max_attempts = 3
 
+// PF_EXITING, which a process has from before it closes its descriptors, and keeps as a zombie.
+const exiting_flag = 4
+
 pub fn pids() -> List<Size> { io.list_names("/proc").filter_map(name => parse_size(name)) }
 
 fn parse_size(digits: [u8]) -> Size? { Size.of(try digits.to_int()) }
@@ -24,13 +27,13 @@ fn parse_stat(pid: Size, line: [u8]) -> Presence? {
 
   // These are numbered from 3 in proc(5).
   fields = (try tail).words().list()
-  state = try fields.get(0)
   parent = try parse_size(try fields.get(1))
+  flags = try parse_size(try fields.get(6))
   threads = try parse_size(try fields.get(17))
   started = try parse_size(try fields.get(19))
 
   // If only the first thread has exited, the process runs on, but its descriptors aren't listed.
-  if state is ['Z'] | ['X'] {
+  if (flags & exiting_flag) != 0 {
     return if threads > 1 { :unreadable } else { :gone }
   }
 

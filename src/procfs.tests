@@ -10,8 +10,9 @@ test "a process's name can't be mistaken for its other fields" {
     == :running(Status { id: board, parent: 1, name })
 }
 
-test "a zombie is gone, unless it has threads that still run" {
-  zombie = stat_line(board, 1, "bbs").replace(") S", ") Z")
+test "a process that's exiting is gone, unless it has threads that still run" {
+  zombie =
+    stat_line(board, 1, "bbs").replace(") S", each(") Z", ") R")).replace("4194304", "4194308")
   expect parse_stat(40, zombie) == :gone
   expect parse_stat(40, zombie.replace("20 0 1 0", "20 0 2 0")) == :unreadable
 }

@@ -1,0 +1,82 @@
+// Finds the board's processes, and samples them.
+import error
+import system
+import unix
+import ./procfs { Status }
+import ./samples { ProcessId, ProcessSample, Sample, Stamp }
+
+// Linux keeps only this much of a process's name.
+const max_name_bytes = 15
+
+// `followed` has the names of the processes in the last sample. Each is followed until it exits,
+// even if it changes its name or loses its parent, as a daemon does.
+pub type Board { names: List<Text>, followed: Map<ProcessId, Text> }
+
+pub fn Board.new(pids: [Size], names: [Text]) -> Board {
+  var followed = Map<ProcessId, Text>()
+  for pid in pids {
+    match procfs.presence(pid) {
+      :running(status) => followed[status.id] = status.name
+      :gone => fail error.other("there's no process {pid}")
+      :unreadable => fail error.other("process {pid} can't be read")
+    }
+  }
+
+  Board { names: names.map(name => shortened(name)), followed }
+}
+
+fn shortened(name: Str) -> Text {
+  system.decode_file_name(system.raw_name_bytes(name).first_items(max_name_bytes))
+}
+
+// A board that's known by name may always start again.
+pub fn Board.has_ended(self) -> Bool { @names.is_empty() and @followed.is_empty() }
+
+// Picks out the processes that are named or already followed, and all their descendants.
+fn Board.members(self, running: [Status]) -> List<Status> {
+  var members = List<Status>(), others = Map<Size, List<Status>>()
+  for status in running {
+    if @followed.has(status.id) or @names.has(status.name) {
+      members.push(status)
+    } else {
+      others.get_or_insert(status.parent, []).push(status)
+    }
+  }
+
+  var next = 0
+  while next < members.size {
+    if others.swap_remove(members[next].id.pid) is some(children) { members.append(children) }
+    next += 1
+  }
+
+  members
+}
+
+pub fn Board.sample(edit self, stamp: Stamp) -> Sample {
+  own_pid = Process.pid()
+  var running = List<Status>()
+  for pid in procfs.pids() {
+    if pid != own_pid and procfs.presence(pid) is :running(status) { running.push(status) }
+  }
+
+  for member in @members(running) { @followed[member.id] = member.name }
+
+  var processes = Map<ProcessId, ProcessSample>()
+  for id, name in @followed {
+    if sample_process(id, name) is some(process) { processes[id] = process }
+  }
+
+  @followed.retain((id, _) => processes.has(id))
+  Sample { stamp, processes }
+}
+
+// Returns none if the process has exited. That's asked last, so that the descriptors can't be those
+// of another process that has been given its pid.
+fn sample_process(id: ProcessId, name: Str) -> ProcessSample? {
+  descriptors = procfs.descriptors(id.pid)
+  match procfs.presence(id.pid) {
+    :running(status) if status.id == id => ProcessSample { name: status.name, descriptors }
+    :running(_) | :gone => none
+    :unreadable => ProcessSample { name, descriptors: none }
+  }
+}

@@ -1,0 +1,40 @@
+import io
+import system { FakeDisk }
+import ./examples { stat_line }
+
+with Fs, Disk, FileInfo, FileControl = FakeDisk.new()
+
+fn status(pid: Size, parent: Size, name: Str) -> Status {
+  Status { id: ProcessId { pid, started: 7 }, parent, name }
+}
+
+test "the board is the named processes and their descendants, in whatever order they're listed" {
+  board = Board.new([], ["bulletin-board-daemon"])
+  running = [
+    status(1, 0, "init"),
+    status(3, 5, "door"),
+    status(5, 9, "session"),
+    status(6, 1, "cron"),
+    status(9, 1, "bulletin-board-"),
+  ]
+
+  expect board.members(running).map(member => member.id.pid) == [9, 5, 3]
+}
+
+test "an orphan is still followed, and a process that only has its pid isn't" {
+  orphan = status(40, 1, "renamed")
+  board = Board { names: [], followed: Map.of_pairs([(orphan.id, "bbs")]) }
+  expect board.members([orphan]) == [orphan]
+  expect board.members([Status { ..orphan, id: ProcessId { pid: 40, started: 8 } }]).is_empty()
+}
+
+test "descriptors count only if the same process is still there once they're read" {
+  id = examples.board
+  Fs.files["/proc/40/stat"] = stat_line(id, 1, "bbs").bytes
+  io.make_folders("/proc/40/fd")
+  expect sample_process(id, "bbs") == ProcessSample { name: "bbs", descriptors: Map() }
+  expect sample_process(ProcessId { ..id, started: 6 }, "bbs") is none
+
+  Fs.denied = [each("/proc/40/fd", "/proc/40/stat")]
+  expect sample_process(id, "bbs") == ProcessSample { name: "bbs", descriptors: none }
+}
