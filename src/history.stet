@@ -4,8 +4,8 @@ import json { Json }
 import ./samples { ProcessId, Slot, Stamp }
 import ./stays { Stay }
 
-// The first sample that couldn't read all of a process's descriptors.
-pub data BlindSpot { process: ProcessId, program: Text, stamp: Stamp }
+// The first sample that couldn't read a descriptor, or with none, any of the process's.
+pub data BlindSpot { process: ProcessId, program: Text, descriptor: Size? = none, stamp: Stamp }
 
 // A stay is written again whenever there's more to say of it, and its latest entry counts.
 pub type Entry = started(Stamp) | stay(Stay) | blind_spot(BlindSpot) | stopped(Stamp)

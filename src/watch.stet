@@ -1,0 +1,66 @@
+// Samples the board at an interval, and writes what changes to a history file.
+import io
+import ./board { Board }
+import ./history { BlindSpot, Entry }
+import ./samples { ProcessId, ProcessSample, Sample, Stamp }
+import ./stays { Tracker }
+
+pub type Interval = Duration where it > 0s, "has to be longer than 0s"
+pub type SampleCount = Int where it >= 1
+
+pub data Schedule { interval: Interval, max_samples: SampleCount? = none }
+
+type Recorder { tracker: Tracker, blind_spots: Set<(ProcessId, Size?)> = Set() }
+
+fn unreadable_descriptors(process: ProcessSample) -> List<Size?> {
+  descriptors = process.descriptors else return [none]
+  var unreadable = List<Size?>()
+  for descriptor, reading in descriptors {
+    if reading is :unreadable { unreadable.push(descriptor) }
+  }
+
+  unreadable
+}
+
+fn Recorder.entries_for(edit self, sample: Sample) -> List<Entry> {
+  var entries = List<Entry>()
+  if sample.stamp.number == 1 { entries.push(:started(sample.stamp)) }
+  for stay in @tracker.add(sample) { entries.push(:stay(stay)) }
+
+  for id, process in sample.processes {
+    for descriptor in unreadable_descriptors(process) {
+      if not @blind_spots.add((id, descriptor)) { continue }
+      spot = BlindSpot { process: id, program: process.name, descriptor, stamp: sample.stamp }
+      entries.push(:blind_spot(spot))
+    }
+  }
+
+  entries
+}
+
+fn Recorder.last_entries(self, stamp: Stamp) -> List<Entry> {
+  @tracker.unfinished().map(stay => Entry.stay(stay)) + [Entry.stopped(stamp)]
+}
+
+// `pause` waits between samples, and returns false to end the watch. The history has to be a new
+// file, so that a mistyped command can't harm one of the board's.
+pub fn record(path: Path, take board: Board, schedule: Schedule, pause: fn(Duration) -> Bool) {
+  file = io.create_new(path, none)
+  var recorder = Recorder { tracker: Tracker.new() }, number: Size = 0
+  loop {
+    number += 1
+    next_due = Clock.monotonic() + schedule.interval
+    stamp = Stamp { number, time: Clock.now() }
+    entries = recorder.entries_for(board.sample(stamp))
+    if not entries.is_empty() { file.add(history.encode(entries)) }
+
+    is_done = number == schedule.max_samples or board.has_ended()
+    if is_done or not pause(max(next_due - Clock.monotonic(), 0s)) {
+      file.add(history.encode(recorder.last_entries(stamp)))
+      break
+    }
+  }
+
+  file.sync()
+  io.sync_parent(path)
+}

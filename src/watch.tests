@@ -1,0 +1,72 @@
+import file_details
+import system { FakeDisk }
+import tasks
+import unix { FakeProcess }
+import ./examples { stat_line }
+
+with Fs, Disk, FileInfo, FileControl = FakeDisk.new(), Process = FakeProcess.new()
+
+fn put_in_descriptor_two(path: Path) {
+  io.save(path, "")
+  io.remove("/proc/40/fd/2")
+  file_details.make_symlink(path, "/proc/40/fd/2")
+}
+
+fn start_board() -> Board {
+  Fs.files["/proc/40/stat"] = stat_line(examples.board, 1, "bbs").bytes
+  Fs.files["/proc/40/fdinfo/2"] = "flags:\t0100001\n".bytes
+  io.make_folders("/proc/40/fd")
+  put_in_descriptor_two("/log")
+  Board.new([40], [])
+}
+
+// Watches for up to nine samples, and calls `after` with the number of each but the last.
+fn watch_board(after: fn(Int) fails io.Error) {
+  var number = 0
+  record("history", start_board(), Schedule { interval: 1s, max_samples: 9 }, wait => {
+    number += 1
+    after(number) catch e { panic("the test couldn't change the board: {e}") }
+    tasks.sleep(wait) is :woke
+  })
+}
+
+fn recorded_stays() -> List<Text> {
+  history.load("history").slots.values().flat_map(stays => {
+    stays.map(stay => "{stay.paths[0]} {stay.first.number}-{stay.last.number}")
+  })
+}
+
+test "the history has each stay's first and last samples" {
+  watch_board(number => if number == 4 { put_in_descriptor_two("/1.msg") })
+  expect recorded_stays() == ["/log 1-4", "/1.msg 5-9"]
+}
+
+test "a watch by pid ends when the last process has exited" {
+  watch_board(number => if number == 2 { io.remove_tree("/proc/40") })
+  expect recorded_stays() == ["/log 1-2"]
+  expect history.load("history").stopped?.number == 3
+}
+
+test "what can't be read is recorded once, and doesn't count as a sighting" {
+  descriptor: Size? = each(none, 2)
+  denied = if descriptor is none { "/proc/40/fd" } else { "/proc/40/fdinfo/2" }
+  watch_board(number => if number == 2 { Fs.denied = [denied] })
+  expect recorded_stays() == ["/log 1-2"]
+  spots = history.load("history").blind_spots
+  expect spots.size == 1 and spots[0].descriptor == descriptor and spots[0].stamp.number == 3
+}
+
+test "a file that's already there is never written" {
+  Fs.files["history"] = "From: sysop".bytes
+  expect watch_board(_ => {}) fails io.Error { reason: :exists, .. }
+  expect io.read_text("history") == "From: sysop"
+}
+
+test "a full disk fails the watch, and leaves a history that can be read" {
+  expect watch_board(number => if number == 4 {
+    put_in_descriptor_two("/1.msg")
+    Fs.free_bytes = 20
+  }) fails io.Error { reason: :full, .. }
+
+  expect recorded_stays() == ["/log 1-1"] and history.load("history").stopped is none
+}

@@ -1,0 +1,60 @@
+"""What the scripts share. Each script plays the board itself, and has the built program watch it."""
+import contextlib
+import json
+import os
+import subprocess
+import sys
+import time
+
+PROGRAM = os.environ["PROGRAM"]
+HERE = os.getcwd()
+
+# The scripts misuse descriptor 2, so their own failures have to go elsewhere.
+sys.stderr = os.fdopen(os.dup(2), "w")
+
+
+def run(*arguments, code=0):
+    result = subprocess.run([PROGRAM, *arguments], capture_output=True, text=True, timeout=60)
+    assert result.returncode == code, result
+    return result.stdout + result.stderr
+
+
+def entries(history):
+    if not os.path.exists(history):
+        return []
+    with open(history, encoding="utf-8") as file:
+        return [json.loads(line) for line in file if line.endswith("\n")]
+
+
+def stays(history, descriptor, pid=None):
+    """Returns the latest entry for each of a slot's stays."""
+    latest = {}
+    for entry in entries(history):
+        slot = entry.get("slot")
+        if slot and (slot["process"]["pid"], slot["descriptor"]) == (pid or os.getpid(), descriptor):
+            latest[entry["first"]["number"]] = entry
+    return list(latest.values())
+
+
+def wait_until(condition):
+    deadline = time.monotonic() + 30
+    while not condition():
+        assert time.monotonic() < deadline, "timed out"
+        time.sleep(0.01)
+
+
+@contextlib.contextmanager
+def watching(history, *arguments):
+    watcher = subprocess.Popen(
+        [PROGRAM, "watch", history, "--every", "10ms", *arguments], stderr=sys.stderr
+    )
+    try:
+        wait_until(lambda: entries(history))
+        yield watcher
+    finally:
+        watcher.terminate()
+        watcher.wait(30)
+
+
+def append_to(path):
+    return os.open(path, os.O_WRONLY | os.O_CREAT | os.O_APPEND, 0o644)
