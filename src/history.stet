@@ -86,3 +86,5 @@ pub fn load(path: Path) -> History {
 pub fn History.sorted_slots(self) -> List<Slot> {
   @slots.keys().sorted_by(slot => (slot.process.started, slot.process.pid, slot.descriptor))
 }
+
+pub fn History.stays_in(self, slot: Slot) -> [Stay] { @slots.get(slot) else [] }

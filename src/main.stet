@@ -2,7 +2,9 @@ import cli
 import io
 import sockets
 import ./board { Board }
-import ./options { Command, Watch }
+import ./history
+import ./options { Command, Layout, Watch }
+import ./timeline
 import ./watch { Schedule }
 
 fn run_watch(path: Path, given: Watch) -> u8 {
@@ -21,9 +23,16 @@ fn run_watch(path: Path, given: Watch) -> u8 {
   0
 }
 
+fn run_history(path: Path, layout: Layout) -> u8 {
+  recorded = history.load(path)
+  timeline.print(recorded, layout.policy(recorded))
+  0
+}
+
 fn run(command: Command) -> u8 {
   match command {
     :watch(file, given) => run_watch(file.path(), given)
+    :history(file, layout) => run_history(file.path(), layout)
   }
 }
 
