@@ -1,11 +1,14 @@
 import cli
+import file_details
 import io
 import sockets
 import ./board { Board }
 import ./history
 import ./options { Command, Layout, Watch }
+import ./search { KnownTexts }
 import ./timeline
 import ./watch { Schedule }
+import ./wording
 
 fn run_watch(path: Path, given: Watch) -> u8 {
   schedule = Schedule { interval: given.interval, max_samples: given.samples }
@@ -29,10 +32,23 @@ fn run_history(path: Path, layout: Layout) -> u8 {
   0
 }
 
+fn run_search(texts: Path, files: [cli.File]) -> u8 {
+  known = KnownTexts.load(texts)
+  var hits = 0
+  for given in files {
+    file = file_details.open_regular_file(given.path())
+    Console.print("In {wording.name(given.path().display())}")
+    hits += known.print_hits(file)
+  }
+
+  if hits > 0 { 1 } else { 0 }
+}
+
 fn run(command: Command) -> u8 {
   match command {
     :watch(file, given) => run_watch(file.path(), given)
     :history(file, layout) => run_history(file.path(), layout)
+    :search(texts, files) => run_search(texts.path(), files)
   }
 }
 

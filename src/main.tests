@@ -54,3 +54,21 @@ test "a file's name can't forge a line or drive the terminal" with scenarios {
     expect run_command("history seen").stdout.contains(`file "/a\n\x1b[2J"`)
   })
 }
+
+test "search skips blank and repeated texts, and takes DOS line ends" with scenarios {
+  with_entries([], () => {
+    write_file("texts", "no carrier\r\n\r\n \nmodem:\nno carrier")
+    expect run_command("search texts /bbs/1.msg") == CommandResult {
+      exit_code: 1,
+      stdout: "In \"/bbs/1.msg\"\n  byte 4: \"modem:\"\n  byte 11: \"no carrier\"\n",
+    }
+
+    write_file("texts", "disk full\n")
+    expect run_command("search texts /bbs/1.msg")
+      == CommandResult { stdout: "In \"/bbs/1.msg\"\n  no known text\n" }
+
+    write_file("texts", "\n")
+    expect run_command("search texts /bbs/1.msg")
+      == CommandResult { exit_code: 2, stderr: "fdtwo: there's no text to search for\n" }
+  })
+}

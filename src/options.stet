@@ -10,10 +10,13 @@ import ./watch { Interval, SampleCount }
 
 // Catches a data file landing in a descriptor that's still used for messages.
 pub type Command =
-  | watch(history: cli.File, Watch)     // sample the board's processes into a new history file
-  | history(history: cli.File, Layout)  // show what each slot has held
+  | watch(history: cli.File, Watch)        // sample the board's processes into a new history file
+  | history(history: cli.File, Layout)     // show what each slot has held
+  | search(texts: cli.File, files: Files)  // find each line of TEXTS in these files
 
 pub Command is cli.Cli
+
+pub type Files = List<cli.File> where it.size > 0
 
 pub data Watch {
   pids: List<Size>,            // follow this process and its descendants

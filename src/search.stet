@@ -1,0 +1,70 @@
+// Finds known message text in files of any size.
+import error
+import io
+import extra/multi_search
+import ./wording
+
+pub type KnownTexts { texts: List<List<u8>>, longest: Size, searcher: multi_search.Searcher }
+
+fn KnownTexts.new(given: [List<u8>]) -> KnownTexts {
+  texts = Set.of(given).keys()
+  longest =
+    texts.map(text => text.size).max() else fail error.other("there's no text to search for")
+  searcher = multi_search.compile(texts.map(text => text[..]), :overlapping, ignore_case: false)
+    else fail error.other("there's too much text to search for")
+  KnownTexts { texts, longest, searcher }
+}
+
+// Reads a file with one text on each line. They're bytes, since an old board's may not be UTF-8.
+pub fn KnownTexts.load(path: Path) -> KnownTexts {
+  var texts = List<List<u8>>()
+  io.reader(path).each_line(line => if not line.trim().is_empty() { texts.push(line) })
+  KnownTexts.new(texts)
+}
+
+// `text` is a position in the list of known texts.
+data Hit { offset: Int, text: Int }
+
+// One pass over a file. `window` has the bytes from `offset` on, where no hit is reported yet.
+type Scan { window: List<u8> = [], offset: Int = 0 }
+
+// Returns the hits that start in the window's first `count` bytes, and moves past those bytes.
+fn Scan.advance(edit self, known: KnownTexts, count: Size) -> List<Hit> {
+  require count <= @window.size
+
+  var hits = List<Hit>()
+  known.searcher.each_end(@window, (end, text) => {
+    start = end - known.texts[text].size
+    if start < count { hits.push(Hit { offset: @offset + start, text }) }
+  })
+
+  @window.remove_range(0, count)
+  @offset += count
+  hits.sort_by(hit => (hit.offset, hit.text))
+  hits
+}
+
+// The end of a piece is held back, since a text that starts there may go on in the next.
+fn Scan.add(edit self, known: KnownTexts, piece: [u8]) -> List<Hit> {
+  @window.extend(piece)
+  @advance(known, max(@window.size - known.longest, 0))
+}
+
+fn Scan.finish(edit self, known: KnownTexts) -> List<Hit> { @advance(known, @window.size) }
+
+fn KnownTexts.print(self, hits: [Hit]) -> Int {
+  for hit in hits {
+    Console.print("  byte {hit.offset}: {wording.quoted(@texts[hit.text])}")
+  }
+
+  hits.size
+}
+
+// Prints every occurrence in order of offset, and returns how many there were.
+pub fn KnownTexts.print_hits(self, file: io.File) -> Int {
+  var scan = Scan {}, count = 0
+  file.read_with(piece => count += @print(scan.add(self, piece)))
+  count += @print(scan.finish(self))
+  if count == 0 { Console.print("  no known text") }
+  count
+}
