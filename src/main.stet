@@ -3,8 +3,10 @@ import file_details
 import io
 import sockets
 import ./board { Board }
+import ./findings
 import ./history
 import ./options { Command, Layout, Watch }
+import ./report
 import ./search { KnownTexts }
 import ./timeline
 import ./watch { Schedule }
@@ -32,6 +34,15 @@ fn run_history(path: Path, layout: Layout) -> u8 {
   0
 }
 
+fn run_report(path: Path, layout: Layout) -> u8 {
+  if layout.data_places.is_empty() {
+    return cli.report(cli.invalid("fdtwo", "say where the data files are, with --data"))
+  }
+
+  recorded = history.load(path)
+  report.print(findings.review(recorded, layout.policy(recorded))).exit_code
+}
+
 fn run_search(texts: Path, files: [cli.File]) -> u8 {
   known = KnownTexts.load(texts)
   var hits = 0
@@ -48,6 +59,7 @@ fn run(command: Command) -> u8 {
   match command {
     :watch(file, given) => run_watch(file.path(), given)
     :history(file, layout) => run_history(file.path(), layout)
+    :report(file, layout) => run_report(file.path(), layout)
     :search(texts, files) => run_search(texts.path(), files)
   }
 }

@@ -1,7 +1,7 @@
 // These run the real main on a simulated machine, with a history that's already recorded.
 import server/scenarios { CommandResult, run_command, write_file }
-import ./examples { replaced, stamp, stay }
-import ./history { Entry }
+import ./examples { board, replaced, stamp, stay }
+import ./history { BlindSpot, Entry }
 import ./stays { Ending, Stay }
 
 fn with_entries(entries: [Entry], scene: fn()) {
@@ -70,5 +70,73 @@ test "search skips blank and repeated texts, and takes DOS line ends" with scena
     write_file("texts", "\n")
     expect run_command("search texts /bbs/1.msg")
       == CommandResult { exit_code: 2, stderr: "fdtwo: there's no text to search for\n" }
+  })
+}
+
+test "a finding gives the old occupant's last sample and the new one's first" with scenarios {
+  expected = """
+    DANGEROUS: a data file took descriptor 2 of "bbs" (pid 40)
+      old: file "/log", last in sample 4 at 1970-01-01T00:00:04.000Z
+      new: file "/bbs/1.msg", first in sample 7 at 1970-01-01T00:00:07.000Z
+    1 dangerous change, 0 suspects, 1 rotation, 0 ordinary reuses
+
+    """
+  with_entries(mishap(), () => {
+    expect run_command("report seen --data /bbs")
+      == CommandResult { exit_code: 1, stdout: expected }
+    expect run_command("report seen --data /bbs --slot 3").stdout == expected
+    expect run_command("report seen").exit_code == 2
+  })
+}
+
+test "a data file that was there from the start is a suspect" with scenarios {
+  expected = """
+    SUSPECT: a data file is in descriptor 1 of "bbs" (pid 40)
+      old: in no sample
+      new: file "/bbs/1.msg", first in sample 1 at 1970-01-01T00:00:01.000Z
+    0 dangerous changes, 1 suspect, 0 rotations, 0 ordinary reuses
+
+    """
+  with_entries(finished([stay(903, ["/bbs/1.msg"], descriptor: 1)]), () => {
+    expect run_command("report seen --data /bbs")
+      == CommandResult { exit_code: 1, stdout: expected }
+  })
+}
+
+fn blind_spot(descriptor: Size?) -> List<Entry> {
+  [:blind_spot(BlindSpot { process: board, program: "bbs", descriptor, stamp: stamp(2) })]
+}
+
+test "a board that wasn't fully seen isn't called clean" with scenarios {
+  quiet = finished([stay(901, ["/log"]), stay(901, ["/log"], descriptor: 5)])
+  (entries, gap) = each(
+    (finished([]), "no sample has any"),
+    (copy quiet[..1], "the watch is still running, or was cut short"),
+    (blind_spot(none) + quiet, `the descriptors of "bbs" (pid 40) couldn't be read`),
+    (blind_spot(2) + quiet, `descriptor 2 of "bbs" (pid 40) couldn't be read, first in sample 2`),
+    (finished([stay(901, [])]), `descriptor 2 of "bbs" (pid 40) held a file with no path`),
+  )
+
+  with_entries(entries, () => {
+    ran = run_command("report seen --data /bbs")
+    expect ran.exit_code == 3 and ran.stdout.starts_with("Not seen: {gap}")
+  })
+}
+
+test "a descriptor that couldn't be read matters only if it's used for messages" with scenarios {
+  with_entries(blind_spot(5) + finished([stay(901, ["/log"], descriptor: 5)]), () => {
+    expect run_command("report seen --data /bbs").exit_code == 0
+    expect run_command("report seen --data /bbs --log /log").exit_code == 3
+  })
+}
+
+test "another slot's reuse is ordinary, unless it's declared to carry messages" with scenarios {
+  stays = [replaced(stay(901, ["/motd"], 1, 1, 3)), stay(903, ["/bbs/1.msg"], 2, 9, 3)]
+  with_entries(finished(stays), () => {
+    expect run_command("report seen --data /bbs") == CommandResult {
+      stdout: "0 dangerous changes, 0 suspects, 0 rotations, 1 ordinary reuse\n",
+    }
+
+    expect run_command("report seen --data /bbs --slot 3").exit_code == 1
   })
 }

@@ -12,6 +12,7 @@ import ./watch { Interval, SampleCount }
 pub type Command =
   | watch(history: cli.File, Watch)        // sample the board's processes into a new history file
   | history(history: cli.File, Layout)     // show what each slot has held
+  | report(history: cli.File, Layout)      // show the dangerous changes
   | search(texts: cli.File, files: Files)  // find each line of TEXTS in these files
 
 pub Command is cli.Cli
@@ -34,7 +35,7 @@ pub Watch is cli.Cli {
 pub data Layout {
   data_places: List<cli.File>,  // a data file, or a folder of them
   log_places: List<cli.File>,   // a log, or a folder of them
-  slots: List<Size>,            // a descriptor that's always used for messages (default: 1 and 2)
+  slots: List<Size>,            // a descriptor that's always used for messages, besides 1 and 2
 }
 
 pub Layout is cli.Cli {
@@ -47,7 +48,7 @@ pub fn Layout.policy(self, recorded: History) -> Policy {
   Policy {
     places: @data_places.map(given => place(given, :data, recorded))
       + @log_places.map(given => place(given, :log, recorded)),
-    message_slots: if @slots.is_empty() { [1, 2] } else { @slots },
+    message_slots: @slots + [1, 2],
   }
 }
 

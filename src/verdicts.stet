@@ -23,6 +23,10 @@ fn Policy.writes_log(self, stay: Stay) -> Bool {
   stay.occupant.is_writable and role_of(@places, stay) == :log
 }
 
+pub fn Policy.ever_carries_messages(self, descriptor: Size, stays: [Stay]) -> Bool {
+  @message_slots.has(descriptor) or stays.any(stay => @writes_log(stay))
+}
+
 // A file that messages go to is a log, even if nobody has declared it one.
 fn Policy.is_log(self, stay: Stay, is_message_slot: Bool) -> Bool {
   role = role_of(@places, stay) else return is_message_slot and stay.occupant.kind is :file

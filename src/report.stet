@@ -1,0 +1,47 @@
+// Prints the findings, and says how the board fared.
+import ./findings { Finding, Review }
+import ./verdicts { Verdict }
+import ./wording
+
+pub table Outcome | exit_code: u8 {
+  clean           | 0
+  alarming        | 1
+  incomplete      | 3
+}
+
+fn print_finding(finding: Finding) {
+  later = finding.later
+  if finding.earlier is some(earlier) {
+    Console.print("{Verdict.dangerous.label}: a data file took {wording.slot(later)}")
+    Console.print("  old: {wording.occupant(earlier)}, last in {wording.sample(earlier.last)}")
+  } else {
+    Console.print("{Verdict.suspect.label}: a data file is in {wording.slot(later)}")
+    Console.print("  old: in no sample")
+  }
+
+  Console.print("  new: {wording.occupant(later)}, first in {wording.sample(later.first)}")
+}
+
+fn summary(review: Review) -> Text {
+  suspects = review.findings.count(finding => finding.earlier is none)
+  counts = [
+    (review.findings.size - suspects).with_noun("dangerous change", "dangerous changes"),
+    suspects.with_noun("suspect", "suspects"),
+    review.rotations.with_noun("rotation", "rotations"),
+    review.reuses.with_noun("ordinary reuse", "ordinary reuses"),
+  ]
+
+  counts.join(", ")
+}
+
+fn outcome(review: Review) -> Outcome {
+  if not review.findings.is_empty() { return :alarming }
+  if review.gaps.is_empty() { :clean } else { :incomplete }
+}
+
+pub fn print(review: Review) -> Outcome {
+  for finding in review.findings { print_finding(finding) }
+  for gap in review.gaps { Console.print("Not seen: {gap}") }
+  Console.print(summary(review))
+  outcome(review)
+}
