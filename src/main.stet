@@ -34,13 +34,14 @@ fn run_history(path: Path, layout: Layout) -> u8 {
   0
 }
 
-fn run_report(path: Path, layout: Layout) -> u8 {
+fn run_report(path: Path, texts: cli.File?, layout: Layout) -> u8 {
   if layout.data_places.is_empty() {
     return cli.report(cli.invalid("fdtwo", "say where the data files are, with --data"))
   }
 
   recorded = history.load(path)
-  report.print(findings.review(recorded, layout.policy(recorded))).exit_code
+  known = texts.map(file => KnownTexts.load(file.path()))
+  report.print(recorded, layout.policy(recorded), known).exit_code
 }
 
 fn run_search(texts: Path, files: [cli.File]) -> u8 {
@@ -59,7 +60,7 @@ fn run(command: Command) -> u8 {
   match command {
     :watch(file, given) => run_watch(file.path(), given)
     :history(file, layout) => run_history(file.path(), layout)
-    :report(file, layout) => run_report(file.path(), layout)
+    :report(file, texts, layout) => run_report(file.path(), texts, layout)
     :search(texts, files) => run_search(texts.path(), files)
   }
 }

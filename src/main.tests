@@ -140,3 +140,26 @@ test "another slot's reuse is ordinary, unless it's declared to carry messages" 
     expect run_command("report seen --data /bbs --slot 3").exit_code == 1
   })
 }
+
+test "each affected file is searched once, even after one that's gone" with scenarios {
+  stays = [
+    stay(904, ["/bbs/0.msg"], descriptor: 1),
+    replaced(stay(903, ["/bbs/1.msg"])),
+    stay(905, ["/bbs/1.msg"], 2, 2),
+  ]
+
+  ending = """
+    Not seen: the affected file can't be found at "/bbs/1.msg"; trying what's there now
+    In "/bbs/0.msg"
+      couldn't be searched: no such file or folder
+    In "/bbs/1.msg"
+      byte 11: "no carrier"
+    1 dangerous change, 2 suspects, 0 rotations, 0 ordinary reuses
+
+    """
+  with_entries(finished(stays), () => {
+    write_file("texts", "no carrier\n")
+    ran = run_command("report seen texts --data /bbs")
+    expect ran.exit_code == 1 and ran.stdout.ends_with(ending)
+  })
+}

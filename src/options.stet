@@ -10,10 +10,10 @@ import ./watch { Interval, SampleCount }
 
 // Catches a data file landing in a descriptor that's still used for messages.
 pub type Command =
-  | watch(history: cli.File, Watch)        // sample the board's processes into a new history file
-  | history(history: cli.File, Layout)     // show what each slot has held
-  | report(history: cli.File, Layout)      // show the dangerous changes
-  | search(texts: cli.File, files: Files)  // find each line of TEXTS in these files
+  | watch(history: cli.File, Watch)                      // sample the board into a new history
+  | history(history: cli.File, Layout)                   // show what each slot has held
+  | report(history: cli.File, texts: cli.File?, Layout)  // show findings, and search their files
+  | search(texts: cli.File, files: Files)                // find each line of TEXTS in these files
 
 pub Command is cli.Cli
 

@@ -1,6 +1,9 @@
 // Prints the findings, and says how the board fared.
+import ./affected
 import ./findings { Finding, Review }
-import ./verdicts { Verdict }
+import ./history { History }
+import ./search { KnownTexts }
+import ./verdicts { Policy, Verdict }
 import ./wording
 
 pub table Outcome | exit_code: u8 {
@@ -39,9 +42,11 @@ fn outcome(review: Review) -> Outcome {
   if review.gaps.is_empty() { :clean } else { :incomplete }
 }
 
-pub fn print(review: Review) -> Outcome {
+pub fn print(recorded: History, policy: Policy, texts: KnownTexts?) -> Outcome {
+  review = findings.review(recorded, policy)
   for finding in review.findings { print_finding(finding) }
   for gap in review.gaps { Console.print("Not seen: {gap}") }
+  if texts is some(known) { affected.print_hits(recorded, review.findings, known) }
   Console.print(summary(review))
   outcome(review)
 }

@@ -1,0 +1,51 @@
+// Finds the files that the findings are about, which may have moved since, and searches them.
+import file_details
+import io
+import system
+import ./findings { Finding }
+import ./history { History }
+import ./procfs
+import ./samples { FileId }
+import ./search { KnownTexts }
+import ./wording
+
+// Gives each affected file every path that it was seen under, in any slot.
+fn known_paths(recorded: History, findings: [Finding]) -> Map<FileId, Set<Text>> {
+  var paths = Map<FileId, Set<Text>>()
+  for finding in findings { paths[finding.later.occupant.file] = Set() }
+  for _, stays in recorded.slots {
+    for stay in stays {
+      if edit paths.get(stay.occupant.file) is some(known) { known.extend(stay.paths) }
+    }
+  }
+
+  paths
+}
+
+fn open(path: Str) -> io.File { file_details.open_regular_file(system.any_path(path)) }
+
+// If the file is at none of its paths, they're all searched, since a board that packs its messages
+// copies them to a new file of the same name. That search reports any that can't be opened.
+fn paths_to_search(file: FileId, paths: [Text]) -> List<Text> {
+  for path in paths {
+    there = procfs.id_of(open(path)) catch _ { continue }
+    if there == file { return [path] }
+  }
+
+  names = paths.map(path => wording.name(path)).join(" or ")
+  Console.print("Not seen: the affected file can't be found at {names}; trying what's there now")
+  paths
+}
+
+// A file that can't be searched doesn't keep the others from it.
+pub fn print_hits(recorded: History, findings: [Finding], texts: KnownTexts) {
+  var chosen = Set<Text>()
+  for file, paths in known_paths(recorded, findings) {
+    chosen.extend(paths_to_search(file, paths.keys()))
+  }
+
+  for path in chosen {
+    Console.print("In {wording.name(path)}")
+    _ = texts.print_hits(open(path)) catch e { Console.print("  couldn't be searched: {e.reason}") }
+  }
+}
