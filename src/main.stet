@@ -2,6 +2,7 @@ import cli
 import file_details
 import io
 import sockets
+import system
 import ./board { Board }
 import ./findings
 import ./history
@@ -57,6 +58,9 @@ fn run_search(texts: Path, files: [cli.File]) -> u8 {
 }
 
 fn run(command: Command) -> u8 {
+  // Apart from recording a history, every command only reads.
+  claim never uses files except [files.read, watch.record]
+
   match command {
     :watch(file, given) => run_watch(file.path(), given)
     :history(file, layout) => run_history(file.path(), layout)
@@ -66,6 +70,7 @@ fn run(command: Command) -> u8 {
 }
 
 fn main() -> u8 {
+  system.private_file_modes()  // A history has what /proc shows only to the board's user.
   command = cli.read<Command>("fdtwo") catch e { return cli.report(e) }
   run(command) catch e { io.report(2, "fdtwo: {e}") }
 }

@@ -45,6 +45,16 @@ fn Recorder.last_entries(self, stamp: Stamp) -> List<Entry> {
 // `pause` waits between samples, and returns false to end the watch. The history has to be a new
 // file, so that a mistyped command can't harm one of the board's.
 pub fn record(path: Path, take board: Board, schedule: Schedule, pause: fn(Duration) -> Bool) {
+  // The only file that it writes is one that it has just created.
+  claim never uses files except [
+    files.read,
+    io.create_new,
+    io.File.add,
+    io.File.sync,
+    io.sync_parent,
+  ]
+  claim before io.File.add(written, _) { io.create_new returned written }
+
   file = io.create_new(path, none)
   var recorder = Recorder { tracker: Tracker.new() }, number: Size = 0
   loop {
