@@ -77,8 +77,8 @@ fn try_descriptor(pid: Size, descriptor: Size) -> Reading? {
   again = try file_details.metadata(link, true)
   if not again.is_same_file(target) { return none }
 
-  file = try identify(link, target)
-  :holds(Occupant { kind: kind_of(target.kind), file, is_writable }, path_of(link, target))
+  (file, path) = try identify(link, target)
+  :holds(Occupant { kind: kind_of(target.kind), file, is_writable }, path)
 }
 
 // The low two bits of the flags are O_RDONLY, O_WRONLY or O_RDWR.
@@ -108,23 +108,30 @@ pub fn id_of(file: io.File) -> FileId {
   FileId { device: details.device, inode: details.inode, born }
 }
 
-// A time of birth takes an open file. Nothing but a regular file is opened, since opening a modem
-// or a pipe would disturb the board.
-fn identify(link: Path, target: Metadata) -> FileId? {
+// Returns the target's id and its path. A regular file is opened, which gives its time of birth and
+// holds it still. Nothing else is, since opening a modem or a pipe would disturb the board.
+fn identify(link: Path, target: Metadata) -> (FileId, Text?)? {
   numbers = FileId { device: target.device, inode: target.inode }
-  if target.kind is not :file { return numbers }
+  if target.kind is not :file { return (numbers, path_by_link(link, target)) }
 
   file = file_details.open_regular_file(link) catch e {
-    return if e.reason is :denied { numbers } else { none }
+    if e.reason is not :denied { return none }
+    return (numbers, path_by_link(link, target))
   }
 
   id = id_of(file)
-  if id.device == target.device and id.inode == target.inode { id } else { none }
+  if id.device != target.device or id.inode != target.inode { return none }
+  :ok(path) = FileInfo.real_path_of(file.handle) else return (id, none)
+  (id, confirmed(path, target))
+}
+
+fn path_by_link(link: Path, target: Metadata) -> Text? {
+  path = io.real_path(link) catch _ { return none }
+  confirmed(path, target)
 }
 
 // Returns none unless the path leads to this very file.
-fn path_of(link: Path, target: Metadata) -> Text? {
-  path = io.real_path(link) catch _ { return none }
+fn confirmed(path: Str, target: Metadata) -> Text? {
   named = try (file_details.metadata(system.any_path(path), false) catch _ { return none })
   if named.is_same_file(target) { path } else { none }
 }

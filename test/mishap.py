@@ -1,6 +1,7 @@
 #!/usr/bin/env python3
 """Rotates a real log, loses descriptor 2 to a message file, and checks the whole report."""
 import os
+import time
 from pathlib import Path
 
 from harness import HERE, append_to, run, stays, wait_until, watching
@@ -36,7 +37,9 @@ with watching("seen", "--pid", ME) as watcher:
     rename_occupant("bbs/error.log", "bbs/error.log.1")
     reopen_descriptor_two("bbs/error.log")
 
-    # On ext4, this new log usually gets the inode of the one that's removed.
+    # On ext4, this new log usually gets the inode of the one that's removed. Only their times of
+    # birth tell them apart, so the kernel's clock has to tick in between.
+    time.sleep(0.02)
     os.remove("bbs/error.log")
     reopen_descriptor_two("bbs/error.log")
 
