@@ -9,19 +9,6 @@ import ./samples { FileId }
 import ./search { KnownTexts }
 import ./wording
 
-// Gives each affected file every path that it was seen under, in any slot.
-fn known_paths(recorded: History, findings: [Finding]) -> Map<FileId, Set<Text>> {
-  var paths = Map<FileId, Set<Text>>()
-  for finding in findings { paths[finding.later.occupant.file] = Set() }
-  for _, stays in recorded.slots {
-    for stay in stays {
-      if edit paths.get(stay.occupant.file) is some(known) { known.extend(stay.paths) }
-    }
-  }
-
-  paths
-}
-
 fn open(path: Str) -> io.File { file_details.open_regular_file(system.any_path(path)) }
 
 // If the file is at none of its paths, they're all searched, since a board that packs its messages
@@ -40,8 +27,9 @@ fn paths_to_search(file: FileId, paths: [Text]) -> List<Text> {
 // A file that can't be searched doesn't keep the others from it.
 pub fn print_hits(recorded: History, findings: [Finding], texts: KnownTexts) {
   var chosen = Set<Text>()
-  for file, paths in known_paths(recorded, findings) {
-    chosen.extend(paths_to_search(file, paths.keys()))
+  for file in Set.of(findings.map(finding => finding.later.occupant.file)) {
+    paths = recorded.paths.get(file) else panic("a data file is known by its path")
+    chosen.extend(paths_to_search(file, paths))
   }
 
   for path in chosen {

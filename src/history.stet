@@ -1,7 +1,7 @@
 // The history file, which has one JSON entry on each line and is only ever added to.
 import io
 import json { Json }
-import ./samples { ProcessId, Slot, Stamp }
+import ./samples { FileId, ProcessId, Slot, Stamp }
 import ./stays { Stay }
 
 // The first sample that couldn't read a descriptor, or with none, any of the process's.
@@ -17,10 +17,12 @@ pub Entry is Json {
 
 pub fn encode(entries: [Entry]) -> Text { entries.map(entry => "{json.encode(entry)}\n").join("") }
 
-// Each slot's stays are in the order that they happened. `stopped` is the last sample, and is none
-// if the watch is still running or was killed.
+// Each slot's stays are in the order that they happened. `paths` has every path that a file was
+// seen under, in any slot. `stopped` is the last sample, and is none if the watch is still running
+// or was killed.
 pub data History {
   slots: Map<Slot, List<Stay>> = Map(),
+  paths: Map<FileId, List<Text>> = Map(),
   blind_spots: List<BlindSpot> = [],
   stopped: Stamp? = none,
 }
@@ -49,6 +51,15 @@ fn add_stay(edit known: List<Stay>, stay: Stay) -> Bool {
   true
 }
 
+// A child that inherits a log after it was moved or removed is never seen with the log's own path.
+// Without a time of birth, the earlier paths could be those of another file that had this inode.
+fn History.with_earlier_paths(edit self, take stay: Stay) -> Stay {
+  if stay.occupant.kind is not :file { return stay }
+  edit known = @paths.get_or_insert(stay.occupant.file, [])
+  for path in stay.paths { known.push_unique(path) }
+  if stay.occupant.file.born is none { stay } else { Stay { ..stay, paths: known } }
+}
+
 fn History.add_line(edit self, line: [u8], line_number: Int) {
   text = line.utf8() else fail Damaged { line_number }
   entry = json.try_decode<Entry>(text) else fail Damaged { line_number }
@@ -58,7 +69,8 @@ fn History.add_line(edit self, line: [u8], line_number: Int) {
 
   match entry {
     :started(_) => {}
-    :stay(stay) => {
+    :stay(written) => {
+      stay = @with_earlier_paths(written)
       edit known = @slots.get_or_insert(stay.slot, [])
       if not add_stay(edit known, stay) { fail Damaged { line_number } }
     }

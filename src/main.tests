@@ -163,3 +163,18 @@ test "each affected file is searched once, even after one that's gone" with scen
     expect ran.exit_code == 1 and ran.stdout.ends_with(ending)
   })
 }
+
+test "a log that's inherited after it was moved among the data is still a log" with scenarios {
+  var parents = stay(901, ["/bbs/error.log", "/bbs/error.log.1"], 1, 9)
+  parents.occupant.file.born = 100
+
+  // If it was born at another time, it's a data file that only has the log's inode.
+  (born, exit_code) = each((100, 0), (200, 1))
+  var childs = stay(901, ["/bbs/error.log.1"], 5, 9)
+  childs.slot.process.pid = 41
+  childs.occupant.file.born = born
+
+  with_entries(finished([parents, childs]), () => {
+    expect run_command("report seen --data /bbs --log /bbs/error.log").exit_code == exit_code
+  })
+}
