@@ -12,3 +12,18 @@
 4. Known text is reported wherever it is in an affected file, at its exact byte offset, and nowhere else.
 5. The board's files are never altered.
 6. What couldn't be seen is never passed off as closed, or as clean.
+
+## Other rules
+- A data file in a message slot is reported even if it's open read-only, and is marked so.
+- Where `--data` and `--log` both cover a path, the narrower decides, and data wins a tie.
+- A place is followed through links, but links inside it aren't. A folder that's linked in from elsewhere needs its own `--data`.
+- A place that's neither on the disk nor in the history is refused, as a likely typo.
+- A file keeps the first role that any of its paths gave it, through renames and in other processes.
+- A regular file in a message slot that isn't data counts as a log for rotation, declared or not.
+- Only regular files have roles. One in a message slot whose path was never seen is listed as "Not seen".
+- A process is followed until it exits, through exec and the loss of its parent. One that's orphaned before any sample sees it is found only by `--name`, which compares the 15 bytes that Linux keeps.
+- A watch with no `--name` ends when its last process has exited. SIGINT, SIGTERM and SIGHUP end any watch after a whole sample, with exit code 0.
+- Each sample briefly opens the board's regular files for reading, to learn their times of birth, and that breaks a write lease such as Samba's. Where the disk has no such times, a fresh file that gets its predecessor's inode looks like the same file.
+- A history can be read while it's written, and after a kill. Its findings are then exact, but an occupant that's still in place may show an earlier last sample. It's synced only when the watch ends, and only its owner may read it.
+- Known texts are matched byte for byte, and blank lines are skipped. Offsets count from 0, overlapping matches are all given, and the whole file is searched as it is now, so a message that quotes an error matches too.
+- If an affected file is at none of its known paths, the report says so, and searches whatever is at those paths now.
