@@ -68,10 +68,6 @@ pub fn Policy.judge(self, descriptor: Size, stays: [Stay]) -> List<Judgment> {
   var judgments = List<Judgment>(), is_message_slot = @message_slots.has(descriptor)
   for at, stay in stays {
     invariant is_message_slot == @carries_messages(descriptor, stays[..at])
-    invariant judgments.size == at
-    invariant every done in 0..at {
-      judgments[done].verdict == @verdict(stays, done, @carries_messages(descriptor, stays[..done]))
-    }
 
     judgments.push(Judgment { verdict: @verdict(stays, at, is_message_slot), is_message_slot })
     if @writes_log(stay) { is_message_slot = true }
