@@ -1,12 +1,10 @@
 # Notes
 
 ## Open questions
-- **Which slots are "still used for messages"?** A sample can't show what forgotten code believes. We take descriptors 1 and 2, and any slot that has held a log for writing, for the rest of that process's life. That errs toward a finding: a program that really is done with its log's number is reported too, and the search then shows whether any harm came of it.
-- **Which files are data, and which are logs?** The operator says, by `--data` and `--log`. Nothing is guessed from a name.
-- **What if a data file is already in the slot when we first look?** No sample has the old occupant, so it can't be a finding as the spec words one. It's reported as a *suspect*, and searched in the same way.
+None.
 
 ## Rules that must always hold
-1. If a sample saw one of my data files in a slot that's used for messages, I'm told.
+1. If a sample saw one of my data files in a message slot, the process's own or an inherited one, I'm told.
 2. Log rotation and ordinary reuse never raise an alarm. A log replaced by a fresh file at the same path is rotation.
 3. Every finding gives the last sample with the old occupant and the first with the new.
 4. Known text is reported wherever it is in an affected file, at its exact byte offset, and nowhere else.
@@ -14,6 +12,9 @@
 6. What couldn't be seen is never passed off as closed, or as clean.
 
 ## Other rules
+- A message slot stays one for the rest of the process's life, even through exec. That errs toward a finding, and the search then shows whether any harm came of it.
+- Only `--data` and `--log` say which files are data and which are logs. Nothing is guessed from a name.
+- A child that was already running when the watch began inherits its parent's message slots as of the first sample that has it. In a history that was recorded without forks, no child inherits any.
 - A data file in a message slot is reported even if it's open read-only, and is marked so.
 - Where `--data` and `--log` both cover a path, the narrower decides, and data wins a tie.
 - A place is followed through links, but links inside it aren't. A folder that's linked in from elsewhere needs its own `--data`.

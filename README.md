@@ -26,7 +26,7 @@ In "/tmp/demo/messages/1.msg"
   byte 9: "modem: no carrier"
 1 dangerous change, 1 suspect, 1 rotation, 0 ordinary reuses
 ```
-A *suspect* was already there when its slot was first seen. Here `sleep` inherited the file.
+A *suspect* is the first occupant that was seen in its slot. Here `sleep` inherited the file.
 
 ## Commands
 | Command | What it does |
@@ -38,15 +38,17 @@ A *suspect* was already there when its slot was first seen. Here `sleep` inherit
 
 `history` and `report` take `--data PATH` and `--log PATH`, each a file or a folder, as often as needed. The message slots are 1, 2, any `--slot N`, and any slot in which the process has had a `--log` open for writing. **If a log is kept inside a data folder, name it with `--log`,** or it counts as data.
 
+A forked child starts with all the message slots that its parent has as of the child's first sample, and passes them on in the same way. What either opens later doesn't affect the other. **A child inherits nothing if it's first seen under another name than its parent's, or if its parent isn't in that sample.** To cover such children, name the log's descriptor with `--slot`.
+
 `report` and `search` exit with 1 if they found something, and otherwise 0. But `report` exits with 3 if it found nothing and couldn't see everything, as its "Not seen" lines explain. Any command exits with 2 if it couldn't do its job.
 
 ## What a sample can miss
 A file that's opened and closed between two samples isn't seen, so use a shorter `--every` for a board that opens files briefly. A sample took about 2 ms here, plus 50 µs for each descriptor. Run it in the board's own container, if it has one, or the files' paths won't resolve.
 
 ## What's proved
-- Given a slot's history and each file's role, every data file in a message slot raises an alarm, and nothing else does. A declared log that's replaced by a fresh one at its path is rotation.
+- Given a slot's history, each file's role and the slots that the process inherited, every data file in a message slot raises an alarm, and nothing else does. A declared log that's replaced by a fresh one at its path is rotation.
 - Each of a slot's alarms becomes a finding that's paired with the occupant just before it.
 - When an occupant is compared with a sample's reading of its slot, its last sample moves only if the reading has that occupant. Its first sample never moves, and a reading that failed doesn't count as a close.
 - No command changes a file, except that `watch` adds to one that it has just created.
 
-The rest is only tested: reading /proc, working out roles from paths, assembling, saving and loading the history, noticing what wasn't seen, the search and its offsets, and what's printed. Tracking and searching are compared with plain models, and the scripts in test/ watch real processes.
+The rest is only tested: reading /proc, working out roles from paths and inherited slots from forks, assembling, saving and loading the history, noticing what wasn't seen, the search and its offsets, and what's printed. Tracking, inheritance and searching are compared with plain models, and the scripts in test/ watch real processes.

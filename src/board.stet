@@ -8,15 +8,15 @@ import ./samples { ProcessId, ProcessSample, Sample, Stamp }
 // Linux keeps only this much of a process's name.
 const max_name_bytes = 15
 
-// `followed` has the names of the processes in the last sample. Each is followed until it exits,
+// `followed` has the status of each process in the last sample. Each is followed until it exits,
 // even if it changes its name or loses its parent, as a daemon does.
-pub type Board { names: List<Text>, followed: Map<ProcessId, Text> }
+pub type Board { names: List<Text>, followed: Map<ProcessId, Status> }
 
 pub fn Board.new(pids: [Size], names: [Text]) -> Board {
-  var followed = Map<ProcessId, Text>()
+  var followed = Map<ProcessId, Status>()
   for pid in pids {
     match procfs.presence(pid) {
-      :running(status) => followed[status.id] = status.name
+      :running(status) => followed[status.id] = status
       :gone => fail error.other("there's no process {pid}")
       :unreadable => fail error.other("process {pid} can't be read")
     }
@@ -59,11 +59,11 @@ pub fn Board.sample(edit self, stamp: Stamp) -> Sample {
     if pid != own_pid and procfs.presence(pid) is :running(status) { running.push(status) }
   }
 
-  for member in @members(running) { @followed[member.id] = member.name }
+  for member in @members(running) { @followed[member.id] = member }
 
   var processes = Map<ProcessId, ProcessSample>()
-  for id, name in @followed {
-    if sample_process(id, name) is some(process) { processes[id] = process }
+  for id, status in @followed {
+    if sample_process(status) is some(process) { processes[id] = process }
   }
 
   @followed.retain((id, _) => processes.has(id))
@@ -71,12 +71,14 @@ pub fn Board.sample(edit self, stamp: Stamp) -> Sample {
 }
 
 // Returns none if the process has exited. That's asked last, so that the descriptors can't be those
-// of another process that has been given its pid.
-fn sample_process(id: ProcessId, name: Str) -> ProcessSample? {
+// of another process that has been given its pid. The parent is the one that was known before,
+// since it may have been sampled and have exited in between.
+fn sample_process(known: Status) -> ProcessSample? {
+  Status { id, parent, name } = known
   descriptors = procfs.descriptors(id.pid)
   match procfs.presence(id.pid) {
-    :running(status) if status.id == id => ProcessSample { name: status.name, descriptors }
+    :running(status) if status.id == id => ProcessSample { name: status.name, parent, descriptors }
     :running(_) | :gone => none
-    :unreadable => ProcessSample { name, descriptors: none }
+    :unreadable => ProcessSample { name, parent, descriptors: none }
   }
 }

@@ -23,18 +23,24 @@ test "the board is the named processes and their descendants, in whatever order 
 
 test "an orphan is still followed, and a process that only has its pid isn't" {
   orphan = status(40, 1, "renamed")
-  board = Board { names: [], followed: Map.of_pairs([(orphan.id, "bbs")]) }
+  board = Board { names: [], followed: Map.of_pairs([(orphan.id, status(40, 9, "bbs"))]) }
   expect board.members([orphan]) == [orphan]
   expect board.members([Status { ..orphan, id: ProcessId { pid: 40, started: 8 } }]).is_empty()
 }
 
 test "descriptors count only if the same process is still there once they're read" {
   id = examples.board
+  known = Status { id, parent: 1, name: "bbs" }
   Fs.files["/proc/40/stat"] = stat_line(id, 1, "bbs").bytes
   io.make_folders("/proc/40/fd")
-  expect sample_process(id, "bbs") == ProcessSample { name: "bbs", descriptors: Map() }
-  expect sample_process(ProcessId { ..id, started: 6 }, "bbs") is none
+  expect sample_process(known) == ProcessSample { name: "bbs", parent: 1, descriptors: Map() }
+  expect sample_process(Status { ..known, id: ProcessId { ..id, started: 6 } }) is none
 
   Fs.denied = [each("/proc/40/fd", "/proc/40/stat")]
-  expect sample_process(id, "bbs") == ProcessSample { name: "bbs", descriptors: none }
+  expect sample_process(known) == ProcessSample { name: "bbs", parent: 1, descriptors: none }
+}
+
+test "a child that's orphaned during a sample keeps its parent for that sample" {
+  Fs.files["/proc/40/stat"] = stat_line(examples.board, 1, "bbs").bytes
+  expect sample_process(status(40, 9, "bbs"))?.parent == 9
 }

@@ -17,8 +17,12 @@ pub fn sample(number: Size, reading: Reading) -> Sample {
   var processes = Map<ProcessId, ProcessSample>(), descriptors = Map<Size, Reading>()
   if reading is :holds(_, _) { descriptors[2] = reading }
   match reading {
-    :holds(_, _) | :closed => processes[board] = ProcessSample { name: "bbs", descriptors }
-    :unreadable => processes[board] = ProcessSample { name: "bbs", descriptors: none }
+    :holds(_, _) | :closed => processes[board] = ProcessSample {
+      name: "bbs",
+      parent: 1,
+      descriptors,
+    }
+    :unreadable => processes[board] = ProcessSample { name: "bbs", parent: 1, descriptors: none }
     :exited => {}
   }
 

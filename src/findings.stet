@@ -53,8 +53,8 @@ fn gaps_in_watch(recorded: History, policy: Policy) -> List<Text> {
   for spot in recorded.blind_spots {
     var what = "the descriptors"
     if spot.descriptor is some(descriptor) {
-      stays = recorded.stays_in(Slot { process: spot.process, descriptor })
-      if not policy.ever_carries_messages(descriptor, stays) { continue }
+      slot = Slot { process: spot.process, descriptor }
+      if not policy.ever_carries_messages(slot, recorded.stays_in(slot)) { continue }
       what = "descriptor {descriptor}"
     }
 
@@ -69,7 +69,7 @@ pub fn review(recorded: History, policy: Policy) -> Review {
   var findings = List<Finding>(), gaps = gaps_in_watch(recorded, policy), rotations = 0, reuses = 0
   for slot in recorded.sorted_slots() {
     stays = recorded.stays_in(slot)
-    judgments = policy.judge(slot.descriptor, stays)
+    judgments = policy.judge(slot, stays)
     findings.append(findings_in(stays, judgments))
     gaps.append(unnamed_files(stays, judgments))
     rotations += judgments.count(judgment => judgment.verdict is :rotation)

@@ -7,8 +7,11 @@ import ./stays { Stay }
 // The first sample that couldn't read a descriptor, or with none, any of the process's.
 pub data BlindSpot { process: ProcessId, program: Text, descriptor: Size? = none, stamp: Stamp }
 
+// A child whose first sample also had its parent, under the same name.
+pub data Fork { child: ProcessId, parent: ProcessId, noticed: Stamp }
+
 // A stay is written again whenever there's more to say of it, and its latest entry counts.
-pub type Entry = started(Stamp) | stay(Stay) | blind_spot(BlindSpot) | stopped(Stamp)
+pub type Entry = started(Stamp) | stay(Stay) | blind_spot(BlindSpot) | stopped(Stamp) | fork(Fork)
 
 pub Entry is Json {
   tag = :member("type")
@@ -18,11 +21,12 @@ pub Entry is Json {
 pub fn encode(entries: [Entry]) -> Text { entries.map(entry => "{json.encode(entry)}\n").join("") }
 
 // Each slot's stays are in the order that they happened. `paths` has every path that a file was
-// seen under, in any slot. `stopped` is the last sample, and is none if the watch is still running
-// or was killed.
+// seen under, in any slot. `forks` are by child. `stopped` is the last sample, and is none if the
+// watch is still running or was killed.
 pub data History {
   slots: Map<Slot, List<Stay>> = Map(),
   paths: Map<FileId, List<Text>> = Map(),
+  forks: Map<ProcessId, Fork> = Map(),
   blind_spots: List<BlindSpot> = [],
   stopped: Stamp? = none,
 }
@@ -74,6 +78,7 @@ fn History.add_line(edit self, line: [u8], line_number: Int) {
       edit known = @slots.get_or_insert(stay.slot, [])
       if not add_stay(edit known, stay) { fail Damaged { line_number } }
     }
+    :fork(fork) => @forks[fork.child] = fork
     :blind_spot(spot) => @blind_spots.push(spot)
     :stopped(stamp) => @stopped = stamp
   }

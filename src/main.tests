@@ -1,7 +1,8 @@
 // These run the real main on a simulated machine, with a history that's already recorded.
 import server/scenarios { CommandResult, run_command, write_file }
 import ./examples { board, replaced, stamp, stay }
-import ./history { BlindSpot, Entry }
+import ./history { BlindSpot, Entry, Fork }
+import ./samples { ProcessId }
 import ./stays { Ending, Stay }
 
 fn with_entries(entries: [Entry], scene: fn()) {
@@ -176,5 +177,19 @@ test "a log that's inherited after it was moved among the data is still a log" w
 
   with_entries(finished([parents, childs]), () => {
     expect run_command("report seen --data /bbs --log /bbs/error.log").exit_code == exit_code
+  })
+}
+
+test "an inherited slot that wasn't fully seen isn't called clean" with scenarios {
+  parent = ProcessId { pid: 39, started: 5 }
+  var log = stay(901, ["/log"], descriptor: 5)
+  log.slot.process = parent
+
+  // Without the fork, it's a history from before those were recorded.
+  fork = Entry.fork(Fork { child: board, parent, noticed: stamp(2) })
+  (forks, exit_code) = each((List.filled(1, fork), 3), (List<Entry>(), 0))
+  unseen = each(blind_spot(5), [Entry.stay(stay(902, [], 2, 2, 5))])
+  with_entries(forks + unseen + finished([log]), () => {
+    expect run_command("report seen --data /bbs --log /log").exit_code == exit_code
   })
 }

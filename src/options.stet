@@ -45,11 +45,9 @@ pub Layout is cli.Cli {
 }
 
 pub fn Layout.policy(self, recorded: History) -> Policy {
-  Policy {
-    places: @data_places.map(given => place(given, :data, recorded))
-      + @log_places.map(given => place(given, :log, recorded)),
-    message_slots: @slots + [1, 2],
-  }
+  places = @data_places.map(given => place(given, :data, recorded))
+    + @log_places.map(given => place(given, :log, recorded))
+  Policy.new(recorded, places, @slots + [1, 2])
 }
 
 // A mistyped place would match nothing, and so make a damaged board look clean.

@@ -27,3 +27,7 @@ pub fn role_of(places: [Place], stay: Stay) -> Role? {
 
   none
 }
+
+pub fn writes_log(places: [Place], stay: Stay) -> Bool {
+  stay.occupant.is_writable and role_of(places, stay) == :log
+}

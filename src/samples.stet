@@ -20,8 +20,8 @@ pub data Occupant { kind: Kind, file: FileId, is_writable: Bool }
 // There's no path for a pipe, a socket or a file that has been removed.
 pub type Reading = holds(occupant: Occupant, path: Text?) | closed | exited | unreadable
 
-// `descriptors` is none if they couldn't be listed.
-pub data ProcessSample { name: Text, descriptors: Map<Size, Reading>? }
+// `parent` is a pid. `descriptors` is none if they couldn't be listed.
+pub data ProcessSample { name: Text, parent: Size, descriptors: Map<Size, Reading>? }
 
 pub data Sample { stamp: Stamp, processes: Map<ProcessId, ProcessSample> }
 

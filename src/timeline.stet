@@ -23,7 +23,7 @@ pub fn print(recorded: History, policy: Policy) {
   for slot in recorded.sorted_slots() {
     stays = recorded.stays_in(slot)
     Console.print(wording.slot(stays[stays.size - 1]))
-    for at, judgment in policy.judge(slot.descriptor, stays) {
+    for at, judgment in policy.judge(slot, stays) {
       Console.print(line(stays[at], judgment.verdict))
     }
   }

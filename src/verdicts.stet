@@ -1,9 +1,21 @@
 // Decides what each change of occupant means.
-import ./roles { Place, role_of }
+import ./history { History }
+import ./inheritance
+import ./roles { Place, role_of, writes_log }
+import ./samples { ProcessId, Slot }
 import ./stays { Stay }
 
-// `message_slots` are the descriptors that every process uses for messages from its start.
-pub data Policy { places: List<Place>, message_slots: List<Size> }
+// `message_slots` are the descriptors that every process uses for messages from its start, and
+// `inherited` has the others that each forked child starts with.
+pub data Policy {
+  places: List<Place>,
+  message_slots: List<Size>,
+  inherited: Map<ProcessId, List<Size>>,
+}
+
+pub fn Policy.new(recorded: History, places: [Place], message_slots: [Size]) -> Policy {
+  Policy { places, message_slots, inherited: inheritance.inherited_slots(recorded, places) }
+}
 
 // A `suspect` is as harmful as a `dangerous` change, but no sample has the occupant before it.
 pub table Verdict | label: Str   | is_alarm: Bool {
@@ -19,12 +31,13 @@ pub data Judgment { verdict: Verdict, is_message_slot: Bool }
 
 fn Policy.is_data(self, stay: Stay) -> Bool { role_of(@places, stay) == :data }
 
-fn Policy.writes_log(self, stay: Stay) -> Bool {
-  stay.occupant.is_writable and role_of(@places, stay) == :log
+fn Policy.starts_with_messages(self, slot: Slot) -> Bool {
+  @message_slots.has(slot.descriptor)
+    or (@inherited.get(slot.process) is some(slots) and slots.has(slot.descriptor))
 }
 
-pub fn Policy.ever_carries_messages(self, descriptor: Size, stays: [Stay]) -> Bool {
-  @message_slots.has(descriptor) or stays.any(stay => @writes_log(stay))
+pub fn Policy.ever_carries_messages(self, slot: Slot, stays: [Stay]) -> Bool {
+  @starts_with_messages(slot) or stays.any(stay => writes_log(@places, stay))
 }
 
 // A file that messages go to is a log, even if nobody has declared it one.
@@ -59,40 +72,40 @@ fn Policy.verdict(self, stays: [Stay], at: Size, is_message_slot: Bool) -> Verdi
 }
 
 // Judges each of one slot's stays, which are in the order that they happened.
-pub fn Policy.judge(self, descriptor: Size, stays: [Stay]) -> List<Judgment> {
+pub fn Policy.judge(self, slot: Slot, stays: [Stay]) -> List<Judgment> {
   claim result.size == stays.size
   claim every at in 0..stays.size {
-    result[at].verdict == @verdict(stays, at, @carries_messages(descriptor, stays[..at]))
+    result[at].verdict == @verdict(stays, at, @carries_messages(slot, stays[..at]))
   }
 
-  var judgments = List<Judgment>(), is_message_slot = @message_slots.has(descriptor)
+  var judgments = List<Judgment>(), is_message_slot = @starts_with_messages(slot)
   for at, stay in stays {
-    invariant is_message_slot == @carries_messages(descriptor, stays[..at])
+    invariant is_message_slot == @carries_messages(slot, stays[..at])
 
     judgments.push(Judgment { verdict: @verdict(stays, at, is_message_slot), is_message_slot })
-    if @writes_log(stay) { is_message_slot = true }
+    if writes_log(@places, stay) { is_message_slot = true }
   }
 
   judgments
 }
 
-spec fn Policy.carries_messages(self, descriptor: Size, earlier: [Stay]) -> Bool {
-  @message_slots.has(descriptor)
+spec fn Policy.carries_messages(self, slot: Slot, earlier: [Stay]) -> Bool {
+  @message_slots.has(slot.descriptor)
+    or (@inherited.get(slot.process) is some(slots) and slots.has(slot.descriptor))
     or earlier.any(stay => stay.occupant.is_writable and role_of(@places, stay) == :log)
 }
 
 // Every data file in a message slot raises an alarm, and nothing else does.
-pub proof fn alarms_are_exact(policy: Policy, descriptor: Size, stays: [Stay], at: Size) {
+pub proof fn alarms_are_exact(policy: Policy, slot: Slot, stays: [Stay], at: Size) {
   require at < stays.size
-  claim policy.judge(descriptor, stays)[at].verdict.is_alarm
-    == (role_of(policy.places, stays[at]) == :data
-      and policy.carries_messages(descriptor, stays[..at]))
+  claim policy.judge(slot, stays)[at].verdict.is_alarm
+    == (role_of(policy.places, stays[at]) == :data and policy.carries_messages(slot, stays[..at]))
 }
 
 // A log that's replaced by a fresh log at a path that it once had is rotation, in any slot.
 pub proof fn a_replaced_log_is_rotation(
   policy: Policy,
-  descriptor: Size,
+  slot: Slot,
   stays: [Stay],
   at: Size,
   path: Text,
@@ -101,5 +114,5 @@ pub proof fn a_replaced_log_is_rotation(
   require role_of(policy.places, stays[at - 1]) == :log and stays[at - 1].paths.has(path)
   require role_of(policy.places, stays[at]) == :log and stays[at].paths.has(path)
   require stays[at - 1].occupant.file != stays[at].occupant.file
-  claim policy.judge(descriptor, stays)[at].verdict == :rotation
+  claim policy.judge(slot, stays)[at].verdict == :rotation
 }

@@ -1,4 +1,4 @@
-import ./examples { places, stay }
+import ./examples { board, places, stay }
 
 // Judges a slot that held a different file at each of these paths in turn.
 fn verdicts_at(descriptor: Size, paths: [Str]) -> List<Verdict> {
@@ -6,8 +6,8 @@ fn verdicts_at(descriptor: Size, paths: [Str]) -> List<Verdict> {
 }
 
 fn verdicts_of(descriptor: Size, stays: [Stay]) -> List<Verdict> {
-  policy = Policy { places: places(), message_slots: [1, 2] }
-  policy.judge(descriptor, stays).map(judgment => judgment.verdict)
+  policy = Policy.new(History {}, places(), [1, 2])
+  policy.judge(Slot { process: board, descriptor }, stays).map(judgment => judgment.verdict)
 }
 
 test "data in descriptor 2 is dangerous, whatever was there before" {

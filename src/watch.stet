@@ -1,7 +1,7 @@
 // Samples the board at an interval, and writes what changes to a history file.
 import io
 import ./board { Board }
-import ./history { BlindSpot, Entry }
+import ./history { BlindSpot, Entry, Fork }
 import ./samples { ProcessId, ProcessSample, Sample, Stamp }
 import ./stays { Tracker }
 
@@ -10,7 +10,26 @@ pub type SampleCount = Int where it >= 1
 
 pub data Schedule { interval: Interval, max_samples: SampleCount? = none }
 
-type Recorder { tracker: Tracker, blind_spots: Set<(ProcessId, Size?)> = Set() }
+type Recorder {
+  tracker: Tracker,
+  last_sampled: Set<ProcessId> = Set(),
+  blind_spots: Set<(ProcessId, Size?)> = Set(),
+}
+
+// A child that's first seen under another name is taken to be another program.
+fn Recorder.new_forks(self, sample: Sample) -> List<Fork> {
+  ids = Map.of(sample.processes.keys(), id => (id.pid, id))
+  var forks = List<Fork>()
+  for child, process in sample.processes {
+    if @last_sampled.has(child) { continue }
+    parent = ids.get(process.parent) else continue
+    if sample.processes.get(parent)?.name == process.name {
+      forks.push(Fork { child, parent, noticed: sample.stamp })
+    }
+  }
+
+  forks
+}
 
 fn unreadable_descriptors(process: ProcessSample) -> List<Size?> {
   descriptors = process.descriptors else return [none]
@@ -25,6 +44,10 @@ fn unreadable_descriptors(process: ProcessSample) -> List<Size?> {
 fn Recorder.entries_for(edit self, sample: Sample) -> List<Entry> {
   var entries = List<Entry>()
   if sample.stamp.number == 1 { entries.push(:started(sample.stamp)) }
+
+  // Forks come first, so that a history that's cut short never has a child's stay without its fork.
+  for fork in @new_forks(sample) { entries.push(:fork(fork)) }
+  @last_sampled = Set.of(sample.processes.keys())
   for stay in @tracker.add(sample) { entries.push(:stay(stay)) }
 
   for id, process in sample.processes {
