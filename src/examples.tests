@@ -51,6 +51,20 @@ pub fn replaced(earlier: Stay) -> Stay {
   Stay { ..earlier, ending: Ending { cause: :replaced, noticed: stamp(earlier.last.number + 1) } }
 }
 
+pub fn closed(earlier: Stay) -> Stay {
+  Stay { ..earlier, ending: Ending { cause: :closed, noticed: stamp(earlier.last.number + 1) } }
+}
+
+pub fn born_at(born: Int?, take held: Stay) -> Stay {
+  held.occupant.file.born = born
+  held
+}
+
+pub fn read_only(take held: Stay) -> Stay {
+  held.occupant.is_writable = false
+  held
+}
+
 pub fn places() -> List<Place> {
   [
     Place { path: "/bbs", role: :data },

@@ -1,9 +1,9 @@
 // These run the real main on a simulated machine, with a history that's already recorded.
 import server/scenarios { CommandResult, run_command, write_file }
-import ./examples { board, replaced, stamp, stay }
+import ./examples { board, born_at, closed, read_only, replaced, stamp, stay }
 import ./history { BlindSpot, Entry, Fork }
 import ./samples { ProcessId }
-import ./stays { Ending, Stay }
+import ./stays { Stay }
 
 fn with_entries(entries: [Entry], scene: fn()) {
   scenarios.run(main, autostart: false, files: [("/bbs/1.msg", "Hi!\nmodem: no carrier\n")], () => {
@@ -20,7 +20,7 @@ fn finished(stays: [Stay]) -> List<Entry> {
 fn mishap() -> List<Entry> {
   finished([
     replaced(stay(901, ["/log", "/log.1"], 1, 2)),
-    Stay { ..stay(902, ["/log"], 3, 4), ending: Ending { cause: :closed, noticed: stamp(5) } },
+    closed(stay(902, ["/log"], 3, 4)),
     stay(903, ["/bbs/1.msg"], 7, 9),
   ])
 }
@@ -192,4 +192,45 @@ test "an inherited slot that wasn't fully seen isn't called clean" with scenario
   with_entries(forks + unseen + finished([log]), () => {
     expect run_command("report seen --data /bbs --log /log").exit_code == exit_code
   })
+}
+
+fn expect_report(stays: [Stay], exit_code: u8, stdout: Str) {
+  with_entries(finished(stays), () => {
+    expect run_command("report seen --data /bbs/messages --log /bbs/error.log")
+      == CommandResult { exit_code, stdout }
+  })
+}
+
+// A draft is written on descriptor 2 and closed. A message with its inode is then read on 3.
+fn draft_and_message(draft_born: Int?, message_born: Int?) -> List<Stay> {
+  [
+    born_at(11000, replaced(stay(11, ["/bbs/error.log"], 1, 2))),
+    born_at(draft_born, closed(stay(12, ["/bbs/draft"], 3, 4))),
+    born_at(message_born, read_only(stay(12, ["/bbs/messages/3.msg"], 7, 9, 3))),
+  ]
+}
+
+test "a draft that becomes a message after it's closed is data" with scenarios {
+  expected = """
+    DANGEROUS: a data file took descriptor 2 of "bbs" (pid 40)
+      old: file "/bbs/error.log", last in sample 2 at 1970-01-01T00:00:02.000Z
+      new: file "/bbs/draft", later "/bbs/messages/3.msg", first in sample 3 at 1970-01-01T00:00:03.000Z
+    1 dangerous change, 0 suspects, 0 rotations, 0 ordinary reuses
+
+    """
+  expect_report(draft_and_message(12000, 12000), 1, expected)
+}
+
+test "an inode alone doesn't make a draft and a message the same file" with scenarios {
+  stays = each(draft_and_message(12000, 99000), draft_and_message(none, none))
+  expect_report(stays, 0, "0 dangerous changes, 0 suspects, 0 rotations, 1 ordinary reuse\n")
+}
+
+test "a log that's moved among the data after it's closed is still a log" with scenarios {
+  stays = [
+    born_at(11000, closed(stay(11, ["/bbs/error.log"], 1, 2))),
+    born_at(11000, read_only(stay(11, ["/bbs/messages/old.log"], 7, 9, 3))),
+  ]
+
+  expect_report(stays, 0, "0 dangerous changes, 0 suspects, 0 rotations, 0 ordinary reuses\n")
 }
