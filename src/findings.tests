@@ -1,0 +1,93 @@
+// Saves and loads drawn samples, and compares what's found with a model that reads the samples.
+import sim
+import system { FakeDisk }
+import ./examples { places, stamp }
+import ./history { Entry }
+import ./samples { FileId, Occupant, ProcessId, ProcessSample, Sample }
+import ./stays { Tracker }
+
+with Fs, Disk, FileInfo, FileControl = FakeDisk.new()
+
+const sample_count = 5
+const data_path = "/bbs/1.msg"
+const log_paths: List<Text> = ["/bbs/error.log", "/var/log/calls"]
+
+data Sighting { number: Size, slot: Slot, file: FileId, is_writable: Bool, path: Text? }
+
+// Two processes share six files, and each inode belongs to two of those.
+fn draw_sightings(draw_path: fn(FileId) -> Text?) -> List<Sighting> {
+  var seen = List<Sighting>()
+  for number in 1..=sample_count {
+    for pid in 40..=41 {
+      for descriptor in 2..=4 {
+        if Sim.below(2) == 0 { continue }
+        slot = Slot { process: ProcessId { pid, started: 7 }, descriptor }
+        file = FileId { device: 1, inode: Sim.below(3), born: Sim.below(2) }
+        is_writable = Sim.below(4) < 3
+        seen.push(Sighting { number, slot, file, is_writable, path: draw_path(file) })
+      }
+    }
+  }
+
+  seen
+}
+
+fn sample_of(seen: [Sighting], number: Int) -> Sample {
+  var processes = Map<ProcessId, ProcessSample>()
+  for id, held in seen.filter(one => one.number == number).group_by(one => one.slot.process) {
+    descriptors = Map.of(held, one => {
+      occupant = Occupant { kind: :file, file: one.file, is_writable: one.is_writable }
+      (one.slot.descriptor, samples.Reading.holds(occupant, one.path))
+    })
+
+    processes[id] = ProcessSample { name: "bbs", parent: 1, descriptors }
+  }
+
+  Sample { stamp: stamp(number), processes }
+}
+
+fn history_of(seen: [Sighting]) -> History {
+  var tracker = Tracker.new(), written = List<Stay>()
+  for number in 1..=sample_count { written.append(tracker.add(sample_of(seen, number))) }
+  entries = [Entry.started(stamp(1))] + written.map(stay => Entry.stay(stay))
+  Fs.files["history"] = history.encode(entries).bytes
+  history.load("history")
+}
+
+fn previous(seen: [Sighting], one: Sighting) -> Sighting? {
+  seen.last_where(other => other.slot == one.slot and other.number < one.number)
+}
+
+fn begins_stay(seen: [Sighting], one: Sighting) -> Bool {
+  before = previous(seen, one) else return true
+  before != Sighting { ..one, number: one.number - 1, path: before.path }
+}
+
+fn paths_of(seen: [Sighting], file: FileId) -> List<Text> {
+  Set.of(seen.filter(one => one.file == file).filter_map(one => one.path)).keys()
+}
+
+fn deciding_path(seen: [Sighting], file: FileId) -> Text? {
+  paths_of(seen, file).first_where(path => path == data_path or log_paths.has(path))
+}
+
+fn is_log(seen: [Sighting], file: FileId) -> Bool {
+  deciding_path(seen, file) is some(path) and log_paths.has(path)
+}
+
+fn is_exposed(seen: [Sighting], one: Sighting) -> Bool {
+  earlier = seen.filter(other => other.slot == one.slot and other.number < one.number)
+  has_held_log = earlier.any(other => other.is_writable and is_log(seen, other.file))
+  deciding_path(seen, one.file) == data_path and (one.slot.descriptor == 2 or has_held_log)
+}
+
+test "data in a message slot is found, whichever of its paths was seen first" (_run: Int) {
+  paths = ["/tmp/draft", "/tmp/spool", data_path] + log_paths
+  seen = draw_sightings(_ => paths.get(Sim.below(paths.size + 1)))
+  recorded = history_of(seen)
+  reviewed = review(recorded, Policy.new(recorded, places(), [1, 2]))
+
+  found = reviewed.findings.map(finding => (finding.later.slot, finding.later.first.number))
+  exposed = seen.filter(one => begins_stay(seen, one) and is_exposed(seen, one))
+  expect found == exposed.map(one => (one.slot, one.number))
+}
