@@ -4,7 +4,7 @@
 None.
 
 ## Rules that must always hold
-1. If a sample saw one of my data files in a message slot, the process's own or an inherited one, I'm told.
+1. If a sample saw one of my data files in a message slot, the process's own or an inherited one, I'm told, whichever of the file's paths was seen first.
 2. Log rotation and ordinary reuse never raise an alarm. A log replaced by a fresh file at the same path is rotation.
 3. Every finding gives the last sample with the old occupant and the first with the new.
 4. Known text is reported wherever it is in an affected file, at its exact byte offset, and nowhere else.
@@ -19,7 +19,8 @@ None.
 - Where `--data` and `--log` both cover a path, the narrower decides, and data wins a tie.
 - A place is followed through links, but links inside it aren't. A folder that's linked in from elsewhere needs its own `--data`.
 - A place that's neither on the disk nor in the history is refused, as a likely typo.
-- A file keeps the first role that any of its paths gave it, through renames and in other processes.
+- A file's role comes from all the paths that the history has for it, earlier or later, in any slot or process, and the first that gives a role decides. `report` and `history` list them all, in the order seen.
+- A different file that only got the same inode shares no paths. A file with no time of birth is judged by each stay's own paths.
 - A regular file in a message slot that isn't data counts as a log for rotation, declared or not.
 - Only regular files have roles. One in a message slot whose path was never seen is listed as "Not seen".
 - A process is followed until it exits, through exec and the loss of its parent. One that's orphaned before any sample sees it is found only by `--name`, which compares the 15 bytes that Linux keeps.

@@ -45,10 +45,12 @@ A forked child starts with all the message slots that its parent has as of the c
 ## What a sample can miss
 A file that's opened and closed between two samples isn't seen, so use a shorter `--every` for a board that opens files briefly. A sample took about 2 ms here, plus 50 µs for each descriptor. Run it in the board's own container, if it has one, or the files' paths won't resolve.
 
+A draft that's moved among the data counts as data from the start, if any sample sees it there. **A draft that's never sampled under a data path is missed,** unless its own place is named with `--data`.
+
 ## What's proved
 - Given a slot's history, each file's role and the slots that the process inherited, every data file in a message slot raises an alarm, and nothing else does. A declared log that's replaced by a fresh one at its path is rotation.
 - Each of a slot's alarms becomes a finding that's paired with the occupant just before it.
 - When an occupant is compared with a sample's reading of its slot, its last sample moves only if the reading has that occupant. Its first sample never moves, and a reading that failed doesn't count as a close.
 - No command changes a file, except that `watch` adds to one that it has just created.
 
-The rest is only tested: reading /proc, working out roles from paths and inherited slots from forks, assembling, saving and loading the history, noticing what wasn't seen, the search and its offsets, and what's printed. Tracking, inheritance and searching are compared with plain models, and the scripts in test/ watch real processes.
+The rest is only tested: reading /proc, working out roles from paths and inherited slots from forks, assembling, saving and loading the history, noticing what wasn't seen, the search and its offsets, and what's printed. Tracking, inheritance, roles and searching are compared with plain models, and the scripts in test/ watch real processes.

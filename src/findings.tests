@@ -63,6 +63,14 @@ fn begins_stay(seen: [Sighting], one: Sighting) -> Bool {
   before != Sighting { ..one, number: one.number - 1, path: before.path }
 }
 
+// If one sample has a file under two new paths, either may count as the earlier.
+fn with_ties_as_in(recorded: History, seen: [Sighting]) -> List<Sighting> {
+  seen.sorted_by(one => {
+    position = recorded.paths.get(one.file)?.find_where(path => path == one.path)
+    (one.number, position else 0)
+  })
+}
+
 fn paths_of(seen: [Sighting], file: FileId) -> List<Text> {
   Set.of(seen.filter(one => one.file == file).filter_map(one => one.path)).keys()
 }
@@ -83,11 +91,12 @@ fn is_exposed(seen: [Sighting], one: Sighting) -> Bool {
 
 test "data in a message slot is found, whichever of its paths was seen first" (_run: Int) {
   paths = ["/tmp/draft", "/tmp/spool", data_path] + log_paths
-  seen = draw_sightings(_ => paths.get(Sim.below(paths.size + 1)))
-  recorded = history_of(seen)
+  drawn = draw_sightings(_ => paths.get(Sim.below(paths.size + 1)))
+  recorded = history_of(drawn)
+  seen = with_ties_as_in(recorded, drawn)
   reviewed = review(recorded, Policy.new(recorded, places(), [1, 2]))
 
   found = reviewed.findings.map(finding => (finding.later.slot, finding.later.first.number))
-  exposed = seen.filter(one => begins_stay(seen, one) and is_exposed(seen, one))
+  exposed = drawn.filter(one => begins_stay(seen, one) and is_exposed(seen, one))
   expect found == exposed.map(one => (one.slot, one.number))
 }

@@ -55,13 +55,30 @@ fn add_stay(edit known: List<Stay>, stay: Stay) -> Bool {
   true
 }
 
+// Without a time of birth, another stay's paths could be those of a file that only had this inode.
+fn shares_paths(stay: Stay) -> Bool {
+  stay.occupant.kind is :file and stay.occupant.file.born is not none
+}
+
 // A child that inherits a log after it was moved or removed is never seen with the log's own path.
-// Without a time of birth, the earlier paths could be those of another file that had this inode.
 fn History.with_earlier_paths(edit self, take stay: Stay) -> Stay {
   if stay.occupant.kind is not :file { return stay }
   edit known = @paths.get_or_insert(stay.occupant.file, [])
   for path in stay.paths { known.push_unique(path) }
-  if stay.occupant.file.born is none { stay } else { Stay { ..stay, paths: known } }
+  if shares_paths(stay) { Stay { ..stay, paths: known } } else { stay }
+}
+
+// A draft may only be seen among the data after it was closed.
+fn History.add_later_paths(edit self) {
+  for _, edit stays in @slots {
+    for edit stay in stays {
+      if not shares_paths(stay) { continue }
+      known = @paths.get(stay.occupant.file) else panic("each file is noted as its stay is read")
+      later = known[stay.paths.size..]
+      stay.paths.extend(later)
+      stay.later_path_count = later.size
+    }
+  }
 }
 
 fn History.add_line(edit self, line: [u8], line_number: Int) {
@@ -96,6 +113,7 @@ pub fn load(path: Path) -> History {
   }
 
   if line_number == 0 { fail Damaged { line_number: 1 } }
+  history.add_later_paths()
   history
 }
 

@@ -1,5 +1,5 @@
 import system { FakeDisk }
-import ./examples { board, replaced, stamp, stay }
+import ./examples { board, born_at, replaced, stamp, stay }
 
 with Fs, Disk, FileInfo, FileControl = FakeDisk.new()
 
@@ -47,4 +47,11 @@ test "a new occupant is refused if the old one's last sample is missing" {
   var damaged = entries()
   _ = damaged.remove(3)
   expect load_bytes(encode(damaged)) fails Damaged { line_number: 4 }
+}
+
+test "a file that had no path gets the one that it's later seen under" {
+  unnamed = born_at(100, stay(5, []))
+  named = born_at(100, stay(5, ["/1.msg"], 2, 2, 3))
+  history = load_bytes(encode([:started(stamp(1)), :stay(unnamed), :stay(named)]))
+  expect history.stays_in(unnamed.slot)[0].paths == ["/1.msg"]
 }

@@ -234,3 +234,17 @@ test "a log that's moved among the data after it's closed is still a log" with s
 
   expect_report(stays, 0, "0 dangerous changes, 0 suspects, 0 rotations, 0 ordinary reuses\n")
 }
+
+test "two logs that are later archived under one name aren't a rotation" with scenarios {
+  stays = [
+    born_at(1, replaced(stay(11, ["/logs/errors"], 1, 2))),
+    born_at(2, closed(stay(12, ["/logs/calls"], 3, 4))),
+    born_at(1, read_only(closed(stay(11, ["/tmp/archive"], 6, 6, 3)))),
+    born_at(2, read_only(stay(12, ["/tmp/archive"], 8, 9, 4))),
+  ]
+
+  with_entries(finished(stays), () => {
+    expect run_command("report seen --data /bbs --log /logs").stdout
+      == "0 dangerous changes, 0 suspects, 0 rotations, 1 ordinary reuse\n"
+  })
+}

@@ -1,4 +1,5 @@
 // Turns samples into stays. A stay is the time that one occupant spends in one slot.
+import json { Json }
 import ./samples { Occupant, Reading, Sample, Slot, Stamp }
 
 pub type Cause = replaced | closed | exited
@@ -14,7 +15,12 @@ pub data Stay {
   first: Stamp,
   last: Stamp,
   ending: Ending? = none,
-}
+  later_path_count: Size = 0,  // in a loaded history, how many paths came after its last entry
+} where later_path_count <= paths.size
+
+pub Stay is Json { skip later_path_count }
+
+pub fn Stay.paths_by_its_end(self) -> [Text] { @paths[..@paths.size - @later_path_count] }
 
 // Brings a stay up to date with what a later sample read in its slot.
 fn Stay.observe(edit self, reading: Reading, stamp: Stamp) {

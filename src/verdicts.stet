@@ -47,10 +47,11 @@ fn Policy.is_log(self, stay: Stay, is_message_slot: Bool) -> Bool {
 }
 
 // Any of the old file's paths counts, since a sample may have seen it after it was moved aside.
+// But a path that either file got once it had left the slot doesn't.
 fn is_fresh_file_at_same_path(earlier: Stay, later: Stay) -> Bool {
   later.occupant.kind is :file
     and later.occupant.file != earlier.occupant.file
-    and later.paths.any(path => earlier.paths.has(path))
+    and later.paths_by_its_end().any(path => earlier.paths_by_its_end().has(path))
 }
 
 fn Policy.verdict(self, stays: [Stay], at: Size, is_message_slot: Bool) -> Verdict {
@@ -111,8 +112,9 @@ pub proof fn a_replaced_log_is_rotation(
   path: Text,
 ) {
   require 0 < at < stays.size
-  require role_of(policy.places, stays[at - 1]) == :log and stays[at - 1].paths.has(path)
-  require role_of(policy.places, stays[at]) == :log and stays[at].paths.has(path)
+  require role_of(policy.places, stays[at - 1]) == :log
+    and stays[at - 1].paths_by_its_end().has(path)
+  require role_of(policy.places, stays[at]) == :log and stays[at].paths_by_its_end().has(path)
   require stays[at - 1].occupant.file != stays[at].occupant.file
   claim policy.judge(slot, stays)[at].verdict == :rotation
 }
