@@ -100,3 +100,40 @@ test "data in a message slot is found, whichever of its paths was seen first" (_
   exposed = drawn.filter(one => begins_stay(seen, one) and is_exposed(seen, one))
   expect found == exposed.map(one => (one.slot, one.number))
 }
+
+fn is_rotation(seen: [Sighting], one: Sighting) -> Bool {
+  if not is_log(seen, one.file) { return false }
+  home = deciding_path(seen, one.file)
+  if previous(seen, one) is some(before) and before.file != one.file {
+    if deciding_path(seen, before.file) == home { return true }
+  }
+
+  written = seen.filter(other => {
+    other.slot.process == one.slot.process and other.number < one.number and other.is_writable
+  })
+
+  one.is_writable
+    and written.all(other => other.file != one.file)
+    and written.any(other => deciding_path(seen, other.file) == home)
+}
+
+test "a replaced log is a rotation in whichever slot it lands, and nothing else is" (_run: Int) {
+  // Each file is first seen at a path that others share, and may then be moved aside.
+  var homes = Map<FileId, Text>()
+  seen = draw_sightings(file => {
+    if homes.has(file) and Sim.below(3) == 2 { return "/bbs/old.{file.inode}.{file.born else 0}" }
+    homes.get_or_insert(file, sim.one_of(log_paths + [data_path]))
+  })
+
+  recorded = history_of(seen)
+  policy = Policy.new(recorded, places(), [1, 2])
+  var found = Set<(Slot, Size)>()
+  for slot, stays in recorded.slots {
+    for at, judgment in policy.judge(slot, stays) {
+      if judgment.verdict is :rotation { found.add((slot, stays[at].first.number)) }
+    }
+  }
+
+  rotations = seen.filter(one => begins_stay(seen, one) and is_rotation(seen, one))
+  expect found == Set.of(rotations.map(one => (one.slot, one.number)))
+}
