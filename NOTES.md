@@ -5,7 +5,7 @@ None.
 
 ## Rules that must always hold
 1. If a sample saw one of my data files in a message slot, the process's own or an inherited one, I'm told, whichever of the file's paths was seen first.
-2. Log rotation and ordinary reuse never raise an alarm. A log replaced by a fresh file at the same path is rotation.
+2. Log rotation and ordinary reuse never raise an alarm. A log replaced in its slot by a fresh file at the same path is rotation, and so is a declared log that a process replaces that way, in whichever slot the fresh one lands.
 3. Every finding gives the last sample with the old occupant and the first with the new.
 4. Known text is reported wherever it is in an affected file, at its exact byte offset, and nowhere else.
 5. The board's files are never altered.
@@ -21,7 +21,8 @@ None.
 - A place that's neither on the disk nor in the history is refused, as a likely typo.
 - A file's role comes from all the paths that the history has for it, earlier or later, in any slot or process, and the first that gives a role decides. `report` and `history` list them all, in the order seen.
 - A different file that only got the same inode shares no paths. A file with no time of birth is judged by each stay's own paths.
-- A regular file in a message slot that isn't data counts as a log for rotation, declared or not.
+- A regular file in a message slot that isn't data counts as a log for rotation within that slot, declared or not. Only the paths that each file had by the time it left the slot are compared.
+- In any slot, a stay is also a rotation if it's a declared log open for writing, no earlier sample has that process writing that file, and an earlier sample has it writing a different declared log at the same path. That's any path of the fresh log's that the old one had by the time it left its slot. A fresh log that's first seen in two slots at once is two rotations.
 - Only regular files have roles. One in a message slot whose path was never seen is listed as "Not seen".
 - A process is followed until it exits, through exec and the loss of its parent. One that's orphaned before any sample sees it is found only by `--name`, which compares the 15 bytes that Linux keeps.
 - A watch with no `--name` ends when its last process has exited. SIGINT, SIGTERM and SIGHUP end any watch after a whole sample, with exit code 0.

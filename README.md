@@ -40,6 +40,8 @@ A *suspect* is the first occupant that was seen in its slot. Here `sleep` inheri
 
 A forked child starts with all the message slots that its parent has as of the child's first sample, and passes them on in the same way. What either opens later doesn't affect the other. **A child inherits nothing if it's first seen under another name than its parent's, or if its parent isn't in that sample.** To cover such children, name the log's descriptor with `--slot`.
 
+A `--log` that a process replaces by a fresh file at the same path is a rotation, in whichever slot the fresh one lands. The old slot remains a message slot, since forgotten code may still use it. **So a healthy board that rotates into another slot gets findings** when a data file takes the old number. The search shows whether any known text got in.
+
 `report` and `search` exit with 1 if they found something, and otherwise 0. But `report` exits with 3 if it found nothing and couldn't see everything, as its "Not seen" lines explain. Any command exits with 2 if it couldn't do its job.
 
 ## What a sample can miss
@@ -48,9 +50,9 @@ A file that's opened and closed between two samples isn't seen, so use a shorter
 A draft that's moved among the data counts as data from the start, if any sample sees it there. **A draft that's never sampled under a data path is missed,** unless its own place is named with `--data`.
 
 ## What's proved
-- Given a slot's history, each file's role and the slots that the process inherited, every data file in a message slot raises an alarm, and nothing else does. A declared log that's replaced by a fresh one at its path is rotation.
+- Given a slot's history, each file's role and the slots that the process inherited, every data file in a message slot raises an alarm, and nothing else does. A declared log that's replaced in its own slot by a fresh one at its path is rotation.
 - Each of a slot's alarms becomes a finding that's paired with the occupant just before it.
 - When an occupant is compared with a sample's reading of its slot, its last sample moves only if the reading has that occupant. Its first sample never moves, and a reading that failed doesn't count as a close.
 - No command changes a file, except that `watch` adds to one that it has just created.
 
-The rest is only tested: reading /proc, working out roles from paths and inherited slots from forks, assembling, saving and loading the history, noticing what wasn't seen, the search and its offsets, and what's printed. Tracking, inheritance, roles and searching are compared with plain models, and the scripts in test/ watch real processes.
+The rest is only tested: reading /proc, working out roles from paths and inherited slots from forks, recognizing a rotation into another slot, assembling, saving and loading the history, noticing what wasn't seen, the search and its offsets, and what's printed. Tracking, inheritance, roles, rotation and searching are compared with plain models, and the scripts in test/ watch real processes.

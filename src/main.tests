@@ -284,3 +284,27 @@ test "the slot that a rotated log left is still a message slot" with scenarios {
   message = born_at(13000, stay(13, ["/bbs/messages/1.msg"], 5, 9, 3))
   expect_report(rotated_into_four() + [message], 1, expected)
 }
+
+test "a fresh log that's prepared under another name is one rotation" with scenarios {
+  stays = [
+    born_at(1, closed(stay(11, ["/bbs/error.log"], 1, 4, 3))),
+    born_at(2, closed(stay(12, ["/tmp/fresh"], 3, 3, 4))),
+    born_at(2, stay(12, ["/bbs/error.log"], 5, 9, 5)),
+  ]
+
+  with_entries(finished(stays), () => {
+    expect run_command("report seen --data /bbs --log /bbs/error.log").stdout
+      == "0 dangerous changes, 0 suspects, 1 rotation, 0 ordinary reuses\n"
+  })
+}
+
+test "a file with no time of birth isn't fresh if its inode was written before" with scenarios {
+  (earlier_inode, rotations) = each((12, "0 rotations"), (13, "1 rotation"))
+  stays = [
+    closed(stay(11, ["/bbs/error.log"], 1, 4, 3)),
+    closed(stay(earlier_inode, ["/bbs/messages/1.msg"], 3, 3, 4)),
+    stay(12, ["/bbs/error.log"], 5, 9, 5),
+  ]
+
+  expect_report(stays, 0, "0 dangerous changes, 0 suspects, {rotations}, 0 ordinary reuses\n")
+}

@@ -2,6 +2,7 @@
 import ./history { History }
 import ./inheritance
 import ./roles { Place, role_of, writes_log }
+import ./rotations { Writes }
 import ./samples { ProcessId, Slot }
 import ./stays { Stay }
 
@@ -11,10 +12,16 @@ pub data Policy {
   places: List<Place>,
   message_slots: List<Size>,
   inherited: Map<ProcessId, List<Size>>,
+  writes: Writes,
 }
 
 pub fn Policy.new(recorded: History, places: [Place], message_slots: [Size]) -> Policy {
-  Policy { places, message_slots, inherited: inheritance.inherited_slots(recorded, places) }
+  Policy {
+    places,
+    message_slots,
+    inherited: inheritance.inherited_slots(recorded, places),
+    writes: Writes.new(recorded, places),
+  }
 }
 
 // A `suspect` is as harmful as a `dangerous` change, but no sample has the occupant before it.
@@ -56,6 +63,8 @@ fn is_fresh_file_at_same_path(earlier: Stay, later: Stay) -> Bool {
 
 fn Policy.verdict(self, stays: [Stay], at: Size, is_message_slot: Bool) -> Verdict {
   require at < stays.size
+
+  if @writes.is_rotation(@places, stays[at]) { return :rotation }
 
   is_exposed = is_message_slot and @is_data(stays[at])
   if at == 0 {
