@@ -112,7 +112,7 @@ pub proof fn alarms_are_exact(policy: Policy, slot: Slot, stays: [Stay], at: Siz
     == (role_of(policy.places, stays[at]) == :data and policy.carries_messages(slot, stays[..at]))
 }
 
-// A log that's replaced by a fresh log at a path that it once had is rotation, in any slot.
+// A log that's replaced in its own slot by a fresh log, at a path that it once had, is rotation.
 pub proof fn a_replaced_log_is_rotation(
   policy: Policy,
   slot: Slot,
