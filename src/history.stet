@@ -20,15 +20,51 @@ pub Entry is Json {
 
 pub fn encode(entries: [Entry]) -> Text { entries.map(entry => "{json.encode(entry)}\n").join("") }
 
-// Each slot's stays are in the order that they happened. `paths` has every path that a file was
-// seen under, in any slot. `forks` are by child. `stopped` is the last sample, and is none if the
-// watch is still running or was killed.
-pub data History {
+// `paths` has every path that a file was seen under, in any slot. `forks` are by child. `stopped`
+// is the last sample, and is none if the watch is still running or was killed.
+pub type History {
+  pub readonly slots: Map<Slot, List<Stay>>,
+  pub readonly paths: Map<FileId, List<Text>>,
+  pub readonly forks: Map<ProcessId, Fork>,
+  pub readonly blind_spots: List<BlindSpot>,
+  pub readonly stopped: Stamp?,
+}
+  claim every slot, stays in @slots { are_in_order(slot, stays) }
+
+  // Each stay of a file with a time of birth has all of that file's paths, in the one order.
+  claim every _, stays in @slots {
+    every stay in stays { has_all_paths(@paths, stay) }
+  }
+
+// They're all in this slot, and each was seen to end before the next one's first sample.
+pub spec fn are_in_order(slot: Slot, stays: [Stay]) -> Bool {
+  (every stay in stays { stay.slot == slot and stay.first.number <= stay.last.number })
+    and every at in 1..stays.size {
+      stays[at - 1].ending is not none and stays[at - 1].last.number < stays[at].first.number
+    }
+}
+
+spec fn has_all_paths(paths: Map<FileId, List<Text>>, stay: Stay) -> Bool {
+  if shares_paths(stay) { paths.get(stay.occupant.file) == stay.paths }
+}
+
+// A history that's being read. So far, a stay has only the paths that came before its last entry.
+type Loader {
   slots: Map<Slot, List<Stay>> = Map(),
   paths: Map<FileId, List<Text>> = Map(),
   forks: Map<ProcessId, Fork> = Map(),
   blind_spots: List<BlindSpot> = [],
   stopped: Stamp? = none,
+}
+  claim every slot, stays in @slots { are_in_order(slot, stays) }
+  claim every _, stays in @slots {
+    every stay in stays { has_first_paths(@paths, stay) }
+  }
+
+spec fn has_first_paths(paths: Map<FileId, List<Text>>, stay: Stay) -> Bool {
+  if shares_paths(stay) {
+    paths.get(stay.occupant.file) is some(known) and stay.paths.is_prefix_of(known)
+  }
 }
 
 pub data Damaged { line_number: Int }
@@ -41,6 +77,18 @@ pub Damaged is Shown {
 
 // Returns false if the stay can't follow what's already known of its slot.
 fn add_stay(edit known: List<Stay>, stay: Stay) -> Bool {
+  // It's refused only if it's out of order, and replaces only an earlier entry of the same stay.
+  spec kept = if (old known).last() is some(latest)
+      and latest.ending is none
+      and (latest.first, latest.occupant) == (stay.first, stay.occupant) {
+    (old known)[..old known.size - 1]
+  } else {
+    old known
+  }
+
+  claim known == if result { kept + [stay] } else { old known }
+  claim if are_in_order(stay.slot, kept + [stay]) { result }
+
   if stay.last.number < stay.first.number { return false }
   if known.last() is some(latest) {
     if latest.ending is none {
@@ -60,8 +108,22 @@ fn shares_paths(stay: Stay) -> Bool {
   stay.occupant.kind is :file and stay.occupant.file.born is not none
 }
 
+spec fn differ_only_in_paths(one: Stay, other: Stay) -> Bool {
+  one == Stay { ..other, paths: one.paths, later_path_count: one.later_path_count }
+}
+
 // A child that inherits a log after it was moved or removed is never seen with the log's own path.
-fn History.with_earlier_paths(edit self, take stay: Stay) -> Stay {
+fn Loader.with_earlier_paths(edit self, take stay: Stay) -> Stay {
+  claim differ_only_in_paths(result, old stay) and has_first_paths(@paths, result)
+
+  // It keeps its own paths, and gets others only from the same file.
+  claim every path in old stay.paths { result.paths.has(path) }
+  claim if not shares_paths(old stay) { result == old stay }
+  claim every path in result.paths {
+    (old stay).paths.has(path)
+      or ((old @paths).get(result.occupant.file) is some(had) and had.has(path))
+  }
+
   if stay.occupant.kind is not :file { return stay }
   edit known = @paths.get_or_insert(stay.occupant.file, [])
   for path in stay.paths { known.push_unique(path) }
@@ -69,19 +131,36 @@ fn History.with_earlier_paths(edit self, take stay: Stay) -> Stay {
 }
 
 // A draft may only be seen among the data after it was closed.
-fn History.add_later_paths(edit self) {
-  for _, edit stays in @slots {
-    for edit stay in stays {
-      if not shares_paths(stay) { continue }
-      known = @paths.get(stay.occupant.file) else panic("each file is noted as its stay is read")
-      later = known[stay.paths.size..]
-      stay.paths.extend(later)
-      stay.later_path_count = later.size
-    }
+fn add_later_paths(edit stays: [Stay], paths: Map<FileId, List<Text>>) {
+  proved require every stay in stays { has_first_paths(paths, stay) }
+  claim every stay in stays { has_all_paths(paths, stay) }
+  claim every at, stay in stays { differ_only_in_paths(stay, (old stays)[at]) }
+
+  for edit stay in stays {
+    if not shares_paths(stay) { continue }
+    known = paths.get(stay.occupant.file) else panic("each file is noted as its stay is read")
+    later = known[stay.paths.size..]
+    stay.paths.extend(later)
+    stay.later_path_count = later.size
   }
 }
 
-fn History.add_line(edit self, line: [u8], line_number: Int) {
+fn Loader.finish(take self) -> History {
+  // Nothing that was read is dropped.
+  claim result.forks == old @forks and result.blind_spots == old @blind_spots
+  claim result.stopped == old @stopped
+  claim every slot, stays in old @slots {
+    result.slots.get(slot) is some(loaded)
+      and loaded.size == stays.size
+      and every at, stay in stays { differ_only_in_paths(loaded[at], stay) }
+  }
+
+  var slots = take @slots
+  for _, edit stays in slots { add_later_paths(edit stays, @paths) }
+  History { slots, paths: @paths, forks: @forks, blind_spots: @blind_spots, stopped: @stopped }
+}
+
+fn Loader.add_line(edit self, line: [u8], line_number: Int) {
   text = line.utf8() else fail Damaged { line_number }
   entry = json.try_decode<Entry>(text) else fail Damaged { line_number }
   if (entry is :started(_)) != (line_number == 1) or @stopped is not none {
@@ -103,18 +182,17 @@ fn History.add_line(edit self, line: [u8], line_number: Int) {
 
 // A last line with no newline is still being written, or was cut short, and is left out.
 pub fn load(path: Path) -> History {
-  var history = History {}, reader = io.reader(path), line_number = 0
+  var loader = Loader {}, reader = io.reader(path), line_number = 0
   loop {
     start = reader.position()
     line = reader.read_until('\n') else break
     if reader.position() - start == line.size { break }
     line_number += 1
-    history.add_line(line, line_number)
+    loader.add_line(line, line_number)
   }
 
   if line_number == 0 { fail Damaged { line_number: 1 } }
-  history.add_later_paths()
-  history
+  loader.finish()
 }
 
 // The oldest process comes first.

@@ -1,4 +1,5 @@
 // Which files are data and which are logs, going by the places that the operator named.
+import ./history { History }
 import ./stays { Stay }
 
 pub type Role = data | log
@@ -77,4 +78,12 @@ pub proof fn data_is_never_overlooked(places: [Place], stay: Stay, home: Place, 
   }
 
   claim role_of(places, stay) == :data
+}
+
+// A file with a time of birth has one role throughout a history, in every slot and process.
+pub proof fn a_file_has_one_role(recorded: History, places: [Place], one: Stay, other: Stay) {
+  require recorded.stays_in(one.slot).has(one) and recorded.stays_in(other.slot).has(other)
+  require one.occupant.kind is :file and other.occupant.kind is :file
+  require one.occupant.file == other.occupant.file and one.occupant.file.born is not none
+  claim role_of(places, one) == role_of(places, other)
 }

@@ -1,4 +1,7 @@
-import ./examples { board, places, stay }
+import system { FakeDisk }
+import ./examples { board, places, stamp, stay }
+
+with Fs, Disk, FileInfo, FileControl = FakeDisk.new()
 
 // Judges a slot that held a different file at each of these paths in turn.
 fn verdicts_at(descriptor: Size, paths: [Str]) -> List<Verdict> {
@@ -6,7 +9,8 @@ fn verdicts_at(descriptor: Size, paths: [Str]) -> List<Verdict> {
 }
 
 fn verdicts_of(descriptor: Size, stays: [Stay]) -> List<Verdict> {
-  policy = Policy.new(History {}, places(), [1, 2])
+  Fs.files["empty"] = history.encode([:started(stamp(1))]).bytes
+  policy = Policy.new(history.load("empty"), places(), [1, 2])
   policy.judge(Slot { process: board, descriptor }, stays).map(judgment => judgment.verdict)
 }
 
