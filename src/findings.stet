@@ -1,5 +1,6 @@
 // Goes through a history for its alarms, and for what it can't vouch for.
-import ./history { History }
+import ./history { BlindSpot, History }
+import ./roles { role_of }
 import ./samples { Slot }
 import ./stays { Stay }
 import ./verdicts { Judgment, Policy }
@@ -11,13 +12,76 @@ pub data Finding { earlier: Stay?, later: Stay }
 // Each gap says where a finding could have been missed.
 pub data Review { findings: List<Finding>, gaps: List<Text>, rotations: Int, reuses: Int }
 
+spec fn finding_at(stays: [Stay], at: Int) -> Finding {
+  require 0 <= at < stays.size
+
+  Finding { earlier: if at == 0 { none } else { stays[at - 1] }, later: stays[at] }
+}
+
+// A data file is in a slot that carries messages.
+spec fn is_exposed(policy: Policy, slot: Slot, stays: [Stay], at: Int) -> Bool {
+  require 0 <= at < stays.size
+
+  role_of(policy.places, stays[at]) == :data and policy.carries_messages(slot, stays[..at])
+}
+
+// Each file that came while the slot carried messages was seen under some path.
+spec fn are_named(policy: Policy, slot: Slot, stays: [Stay]) -> Bool {
+  every at, stay in stays {
+    if stay.occupant.kind is :file and policy.carries_messages(slot, stays[..at]) {
+      not stay.paths.is_empty()
+    }
+  }
+}
+
+spec fn may_hide_messages(recorded: History, policy: Policy, spot: BlindSpot) -> Bool {
+  descriptor = spot.descriptor else return true
+  slot = Slot { process: spot.process, descriptor }
+  policy.carries_messages(slot, recorded.stays_in(slot))
+}
+
+spec fn is_watch_whole(recorded: History, policy: Policy) -> Bool {
+  recorded.stopped is not none
+    and not recorded.slots.is_empty()
+    and every spot in recorded.blind_spots { not may_hide_messages(recorded, policy, spot) }
+}
+
+pub spec fn is_fully_seen(recorded: History, policy: Policy) -> Bool {
+  is_watch_whole(recorded, policy)
+    and every slot, stays in recorded.slots { are_named(policy, slot, stays) }
+}
+
+pub spec fn has_exposed_data(recorded: History, policy: Policy) -> Bool {
+  any slot, stays in recorded.slots {
+    any at in 0..stays.size { is_exposed(policy, slot, stays, at) }
+  }
+}
+
+spec fn has_all(findings: [Finding], policy: Policy, slot: Slot, stays: [Stay]) -> Bool {
+  every at in 0..stays.size {
+    if is_exposed(policy, slot, stays, at) { findings.has(finding_at(stays, at)) }
+  }
+}
+
+spec fn is_genuine(recorded: History, policy: Policy, finding: Finding) -> Bool {
+  slot = finding.later.slot
+  stays = recorded.stays_in(slot)
+  any at in 0..stays.size {
+    is_exposed(policy, slot, stays, at) and finding == finding_at(stays, at)
+  }
+}
+
 fn findings_in(stays: [Stay], judgments: [Judgment]) -> List<Finding> {
   require judgments.size == stays.size
 
   // Every alarm is a finding, paired with the stay just before it, and there are no others.
   claim every at in 0..stays.size {
-    if judgments[at].verdict.is_alarm {
-      result.has(Finding { earlier: if at == 0 { none } else { stays[at - 1] }, later: stays[at] })
+    if judgments[at].verdict.is_alarm { result.has(finding_at(stays, at)) }
+  }
+
+  claim every finding in result {
+    any at in 0..stays.size {
+      judgments[at].verdict.is_alarm and finding == finding_at(stays, at)
     }
   }
 
@@ -35,6 +99,11 @@ fn findings_in(stays: [Stay], judgments: [Judgment]) -> List<Finding> {
 
 // A file with no path has no role, so it may be data for all that we know.
 fn unnamed_files(stays: [Stay], judgments: [Judgment]) -> List<Text> {
+  require judgments.size == stays.size
+  claim result.is_empty() == every at, stay in stays {
+    if judgments[at].is_message_slot and stay.occupant.kind is :file { not stay.paths.is_empty() }
+  }
+
   var gaps = List<Text>()
   for at, stay in stays {
     if judgments[at].is_message_slot and stay.occupant.kind is :file and stay.paths.is_empty() {
@@ -46,6 +115,8 @@ fn unnamed_files(stays: [Stay], judgments: [Judgment]) -> List<Text> {
 }
 
 fn gaps_in_watch(recorded: History, policy: Policy) -> List<Text> {
+  claim result.is_empty() == is_watch_whole(recorded, policy)
+
   var gaps = List<Text>()
   if recorded.slots.is_empty() { gaps.push("no sample has any of the board's descriptors") }
   if recorded.stopped is none { gaps.push("the watch is still running, or was cut short") }
@@ -66,12 +137,50 @@ fn gaps_in_watch(recorded: History, policy: Policy) -> List<Text> {
 }
 
 pub fn review(recorded: History, policy: Policy) -> Review {
+  // Every data file in a message slot, anywhere in the history, is a finding, and nothing else is.
+  claim every slot, stays in recorded.slots { has_all(result.findings, policy, slot, stays) }
+  claim every finding in result.findings { is_genuine(recorded, policy, finding) }
+
+  // The old occupant was in the same slot, was seen to be gone, and was last seen before the new.
+  claim every finding in result.findings {
+    if finding.earlier is some(earlier) {
+      earlier.slot == finding.later.slot
+        and earlier.ending is not none
+        and earlier.last.number < finding.later.first.number
+    }
+  }
+
+  claim result.gaps.is_empty() == is_fully_seen(recorded, policy)
+
   var findings = List<Finding>(), gaps = gaps_in_watch(recorded, policy), rotations = 0, reuses = 0
-  for slot in recorded.sorted_slots() {
+  slots = recorded.sorted_slots()
+  for done, slot in slots {
+    invariant every past in slots[..done] {
+      has_all(findings, policy, past, recorded.stays_in(past))
+    }
+
+    invariant every finding in findings { is_genuine(recorded, policy, finding) }
+    invariant gaps.is_empty()
+      == (is_watch_whole(recorded, policy)
+        and every past in slots[..done] { are_named(policy, past, recorded.stays_in(past)) })
+
     stays = recorded.stays_in(slot)
     judgments = policy.judge(slot, stays)
-    findings.append(findings_in(stays, judgments))
-    gaps.append(unnamed_files(stays, judgments))
+    prove every at in 0..stays.size {
+      judgments[at].verdict.is_alarm == is_exposed(policy, slot, stays, at)
+    } by {
+      verdicts.alarms_are_exact(policy, slot, stays, at)
+    }
+
+    prove history.are_in_order(slot, stays)
+
+    found = findings_in(stays, judgments)
+    prove has_all(found, policy, slot, stays)
+    prove every finding in found { is_genuine(recorded, policy, finding) }
+    findings.append(found)
+    unnamed = unnamed_files(stays, judgments)
+    prove unnamed.is_empty() == are_named(policy, slot, stays)
+    gaps.append(unnamed)
     rotations += judgments.count(judgment => judgment.verdict is :rotation)
     reuses += judgments.count(judgment => judgment.verdict is :reuse)
   }

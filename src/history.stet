@@ -197,6 +197,8 @@ pub fn load(path: Path) -> History {
 
 // The oldest process comes first.
 pub fn History.sorted_slots(self) -> List<Slot> {
+  claim is_permutation(result, @slots.keys())
+
   @slots.keys().sorted_by(slot => (slot.process.started, slot.process.pid, slot.descriptor))
 }
 

@@ -36,6 +36,18 @@ fn run_history(path: Path, layout: Layout) -> u8 {
 }
 
 fn run_report(path: Path, texts: cli.File?, layout: Layout) -> u8 {
+  // The exit code is the one that's due for the history at this path.
+  claim if succeeds and not layout.data_places.is_empty() {
+    any history.load(from) returned recorded {
+      from == path
+        and any Layout.policy(given, basis) returned policy {
+          identical(given, layout)
+            and identical(basis, recorded)
+            and result == report.due_exit_code(recorded, policy)
+        }
+    }
+  }
+
   if layout.data_places.is_empty() {
     return cli.report(cli.invalid("fdtwo", "say where the data files are, with --data"))
   }
@@ -70,6 +82,9 @@ fn run(command: Command) -> u8 {
 }
 
 fn main() -> u8 {
+  // A report's exit code is the program's.
+  claim every run_report returned code { result == code }
+
   system.private_file_modes()  // A history has what /proc shows only to the board's user.
   command = cli.read<Command>("fdtwo") catch e { return cli.report(e) }
   run(command) catch e { io.report(2, "fdtwo: {e}") }

@@ -45,6 +45,12 @@ pub Layout is cli.Cli {
 }
 
 pub fn Layout.policy(self, recorded: History) -> Policy {
+  claim if succeeds {
+    every descriptor: Size {
+      result.message_slots.has(descriptor) == (descriptor is 1 | 2 or @slots.has(descriptor))
+    }
+  }
+
   places = @data_places.map(given => place(given, :data, recorded))
     + @log_places.map(given => place(given, :log, recorded))
   Policy.new(recorded, places, @slots + [1, 2])

@@ -25,6 +25,8 @@ fn print_finding(finding: Finding) {
   Console.print("  new: {wording.occupant(later)}, first in {wording.sample(later.first)}")
 }
 
+fn print_gap(gap: Str) { Console.print("Not seen: {gap}") }
+
 fn summary(review: Review) -> Text {
   suspects = review.findings.count(finding => finding.earlier is none)
   counts = [
@@ -42,10 +44,25 @@ fn outcome(review: Review) -> Outcome {
   if review.gaps.is_empty() { :clean } else { :incomplete }
 }
 
+// The exit code that README.md promises.
+pub spec fn due_exit_code(recorded: History, policy: Policy) -> Int {
+  if findings.has_exposed_data(recorded, policy) { return 1 }
+  if findings.is_fully_seen(recorded, policy) { 0 } else { 3 }
+}
+
 pub fn print(recorded: History, policy: Policy, texts: KnownTexts?) -> Outcome {
+  claim result.exit_code == due_exit_code(recorded, policy)
+
+  // No finding or gap is left unprinted.
+  claim every finding in findings.review(recorded, policy).findings {
+    print_finding(finding) called
+  }
+
+  claim every gap in findings.review(recorded, policy).gaps { print_gap(gap) called }
+
   review = findings.review(recorded, policy)
   for finding in review.findings { print_finding(finding) }
-  for gap in review.gaps { Console.print("Not seen: {gap}") }
+  for gap in review.gaps { print_gap(gap) }
   if texts is some(known) { affected.print_hits(recorded, review.findings, known) }
   Console.print(summary(review))
   outcome(review)

@@ -88,6 +88,10 @@ pub fn Policy.judge(self, slot: Slot, stays: [Stay]) -> List<Judgment> {
     result[at].verdict == @verdict(stays, at, @carries_messages(slot, stays[..at]))
   }
 
+  claim every at in 0..stays.size {
+    result[at].is_message_slot == @carries_messages(slot, stays[..at])
+  }
+
   var judgments = List<Judgment>(), is_message_slot = @starts_with_messages(slot)
   for at, stay in stays {
     invariant is_message_slot == @carries_messages(slot, stays[..at])
@@ -99,7 +103,7 @@ pub fn Policy.judge(self, slot: Slot, stays: [Stay]) -> List<Judgment> {
   judgments
 }
 
-spec fn Policy.carries_messages(self, slot: Slot, earlier: [Stay]) -> Bool {
+pub spec fn Policy.carries_messages(self, slot: Slot, earlier: [Stay]) -> Bool {
   @message_slots.has(slot.descriptor)
     or (@inherited.get(slot.process) is some(slots) and slots.has(slot.descriptor))
     or earlier.any(stay => stay.occupant.is_writable and role_of(@places, stay) == :log)
