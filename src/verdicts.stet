@@ -2,7 +2,7 @@
 import ./history { History }
 import ./inheritance
 import ./roles { Place, role_of, writes_log }
-import ./rotations { Writes }
+import ./rotations { Writes, replaces_log }
 import ./samples { ProcessId, Slot }
 import ./stays { Stay }
 
@@ -16,11 +16,22 @@ pub data Policy {
 }
 
 pub fn Policy.new(recorded: History, places: [Place], message_slots: [Size]) -> Policy {
+  claim result.places == places and result.message_slots == message_slots
+  claim result.knows_writes_in(recorded)
+
   Policy {
     places,
     message_slots,
     inherited: inheritance.inherited_slots(recorded, places),
     writes: Writes.new(recorded, places),
+  }
+}
+
+pub spec fn Policy.knows_writes_in(self, recorded: History) -> Bool {
+  every _, stays in recorded.slots {
+    every stay in stays {
+      @writes.is_rotation(@places, stay) == replaces_log(recorded, @places, stay)
+    }
   }
 }
 
@@ -116,7 +127,36 @@ pub proof fn alarms_are_exact(policy: Policy, slot: Slot, stays: [Stay], at: Siz
     == (role_of(policy.places, stays[at]) == :data and policy.carries_messages(slot, stays[..at]))
 }
 
-// A log that's replaced in its own slot by a fresh log, at a path that it once had, is rotation.
+// A log, declared or just in a message slot, is followed by another file at one of its paths.
+spec fn Policy.rotates_in_slot(self, slot: Slot, stays: [Stay], at: Int) -> Bool {
+  if not 0 < at < stays.size { return false }
+  (earlier, later) = (stays[at - 1], stays[at])
+  carries_messages = @carries_messages(slot, stays[..at])
+  was_log = match role_of(@places, earlier) {
+    some(role) => role is :log
+    none => carries_messages
+  }
+
+  was_log
+    and earlier.occupant.kind is :file
+    and later.occupant.kind is :file
+    and earlier.occupant.file != later.occupant.file
+    and (any path in later.paths_by_its_end() { earlier.paths_by_its_end().has(path) })
+    and not (carries_messages and role_of(@places, later) == :data)
+}
+
+// A log that's replaced by a fresh file at its path is rotation, and nothing else is. If the log is
+// declared, the fresh one may land in any slot.
+pub proof fn rotations_are_exact(recorded: History, policy: Policy, slot: Slot, at: Size) {
+  require policy.knows_writes_in(recorded) and at < recorded.stays_in(slot).size
+
+  spec stays = recorded.stays_in(slot)
+  claim (policy.judge(slot, stays)[at].verdict is :rotation)
+    == (policy.rotates_in_slot(slot, stays, at) or replaces_log(recorded, policy.places, stays[at]))
+}
+
+// A log that's replaced in its own slot by a fresh file, at a path that it once had, is rotation
+// unless that file is data. In a message slot, such as descriptor 2, the log needn't be declared.
 pub proof fn a_replaced_log_is_rotation(
   policy: Policy,
   slot: Slot,
@@ -125,9 +165,14 @@ pub proof fn a_replaced_log_is_rotation(
   path: Text,
 ) {
   require 0 < at < stays.size
+  require every stay in [stays[at - 1], stays[at]] {
+    stay.occupant.kind is :file
+      and role_of(policy.places, stay) != :data
+      and stay.paths_by_its_end().has(path)
+  }
+
   require role_of(policy.places, stays[at - 1]) == :log
-    and stays[at - 1].paths_by_its_end().has(path)
-  require role_of(policy.places, stays[at]) == :log and stays[at].paths_by_its_end().has(path)
+    or policy.carries_messages(slot, stays[..at])
   require stays[at - 1].occupant.file != stays[at].occupant.file
   claim policy.judge(slot, stays)[at].verdict == :rotation
 }
