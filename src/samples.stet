@@ -34,3 +34,12 @@ pub fn Sample.reading(self, slot: Slot) -> Reading {
   descriptors = process.descriptors else return :unreadable
   descriptors.get(slot.descriptor) else :closed
 }
+
+pub spec fn Sample.shows(self, slot: Slot, occupant: Occupant) -> Bool {
+  @reading(slot) is :holds(seen, _) and seen == occupant
+}
+
+// The slot could be read, and this occupant wasn't in it.
+pub spec fn Sample.rules_out(self, slot: Slot, occupant: Occupant) -> Bool {
+  @reading(slot) is not :unreadable and not @shows(slot, occupant)
+}

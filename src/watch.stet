@@ -2,8 +2,8 @@
 import io
 import ./board { Board }
 import ./history { BlindSpot, Entry, Fork }
-import ./samples { ProcessId, ProcessSample, Sample, Stamp }
-import ./stays { Tracker }
+import ./samples { ProcessId, ProcessSample, Sample, Slot, Stamp }
+import ./stays { Stay, Tracker }
 
 pub type Interval = Duration where it > 0s, "has to be longer than 0s"
 pub type SampleCount = Int where it >= 1
@@ -32,6 +32,13 @@ fn Recorder.new_forks(self, sample: Sample) -> List<Fork> {
 }
 
 fn unreadable_descriptors(process: ProcessSample) -> List<Size?> {
+  claim match process.descriptors {
+    some(listed) => every descriptor, reading in listed {
+      if reading is :unreadable { result.has(descriptor) }
+    }
+    none => result.has(none)
+  }
+
   descriptors = process.descriptors else return [none]
   var unreadable = List<Size?>()
   for descriptor, reading in descriptors {
@@ -41,7 +48,65 @@ fn unreadable_descriptors(process: ProcessSample) -> List<Size?> {
   unreadable
 }
 
+spec fn Recorder.has_noted(self, slot: Slot) -> Bool {
+  @blind_spots.has((slot.process, none)) or @blind_spots.has((slot.process, slot.descriptor))
+}
+
+spec fn Recorder.has_noted_unreadable(self, sample: Sample) -> Bool {
+  every slot: Slot {
+    if sample.reading(slot) is :unreadable { @has_noted(slot) }
+  }
+}
+
+fn Recorder.new_blind_spots(edit self, sample: Sample) -> List<BlindSpot> {
+  claim @has_noted_unreadable(sample)
+  claim every key in @blind_spots {
+    (old @blind_spots).has(key) or any spot in result { (spot.process, spot.descriptor) == key }
+  }
+
+  var spots = List<BlindSpot>()
+  for id, process in sample.processes {
+    invariant every slot: Slot {
+      if not _rest.has(slot.process) and sample.reading(slot) is :unreadable { @has_noted(slot) }
+    }
+
+    spec had = @blind_spots
+    unreadable = unreadable_descriptors(process)
+    for done, descriptor in unreadable {
+      invariant every key in had { @blind_spots.has(key) }
+      invariant every past in unreadable[..done] { @blind_spots.has((id, past)) }
+
+      if not @blind_spots.add((id, descriptor)) { continue }
+      spots.push(BlindSpot { process: id, program: process.name, descriptor, stamp: sample.stamp })
+    }
+  }
+
+  spots
+}
+
+spec fn stays_among(entries: [Entry]) -> [Stay] {
+  entries.filter_map(entry => if entry is :stay(stay) { some(stay) } else { none })
+}
+
+spec fn are_true_to(entries: [Entry], seen: [Sample]) -> Bool {
+  every entry in entries {
+    if entry is :stay(stay) { stay.is_true_to(seen) }
+  }
+}
+
 fn Recorder.entries_for(edit self, sample: Sample) -> List<Entry> {
+  proved require stays.are_before(@tracker.seen, sample.stamp.number)
+  claim identical(@tracker.seen, old @tracker.seen + [sample])
+  claim are_true_to(result, @tracker.seen)
+  claim stays.tells_all(stays_among(result), old @tracker.current, sample)
+
+  claim @has_noted_unreadable(sample)
+  claim every key in @blind_spots {
+    (old @blind_spots).has(key) or any entry in result {
+      entry is :blind_spot(spot) and (spot.process, spot.descriptor) == key
+    }
+  }
+
   var entries = List<Entry>()
   if sample.stamp.number == 1 { entries.push(:started(sample.stamp)) }
 
@@ -49,19 +114,14 @@ fn Recorder.entries_for(edit self, sample: Sample) -> List<Entry> {
   for fork in @new_forks(sample) { entries.push(:fork(fork)) }
   @last_sampled = Set.of(sample.processes.keys())
   for stay in @tracker.add(sample) { entries.push(:stay(stay)) }
-
-  for id, process in sample.processes {
-    for descriptor in unreadable_descriptors(process) {
-      if not @blind_spots.add((id, descriptor)) { continue }
-      spot = BlindSpot { process: id, program: process.name, descriptor, stamp: sample.stamp }
-      entries.push(:blind_spot(spot))
-    }
-  }
-
+  for spot in @new_blind_spots(sample) { entries.push(:blind_spot(spot)) }
   entries
 }
 
 fn Recorder.last_entries(self, stamp: Stamp) -> List<Entry> {
+  claim are_true_to(result, @tracker.seen)
+  claim every _, stay in @tracker.current { result.has(:stay(stay)) }
+
   @tracker.unfinished().map(stay => Entry.stay(stay)) + [Entry.stopped(stamp)]
 }
 
@@ -81,6 +141,8 @@ pub fn record(path: Path, take board: Board, schedule: Schedule, pause: fn(Durat
   file = io.create_new(path, none)
   var recorder = Recorder { tracker: Tracker.new() }, number: Size = 0
   loop {
+    invariant stays.are_before(recorder.tracker.seen, number + 1)
+
     number += 1
     next_due = Clock.monotonic() + schedule.interval
     stamp = Stamp { number, time: Clock.now() }
