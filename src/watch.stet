@@ -10,11 +10,13 @@ pub type SampleCount = Int where it >= 1
 
 pub data Schedule { interval: Interval, max_samples: SampleCount? = none }
 
-type Recorder {
+pub type Recorder {
   tracker: Tracker,
   last_sampled: Set<ProcessId> = Set(),
   blind_spots: Set<(ProcessId, Size?)> = Set(),
 }
+
+pub fn Recorder.new() -> Recorder { Recorder { tracker: Tracker.new() } }
 
 // A child that's first seen under another name is taken to be another program.
 fn Recorder.new_forks(self, sample: Sample) -> List<Fork> {
@@ -94,7 +96,7 @@ spec fn are_true_to(entries: [Entry], seen: [Sample]) -> Bool {
   }
 }
 
-fn Recorder.entries_for(edit self, sample: Sample) -> List<Entry> {
+pub fn Recorder.entries_for(edit self, sample: Sample) -> List<Entry> {
   proved require stays.are_before(@tracker.seen, sample.stamp.number)
   claim identical(@tracker.seen, old @tracker.seen + [sample])
   claim are_true_to(result, @tracker.seen)
@@ -118,7 +120,7 @@ fn Recorder.entries_for(edit self, sample: Sample) -> List<Entry> {
   entries
 }
 
-fn Recorder.last_entries(self, stamp: Stamp) -> List<Entry> {
+pub fn Recorder.last_entries(self, stamp: Stamp) -> List<Entry> {
   claim are_true_to(result, @tracker.seen)
   claim every _, stay in @tracker.current { result.has(:stay(stay)) }
 
@@ -139,7 +141,7 @@ pub fn record(path: Path, take board: Board, schedule: Schedule, pause: fn(Durat
   claim before io.File.add(written, _) { io.create_new returned written }
 
   file = io.create_new(path, none)
-  var recorder = Recorder { tracker: Tracker.new() }, number: Size = 0
+  var recorder = Recorder.new(), number: Size = 0
   loop {
     invariant stays.are_before(recorder.tracker.seen, number + 1)
 
