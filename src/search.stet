@@ -5,6 +5,7 @@ import extra/multi_search
 import ./wording
 
 pub type KnownTexts { texts: List<List<u8>>, longest: Size, searcher: multi_search.Searcher }
+  claim every text in @texts { text.size <= @longest }
 
 fn KnownTexts.new(given: [List<u8>]) -> KnownTexts {
   texts = Set.of(given).keys()
@@ -25,16 +26,31 @@ pub fn KnownTexts.load(path: Path) -> KnownTexts {
 // `text` is a position in the list of known texts.
 data Hit { offset: Int, text: Int }
 
-// One pass over a file. `window` has the bytes from `offset` on, where no hit is reported yet.
-type Scan { window: List<u8> = [], offset: Int = 0 }
+// One pass over a file. `window` has the bytes from `offset` on, where no hit is reported yet, and
+// `contents` has all that has been read.
+type Scan { window: List<u8> = [], offset: Int = 0, contents: ProofOnly<List<u8>> = proof_only([]) }
+  claim 0 <= @offset <= @contents.size and @window == @contents[@offset..]
+
+// Each hit's text is in the file, byte for byte, at the hit's offset.
+spec fn KnownTexts.are_at(self, hits: [Hit], contents: [u8]) -> Bool {
+  every hit in hits {
+    @texts.get(hit.text) is some(text) and appears_at(contents, text, hit.offset)
+  }
+}
 
 // Returns the hits that start in the window's first `count` bytes, and moves past those bytes.
 fn Scan.advance(edit self, known: KnownTexts, count: Size) -> List<Hit> {
   require count <= @window.size
+  claim known.are_at(result, @contents)
+  claim @offset == old @offset + count and @contents == old @contents
 
   var hits = List<Hit>()
   known.searcher.each_end(@window, (end, text) => {
+    invariant known.are_at(hits, @contents)
+
+    // The library's overlapping search isn't proved, so each of its matches is checked.
     start = end - known.texts[text].size
+    if @window[start..end] != known.texts[text] { panic("the searcher gave a false match") }
     if start < count { hits.push(Hit { offset: @offset + start, text }) }
   })
 
@@ -46,13 +62,35 @@ fn Scan.advance(edit self, known: KnownTexts, count: Size) -> List<Hit> {
 
 // The end of a piece is held back, since a text that starts there may go on in the next.
 fn Scan.add(edit self, known: KnownTexts, piece: [u8]) -> List<Hit> {
+  claim @contents == old @contents + piece and known.are_at(result, @contents)
+
+  // It moves past an offset only once any text that starts there would have been read whole.
+  claim every passed in old @offset..@offset {
+    every text in known.texts { passed + text.size <= @contents.size }
+  }
+
   @window.extend(piece)
+  @contents = proof_only(@contents + piece)
   @advance(known, max(@window.size - known.longest, 0))
 }
 
-fn Scan.finish(edit self, known: KnownTexts) -> List<Hit> { @advance(known, @window.size) }
+fn Scan.finish(edit self, known: KnownTexts) -> List<Hit> {
+  claim @contents == old @contents and known.are_at(result, @contents)
+  claim @offset == @contents.size
 
-fn KnownTexts.print(self, hits: [Hit]) -> Int {
+  @advance(known, @window.size)
+}
+
+fn KnownTexts.print(self, hits: [Hit], contents: ProofOnly<List<u8>>) -> Int {
+  proved require @are_at(hits, contents)
+
+  // Each line names a known text, and an offset that it's at.
+  claim before Console.print(line) {
+    any hit in hits {
+      line == "  byte {hit.offset}: {wording.quoted(@texts[hit.text])}"
+    }
+  }
+
   for hit in hits {
     Console.print("  byte {hit.offset}: {wording.quoted(@texts[hit.text])}")
   }
@@ -63,8 +101,8 @@ fn KnownTexts.print(self, hits: [Hit]) -> Int {
 // Prints every occurrence in order of offset, and returns how many there were.
 pub fn KnownTexts.print_hits(self, file: io.File) -> Int {
   var scan = Scan {}, count = 0
-  file.read_with(piece => count += @print(scan.add(self, piece)))
-  count += @print(scan.finish(self))
+  file.read_with(piece => count += @print(scan.add(self, piece), scan.contents))
+  count += @print(scan.finish(self), scan.contents)
   if count == 0 { Console.print("  no known text") }
   count
 }
