@@ -136,6 +136,11 @@ fn add_later_paths(edit stays: [Stay], paths: Map<FileId, List<Text>>) {
   claim every stay in stays { has_all_paths(paths, stay) }
   claim every at, stay in stays { differ_only_in_paths(stay, (old stays)[at]) }
 
+  // The paths that a stay had by its end can still be told from the later ones.
+  claim every at, was in old stays {
+    if shares_paths(was) { stays[at].paths_by_its_end() == was.paths } else { stays[at] == was }
+  }
+
   for edit stay in stays {
     if not shares_paths(stay) { continue }
     known = paths.get(stay.occupant.file) else panic("each file is noted as its stay is read")
@@ -160,6 +165,46 @@ fn Loader.finish(take self) -> History {
   History { slots, paths: @paths, forks: @forks, blind_spots: @blind_spots, stopped: @stopped }
 }
 
+// Returns false if the entry can't follow what's already known.
+fn Loader.add(edit self, take entry: Entry) -> Bool {
+  // An entry adds what it says, and leaves the rest as it was.
+  claim @stopped == if old entry is :stopped(stamp) { some(stamp) } else { old @stopped }
+  claim @blind_spots
+    == if old entry is :blind_spot(spot) { old @blind_spots + [spot] } else { old @blind_spots }
+  claim every child: ProcessId {
+    @forks.get(child)
+      == if old entry is :fork(fork) and fork.child == child {
+        some(fork)
+      } else {
+        (old @forks).get(child)
+      }
+  }
+
+  claim every slot: Slot {
+    if old entry is :stay(written) and written.slot == slot {
+      if result {
+        @slots.get(slot)?.last() is some(stay) and differ_only_in_paths(stay, written)
+      }
+    } else {
+      @slots.get(slot) == (old @slots).get(slot)
+    }
+  }
+
+  match take entry {
+    :started(_) => {}
+    :stay(written) => {
+      stay = @with_earlier_paths(written)
+      edit known = @slots.get_or_insert(stay.slot, [])
+      return add_stay(edit known, stay)
+    }
+    :fork(fork) => @forks[fork.child] = fork
+    :blind_spot(spot) => @blind_spots.push(spot)
+    :stopped(stamp) => @stopped = stamp
+  }
+
+  true
+}
+
 fn Loader.add_line(edit self, line: [u8], line_number: Int) {
   text = line.utf8() else fail Damaged { line_number }
   entry = json.try_decode<Entry>(text) else fail Damaged { line_number }
@@ -167,17 +212,7 @@ fn Loader.add_line(edit self, line: [u8], line_number: Int) {
     fail Damaged { line_number }
   }
 
-  match entry {
-    :started(_) => {}
-    :stay(written) => {
-      stay = @with_earlier_paths(written)
-      edit known = @slots.get_or_insert(stay.slot, [])
-      if not add_stay(edit known, stay) { fail Damaged { line_number } }
-    }
-    :fork(fork) => @forks[fork.child] = fork
-    :blind_spot(spot) => @blind_spots.push(spot)
-    :stopped(stamp) => @stopped = stamp
-  }
+  if not @add(entry) { fail Damaged { line_number } }
 }
 
 // A last line with no newline is still being written, or was cut short, and is left out.
