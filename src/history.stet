@@ -30,6 +30,7 @@ pub type History {
   pub readonly stopped: Stamp?,
 }
   claim every slot, stays in @slots { are_in_order(slot, stays) }
+  claim every child, fork in @forks { fork.child == child }
 
   // Each stay of a file with a time of birth has all of that file's paths, in the one order.
   claim every _, stays in @slots {
@@ -57,6 +58,7 @@ type Loader {
   stopped: Stamp? = none,
 }
   claim every slot, stays in @slots { are_in_order(slot, stays) }
+  claim every child, fork in @forks { fork.child == child }
   claim every _, stays in @slots {
     every stay in stays { has_first_paths(@paths, stay) }
   }

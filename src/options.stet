@@ -45,7 +45,7 @@ pub Layout is cli.Cli {
 }
 
 pub fn Layout.policy(self, recorded: History) -> Policy {
-  claim if succeeds { result.knows_writes_in(recorded) }
+  claim if succeeds { result.fits(recorded) }
   claim if succeeds {
     every descriptor: Size {
       result.message_slots.has(descriptor) == (descriptor is 1 | 2 or @slots.has(descriptor))

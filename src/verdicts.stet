@@ -1,9 +1,9 @@
 // Decides what each change of occupant means.
 import ./history { History }
-import ./inheritance
+import ./inheritance { Inherited }
 import ./roles { Place, role_of, writes_log }
 import ./rotations { Writes, replaces_log }
-import ./samples { ProcessId, Slot }
+import ./samples { Slot }
 import ./stays { Stay }
 
 // `message_slots` are the descriptors that every process uses for messages from its start, and
@@ -11,13 +11,13 @@ import ./stays { Stay }
 pub data Policy {
   places: List<Place>,
   message_slots: List<Size>,
-  inherited: Map<ProcessId, List<Size>>,
+  inherited: Inherited,
   writes: Writes,
 }
 
 pub fn Policy.new(recorded: History, places: [Place], message_slots: [Size]) -> Policy {
   claim result.places == places and result.message_slots == message_slots
-  claim result.knows_writes_in(recorded)
+  claim result.fits(recorded)
 
   Policy {
     places,
@@ -27,8 +27,9 @@ pub fn Policy.new(recorded: History, places: [Place], message_slots: [Size]) -> 
   }
 }
 
-pub spec fn Policy.knows_writes_in(self, recorded: History) -> Bool {
-  every _, stays in recorded.slots {
+// Its inherited slots and its fresh logs are those of this history.
+pub spec fn Policy.fits(self, recorded: History) -> Bool {
+  inheritance.are_exact(@inherited, recorded, @places) and every _, stays in recorded.slots {
     every stay in stays {
       @writes.is_rotation(@places, stay) == replaces_log(recorded, @places, stay)
     }
@@ -148,7 +149,7 @@ spec fn Policy.rotates_in_slot(self, slot: Slot, stays: [Stay], at: Int) -> Bool
 // A log that's replaced by a fresh file at its path is rotation, and nothing else is. If the log is
 // declared, the fresh one may land in any slot.
 pub proof fn rotations_are_exact(recorded: History, policy: Policy, slot: Slot, at: Size) {
-  require policy.knows_writes_in(recorded) and at < recorded.stays_in(slot).size
+  require policy.fits(recorded) and at < recorded.stays_in(slot).size
 
   spec stays = recorded.stays_in(slot)
   claim (policy.judge(slot, stays)[at].verdict is :rotation)
