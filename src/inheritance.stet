@@ -146,7 +146,6 @@ proof fn the_first_log_decides(recorded: History, places: [Place], fork: Fork, d
   claim has_logged(recorded, places, fork, descriptor)
     == (first_log_sample(recorded, places, slot) is some(since) and since <= fork.noticed.number)
 
-  prove history.are_in_order(slot, stays)
   prove every later in 0..stays.size {
     every at in 0..later { stays[at].first.number < stays[later].first.number }
   }

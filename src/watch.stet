@@ -143,8 +143,6 @@ pub fn record(path: Path, take board: Board, schedule: Schedule, pause: fn(Durat
   file = io.create_new(path, none)
   var recorder = Recorder.new(), number: Size = 0
   loop {
-    invariant stays.are_before(recorder.tracker.seen, number + 1)
-
     number += 1
     next_due = Clock.monotonic() + schedule.interval
     stamp = Stamp { number, time: Clock.now() }
