@@ -78,18 +78,18 @@ pub Damaged is Shown {
 }
 
 // Returns false if the stay can't follow what's already known of its slot.
-fn add_stay(edit known: List<Stay>, stay: Stay) -> Bool {
+fn add_stay(edit known: List<Stay>, take stay: Stay) -> Bool {
   // It's refused only if it's out of order, and replaces only an earlier entry of the same stay.
   spec kept = if (old known).last() is some(latest)
       and latest.ending is none
-      and (latest.first, latest.occupant) == (stay.first, stay.occupant) {
+      and (latest.first, latest.occupant) == old (stay.first, stay.occupant) {
     (old known)[..old known.size - 1]
   } else {
     old known
   }
 
-  claim known == if result { kept + [stay] } else { old known }
-  claim if are_in_order(stay.slot, kept + [stay]) { result }
+  claim known == if result { kept + [old stay] } else { old known }
+  claim if are_in_order(old stay.slot, kept + [old stay]) { result }
 
   if stay.last.number < stay.first.number { return false }
   if known.last() is some(latest) {
