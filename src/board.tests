@@ -1,8 +1,11 @@
+import file_details
 import io
 import system { FakeDisk }
-import ./examples { stat_line }
+import unix { FakeProcess }
+import ./examples { stamp, stat_line }
+import ./samples { Reading, Slot }
 
-with Fs, Disk, FileInfo, FileControl = FakeDisk.new()
+with Fs, Disk, FileInfo, FileControl = FakeDisk.new(), Process = FakeProcess.new()
 
 fn status(pid: Size, parent: Size, name: Str) -> Status {
   Status { id: ProcessId { pid, started: 7 }, parent, name }
@@ -43,4 +46,36 @@ test "descriptors count only if the same process is still there once they're rea
 test "a child that's orphaned during a sample keeps its parent for that sample" {
   Fs.files["/proc/40/stat"] = stat_line(examples.board, 1, "bbs").bytes
   expect sample_process(status(40, 9, "bbs"))?.parent == 9
+}
+
+test "a call that fails during a sample never looks like a close, an exit or another file" {
+  Fs.files["/bbs/1.msg"] = []
+  Fs.files["/proc/40/stat"] = stat_line(examples.board, 1, "bbs").bytes
+  Fs.files["/proc/40/fdinfo/2"] = "flags:\t01\n".bytes
+  io.make_folders("/proc/40/fd")
+  file_details.make_symlink("/bbs/1.msg", "/proc/40/fd/2")
+
+  var board = Board.new([40], [])
+  slot = Slot { process: examples.board, descriptor: 2 }
+  :holds(occupant, path) = board.sample(stamp(1)).reading(slot) else panic("descriptor 2 is open")
+  honest: List<Reading> = [:holds(occupant, path), :holds(occupant, none), :unreadable]
+
+  // Each call fails in turn, alone or along with all that follow it.
+  failures = each(1, 99)
+  for passing in 0..99 {
+    Fs.failing_calls = [passing] + List.filled(failures - 1, 0)
+    taken = board.sample(stamp(2)) catch e {
+      // Only a failure to list the processes ends the watch.
+      expect e.path == "/proc"
+      continue
+    }
+
+    expect honest.has(taken.reading(slot))
+    if Fs.failing_calls.size == failures {
+      expect taken.reading(slot) == :holds(occupant, "/bbs/1.msg")
+      return
+    }
+  }
+
+  panic("a sample makes more calls than this tries")
 }

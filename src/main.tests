@@ -124,6 +124,15 @@ test "a board that wasn't fully seen isn't called clean" with scenarios {
   })
 }
 
+test "a damaged history is refused, and isn't called clean" with scenarios {
+  with_entries(finished([stay(901, ["/log"]), stay(903, ["/bbs/1.msg"], 2, 2)]), () => {
+    expect run_command("report seen --data /bbs") == CommandResult {
+      exit_code: 2,
+      stderr: "fdtwo: that isn't a history, or it's damaged at line 3\n",
+    }
+  })
+}
+
 test "a descriptor that couldn't be read matters only if it's used for messages" with scenarios {
   with_entries(blind_spot(5) + finished([stay(901, ["/log"], descriptor: 5)]), () => {
     expect run_command("report seen --data /bbs").exit_code == 0
