@@ -30,6 +30,13 @@ pub fn Sample.reading(self, slot: Slot) -> Reading {
     result is :unreadable
   }
 
+  // Each reading that was taken is given as it is, and no other slot has an occupant.
+  spec taken = @processes.get(slot.process)?.descriptors?.get(slot.descriptor)
+  claim if taken is some(reading) { result == reading } else { result is not :holds(_, _) }
+  claim if result is :unreadable and taken is none {
+    @processes.get(slot.process) is some(seen) and seen.descriptors is none
+  }
+
   process = @processes.get(slot.process) else return :exited
   descriptors = process.descriptors else return :unreadable
   descriptors.get(slot.descriptor) else :closed

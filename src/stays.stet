@@ -120,7 +120,6 @@ pub fn Tracker.add(edit self, sample: Sample) -> List<Stay> {
 
   spec had = @current
   var changed = update_stays(edit @current, sample)
-  spec kept = @current
   prove every stay in changed { stay.is_true_to(@seen + [sample]) } by {
     if had.get(stay.slot) is some(before) { an_update_is_true(before, stay, @seen, sample) }
   }
