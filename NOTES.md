@@ -1,7 +1,7 @@
 # Notes
 
 ## Open questions
-None.
+- Should a slot that may have held a log unseen count as "Not seen" under rule 6? Say that descriptor 5 couldn't be read, or held a log that was removed before any sample saw its path, and then a data file takes it. Nothing shows that 5 is a message slot, so the report is clean, unless it's named with `--slot`. Counting it would also give exit code 3 to a healthy board that uses unnamed temporary files.
 
 ## Rules that must always hold
 1. If a sample saw one of my data files in a message slot, the process's own or an inherited one, I'm told, whichever of the file's paths was seen first.
@@ -24,9 +24,11 @@ None.
 - A regular file in a message slot that isn't data counts as a log for rotation within that slot, declared or not. Only the paths that each file had by the time it left the slot are compared.
 - In any slot, a stay is also a rotation if it's a declared log open for writing, no earlier sample has that process writing that file, and an earlier sample has it writing a different declared log at the same path. That's any path of the fresh log's that the old one had by the time it left its slot. A fresh log that's first seen in two slots at once is two rotations.
 - Only regular files have roles. One in a message slot whose path was never seen is listed as "Not seen".
+- A descriptor that couldn't be read is listed as "Not seen" only if it's ever a message slot. A process whose descriptors couldn't be listed always is, but one whose status could never be read isn't known to be the board's.
 - A process is followed until it exits, through exec and the loss of its parent. One that's orphaned before any sample sees it is found only by `--name`, which compares the 15 bytes that Linux keeps.
 - A watch with no `--name` ends when its last process has exited. SIGINT, SIGTERM and SIGHUP end any watch after a whole sample, with exit code 0.
 - Each sample briefly opens the board's regular files for reading, to learn their times of birth, and that breaks a write lease such as Samba's. Where the disk has no such times, a fresh file that gets its predecessor's inode looks like the same file.
-- A history can be read while it's written, and after a kill. Its findings are then exact, but an occupant that's still in place may show an earlier last sample. It's synced only when the watch ends, and only its owner may read it.
+- A file that the watch may not open has no time of birth. So if its permissions change that while it's in a slot, it looks like a fresh file at the same path.
+ it's written, and after a kill. Its findings are then exact, but an occupant that's still in place may show an earlier last sample. It's synced only when the watch ends, and only its owner may read it.
 - Known texts are matched byte for byte, and blank lines are skipped. Offsets count from 0, overlapping matches are all given, and the whole file is searched as it is now, so a message that quotes an error matches too.
 - If an affected file is at none of its known paths, the report says so, and searches whatever is at those paths now.
