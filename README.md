@@ -53,12 +53,12 @@ A draft that's moved among the data counts as data from the start, if any sample
 The proofs go from the samples to the history's entries, and from a loaded history to the report's exit code. They're about runs that don't panic. A *stay* is one occupant's time in one slot.
 
 - **Stays.** Over a whole watch, each entry has the first sample of its stay and the latest so far. Only a sample that could read the slot ends a stay. Each new occupant, path and ending gets an entry, and so does anything unreadable, the first time. Writing the entries in order and parsing them again are only tested.
-- **Loading.** Each entry that's read goes into the history, or else is refused. A slot's stays are in order, and only a later entry of the same stay replaces one.
+- **Loading.** Each entry that's parsed goes into the history, or else is refused. A slot's stays are in order, and only a later entry of the same stay replaces one.
 - **Roles.** The narrowest place that covers a path decides, and data wins a tie. A file gets the role of its first path that has one. If it has a time of birth, it has that role in all of its stays. Resolving `--data` and `--log` to places, and keeping a file's paths in the order seen, are only tested.
 - **Message slots.** They're exactly 1, 2, each `--slot`, those that have had a log open for writing, and those passed down through the history's forks. Noticing a fork is only tested.
 - **Findings.** Every data file in a message slot, anywhere in the history, is a finding, and nothing else is. Each is paired with the stay just before it in that slot, if there's one. Every finding and "Not seen" line is passed on to be printed, but their wording and the closing counts are only tested.
 - **Rotation.** A log that's replaced in its slot by a fresh file at its path is rotation, unless that file is data in a message slot. In a message slot, the log needn't be declared. A declared log that a process starts to write, at a path where it has written another, is rotation in any slot. Nothing else is. Which paths a file had by the time it left a slot is only tested.
-- **The exit code.** A `report` that can do its job exits with 1 exactly when there's a finding. Otherwise it exits with 3 if the history is empty or unfinished, a process or a message slot couldn't be read, or a file in a message slot never had a path, and with 0 if none of those is so.
+- **The exit code.** A `report` that can do its job exits with 1 exactly when there's a finding. Otherwise it exits with 3 if the history has no stays or is unfinished, a process or a message slot couldn't be read, or a file in a message slot never had a path, and with 0 if none of those is so.
 - **Offsets.** Each text that a search prints is at that offset in the bytes that it read, however they came in pieces. That rests on a check at run time: the search library isn't proved, so each of its matches is compared with the bytes, and a false one would stop the program. That no match is missed or repeated, finding and reading the affected files, and the exit code of `search` are only tested.
 - **No harm.** No command changes a file, except that `watch` adds to one that it has just created.
 

@@ -208,6 +208,8 @@ fn Loader.add(edit self, take entry: Entry) -> Bool {
 }
 
 fn Loader.add_line(edit self, line: [u8], line_number: Int) {
+  claim if succeeds { Loader.add returned true }
+
   text = line.utf8() else fail Damaged { line_number }
   entry = json.try_decode<Entry>(text) else fail Damaged { line_number }
   if (entry is :started(_)) != (line_number == 1) or @stopped is not none {

@@ -142,11 +142,6 @@ pub fn inherited_slots(recorded: History, places: [Place]) -> Inherited {
 
 proof fn the_first_log_decides(recorded: History, places: [Place], fork: Fork, descriptor: Size) {
   spec slot = Slot { process: fork.parent, descriptor }
-  spec stays = recorded.stays_in(slot)
   claim has_logged(recorded, places, fork, descriptor)
     == (first_log_sample(recorded, places, slot) is some(since) and since <= fork.noticed.number)
-
-  prove every later in 0..stays.size {
-    every at in 0..later { stays[at].first.number < stays[later].first.number }
-  }
 }

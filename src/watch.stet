@@ -115,8 +115,12 @@ pub fn Recorder.entries_for(edit self, sample: Sample) -> List<Entry> {
   // Forks come first, so that a history that's cut short never has a child's stay without its fork.
   for fork in @new_forks(sample) { entries.push(:fork(fork)) }
   @last_sampled = Set.of(sample.processes.keys())
-  for stay in @tracker.add(sample) { entries.push(:stay(stay)) }
+  changed = @tracker.add(sample)
+  for stay in changed { entries.push(:stay(stay)) }
   for spot in @new_blind_spots(sample) { entries.push(:blind_spot(spot)) }
+
+  // The tracker's claims carry over, since its stays are all here.
+  prove stays_among(entries) == changed
   entries
 }
 
