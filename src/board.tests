@@ -2,7 +2,7 @@ import file_details
 import io
 import system { FakeDisk }
 import unix { FakeProcess }
-import ./examples { stamp, stat_line }
+import ./examples { stamp, stat_line, thread_line }
 import ./samples { Reading, Slot }
 
 with Fs, Disk, FileInfo, FileControl = FakeDisk.new(), Process = FakeProcess.new()
@@ -78,4 +78,46 @@ test "a call that fails during a sample never looks like a close, an exit or ano
   }
 
   panic("a sample makes more calls than this tries")
+}
+
+// Process 40 is a child of 9, and its threads are numbered from 40. As on Linux, a thread that's
+// exiting lists no descriptors.
+fn show_threads(are_running: [Bool]) {
+  io.remove_tree("/proc")
+  Fs.files["/bbs/1.msg"] = []
+  Fs.files["/proc/9/stat"] = stat_line(ProcessId { pid: 9, started: 1 }, 1, "listener").bytes
+  for at, is_running in are_running {
+    thread = 40 + at
+    alone = stat_line(ProcessId { pid: thread, started: 7 + at }, 9, "bbs")
+    line = thread_line(alone, are_running.size, is_running)
+    Fs.files["/proc/40/task/{thread}/stat"] = line.bytes
+    if at == 0 { Fs.files["/proc/40/stat"] = line.bytes }
+
+    io.make_folders("/proc/{thread}/fd")
+    if is_running {
+      Fs.files["/proc/{thread}/fdinfo/2"] = "flags:\t01\n".bytes
+      file_details.make_symlink("/bbs/1.msg", "/proc/{thread}/fd/2")
+    }
+  }
+}
+
+test "a process is sampled for as long as any of its threads runs, however it's found" {
+  are_running = List.filled_by(each(1..=3), _ => each(true, false))
+  show_threads(are_running)
+  var board = if each(true, false) { Board.new([9], []) } else { Board.new([], ["bbs"]) }
+  reading = board.sample(stamp(1)).reading(Slot { process: examples.board, descriptor: 2 })
+  if are_running.has(true) {
+    expect reading is :holds(_, path) and path == "/bbs/1.msg"
+  } else {
+    expect reading == :exited
+  }
+}
+
+test "a followed process has exited exactly when all of its threads have" {
+  show_threads([true, true, true])
+  var board = Board.new([40], [])
+  are_running = List.filled_by(3, _ => each(true, false))
+  show_threads(are_running)
+  reading = board.sample(stamp(1)).reading(Slot { process: examples.board, descriptor: 2 })
+  expect if are_running.has(true) { reading is :holds(_, _) } else { reading == :exited }
 }

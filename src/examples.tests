@@ -77,3 +77,9 @@ pub fn places() -> List<Place> {
 pub fn stat_line(id: ProcessId, parent: Int, name: Str) -> Text {
   "{id.pid} ({name}) S {parent} 1 1 0 -1 4194304 142 0 1 0 0 0 0 0 20 0 1 0 {id.started} 2990080\n"
 }
+
+// The same line for one of several threads, which may have begun to exit.
+pub fn thread_line(line: Str, thread_count: Int, is_running: Bool) -> Text {
+  flags = if is_running { "4194304" } else { "4194308" }
+  line.replace("20 0 1 0", "20 0 {thread_count} 0").replace("4194304", flags)
+}
