@@ -74,11 +74,23 @@ pub fn Board.sample(edit self, stamp: Stamp) -> Sample {
 // of another process that has been given its pid. The parent is the one that was known before,
 // since it may have been sampled and have exited in between.
 fn sample_process(known: Status) -> ProcessSample? {
-  Status { id, parent, name } = known
-  descriptors = procfs.descriptors(id.pid)
-  match procfs.presence(id.pid) {
-    :running(status) if status.id == id => ProcessSample { name: status.name, parent, descriptors }
-    :running(_) | :gone => none
-    :unreadable => ProcessSample { name, parent, descriptors: none }
+  Status { id, parent, name, .. } = known
+  var thread = known.thread
+  for _ in 0..procfs.max_attempts {
+    descriptors = procfs.descriptors(thread)
+    match procfs.presence(id.pid) {
+      :running(status) if status.id == id => {
+        if status.thread == thread {
+          return ProcessSample { name: status.name, parent, descriptors }
+        }
+
+        // That thread began to exit, so what it listed may be only a part.
+        thread = status.thread
+      }
+      :running(_) | :gone => return none
+      :unreadable => break
+    }
   }
+
+  ProcessSample { name, parent, descriptors: none }
 }

@@ -8,7 +8,7 @@ import ./samples { Reading, Slot }
 with Fs, Disk, FileInfo, FileControl = FakeDisk.new(), Process = FakeProcess.new()
 
 fn status(pid: Size, parent: Size, name: Str) -> Status {
-  Status { id: ProcessId { pid, started: 7 }, parent, name }
+  Status { id: ProcessId { pid, started: 7 }, parent, name, thread: pid }
 }
 
 test "the board is the named processes and their descendants, in whatever order they're listed" {
@@ -33,7 +33,7 @@ test "an orphan is still followed, and a process that only has its pid isn't" {
 
 test "descriptors count only if the same process is still there once they're read" {
   id = examples.board
-  known = Status { id, parent: 1, name: "bbs" }
+  known = status(40, 1, "bbs")
   Fs.files["/proc/40/stat"] = stat_line(id, 1, "bbs").bytes
   io.make_folders("/proc/40/fd")
   expect sample_process(known) == ProcessSample { name: "bbs", parent: 1, descriptors: Map() }
@@ -120,4 +120,10 @@ test "a followed process has exited exactly when all of its threads have" {
   show_threads(are_running)
   reading = board.sample(stamp(1)).reading(Slot { process: examples.board, descriptor: 2 })
   expect if are_running.has(true) { reading is :holds(_, _) } else { reading == :exited }
+}
+
+test "a thread that exits during a sample doesn't seem to close the descriptors" {
+  show_threads([false, false, true])
+  known = Status { ..status(40, 9, "bbs"), thread: each(40, 41) }
+  expect sample_process(known)?.descriptors?.get(2) is some(:holds(_, _))
 }

@@ -6,22 +6,29 @@ import system
 import unix { Metadata }
 import ./samples { FileId, Kind, Occupant, ProcessId, Reading }
 
-pub data Status { id: ProcessId, parent: Size, name: Text }
+// `thread` is one that's still running, since one that's exiting lists no descriptors.
+pub data Status { id: ProcessId, parent: Size, name: Text, thread: Size }
 
 pub type Presence = running(Status) | gone | unreadable
 
-// How often to read a descriptor that changes while it's being read.
-const max_attempts = 3
+// How often to read something that changes while it's being read.
+pub const max_attempts = 3
 
-// PF_EXITING, which a process has from before it closes its descriptors, and keeps as a zombie.
+// PF_EXITING, which a thread has from before it closes its descriptors, and keeps as a zombie.
 const exiting_flag = 4
 
-pub fn pids() -> List<Size> { io.list_names("/proc").filter_map(name => parse_size(name)) }
+pub fn pids() -> List<Size> { numbers_in("/proc") }
+
+fn numbers_in(folder: Path) -> List<Size> {
+  io.list_names(folder).filter_map(name => parse_size(name))
+}
 
 fn parse_size(digits: [u8]) -> Size? { Size.of(try digits.to_int()) }
 
-// Reads /proc/PID/stat. The name is in parentheses, and may itself have spaces and parentheses.
-fn parse_stat(pid: Size, line: [u8]) -> Presence? {
+data Stat { name: Text, parent: Size, started: Size, is_exiting: Bool }
+
+// Reads a thread's stat file. The name is in parentheses, and may have spaces and parentheses too.
+fn parse_stat(line: [u8]) -> Stat? {
   (head, tail) = line.cut_last(')')
   name = system.decode_file_name(try head.cut('(').1)
 
@@ -29,36 +36,53 @@ fn parse_stat(pid: Size, line: [u8]) -> Presence? {
   fields = (try tail).words().list()
   parent = try parse_size(try fields.get(1))
   flags = try parse_size(try fields.get(6))
-  threads = try parse_size(try fields.get(17))
   started = try parse_size(try fields.get(19))
+  Stat { name, parent, started, is_exiting: (flags & exiting_flag) != 0 }
+}
 
-  // If only the first thread has exited, the process runs on, but its descriptors aren't listed.
-  if (flags & exiting_flag) != 0 {
-    return if threads > 1 { :unreadable } else { :gone }
-  }
+fn is_gone(folder: Path) -> Bool {
+  not (io.exists(folder) catch _ { true })
+}
 
-  :running(Status { id: ProcessId { pid, started }, parent, name })
+fn read_stat(folder: Path) -> Stat? {
+  parse_stat(io.read("{folder}/stat") catch _ { return none })
 }
 
 pub fn presence(pid: Size) -> Presence {
-  line = io.read("/proc/{pid}/stat") catch _ {
-    is_there = io.exists("/proc/{pid}") catch _ { true }
-    return if is_there { :unreadable } else { :gone }
+  folder: Path = "/proc/{pid}"
+  var exited = List<Size>()
+  for _ in 0..max_attempts {
+    Stat { name, parent, started, is_exiting } = read_stat(folder) else break
+    status = Status { id: ProcessId { pid, started }, parent, name, thread: pid }
+    if not is_exiting { return :running(status) }
+
+    // A process can outlive its first thread. Any thread may start another before it exits, so the
+    // process is gone only once a listing has no new ones.
+    threads = (numbers_in("{folder}/task") catch _ { break }).filter(one => not exited.has(one))
+    if threads.is_empty() { return :gone }
+    for thread in threads {
+      task: Path = "{folder}/task/{thread}"
+      match read_stat(task) {
+        some(stat) => if not stat.is_exiting { return :running(Status { ..status, thread }) }
+        none => if not is_gone(task) { return :unreadable }
+      }
+
+      exited.push(thread)
+    }
   }
 
-  parse_stat(pid, line) else :unreadable
+  if is_gone(folder) { :gone } else { :unreadable }
 }
 
 // Returns none if they can't be listed, as for another user's process.
-pub fn descriptors(pid: Size) -> Map<Size, Reading>? {
-  names = io.list_names("/proc/{pid}/fd") catch _ { return none }
-  numbers = names.filter_map(name => parse_size(name))
-  Map.of(numbers, descriptor => (descriptor, read_descriptor(pid, descriptor)))
+pub fn descriptors(thread: Size) -> Map<Size, Reading>? {
+  numbers = numbers_in("/proc/{thread}/fd") catch _ { return none }
+  Map.of(numbers, descriptor => (descriptor, read_descriptor(thread, descriptor)))
 }
 
-fn read_descriptor(pid: Size, descriptor: Size) -> Reading {
+fn read_descriptor(thread: Size, descriptor: Size) -> Reading {
   for _ in 0..max_attempts {
-    attempt = try_descriptor(pid, descriptor) catch e {
+    attempt = try_descriptor(thread, descriptor) catch e {
       return if e.reason is :missing { :closed } else { :unreadable }
     }
 
@@ -70,10 +94,10 @@ fn read_descriptor(pid: Size, descriptor: Size) -> Reading {
 
 // Returns none if the descriptor changed meanwhile. Each fact takes a call of its own, so each is
 // checked against the first, or one file's path could be given to another.
-fn try_descriptor(pid: Size, descriptor: Size) -> Reading? {
-  link = system.any_path("/proc/{pid}/fd/{descriptor}")
+fn try_descriptor(thread: Size, descriptor: Size) -> Reading? {
+  link = system.any_path("/proc/{thread}/fd/{descriptor}")
   target = file_details.metadata(link, true) else return :closed
-  is_writable = try allows_writing(io.read("/proc/{pid}/fdinfo/{descriptor}"))
+  is_writable = try allows_writing(io.read("/proc/{thread}/fdinfo/{descriptor}"))
   again = try file_details.metadata(link, true)
   if not again.is_same_file(target) { return none }
 

@@ -1,20 +1,26 @@
 import file_details
 import system { FakeDisk }
-import ./examples { board, stat_line }
+import ./examples { board, stat_line, thread_line }
 
 with Fs, Disk, FileInfo, FileControl = FakeDisk.new()
 
 test "a process's name can't be mistaken for its other fields" {
   name = each("bbs", "", "a b", ") Z 9 (", "two\nlines")
-  expect parse_stat(40, stat_line(board, 1, name))
-    == :running(Status { id: board, parent: 1, name })
+  Fs.files["/proc/40/stat"] = stat_line(board, 1, name).bytes
+  expect presence(40) == :running(Status { id: board, parent: 1, name, thread: 40 })
 }
 
-test "a process that's exiting is gone, unless it has threads that still run" {
-  zombie =
-    stat_line(board, 1, "bbs").replace(") S", each(") Z", ") R")).replace("4194304", "4194308")
-  expect parse_stat(40, zombie) == :gone
-  expect parse_stat(40, zombie.replace("20 0 1 0", "20 0 2 0")) == :unreadable
+test "a process that's exiting is gone, unless it has threads that may still run" {
+  running = stat_line(board, 1, "bbs")
+  zombie = thread_line(running, 1, false).replace(") S", each(") Z", ") R"))
+  for folder in ["/proc/40", "/proc/40/task/40"] { Fs.files["{folder}/stat"] = zombie.bytes }
+  expect presence(40) == :gone
+
+  Fs.files["/proc/40/task/41/stat"] = running.bytes
+  expect presence(40) == :running(Status { id: board, parent: 1, name: "bbs", thread: 41 })
+
+  Fs.denied = [each("/proc/40/task", "/proc/40/task/41/stat")]
+  expect presence(40) == :unreadable
 }
 
 test "a process that can't be read isn't gone" {
