@@ -3,6 +3,7 @@
 import os
 import subprocess
 import sys
+import threading
 from pathlib import Path
 
 from harness import run, wait_until
@@ -28,7 +29,15 @@ def a_process_outlives_its_first_thread():
     assert f"(pid {session.pid})" in report and 'byte 9: "modem: no carrier"' in report, report
 
 
+def a_threads_id_is_refused():
+    thread = threading.Thread(target=threading.Event().wait, daemon=True)
+    thread.start()
+    refusal = run("watch", "unused", "--pid", str(thread.native_id), "--samples", "1", code=2)
+    assert refusal == f"fdtwo: there's no process {thread.native_id}\n", refusal
+
+
 os.mkdir("messages")
 Path("messages/1.msg").write_text("Welcome!\n")
 Path("texts").write_text("modem: no carrier\n")
 a_process_outlives_its_first_thread()
+a_threads_id_is_refused()
