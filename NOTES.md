@@ -26,6 +26,7 @@
 - Only regular files have roles. One in a message slot whose path was never seen is listed as "Not seen".
 - A descriptor that couldn't be read is listed as "Not seen" only if it's ever a message slot. A process whose descriptors couldn't be listed always is, but one whose status could never be read isn't known to be the board's.
 - A process is followed until it exits, through exec and the loss of its parent or its first thread. One that's orphaned before any sample sees it is found only by `--name`, which compares the 15 bytes that Linux keeps.
+- `--pid` refuses the id of a thread other than a process's first.
 - A watch with no `--name` ends when its last process has exited. SIGINT, SIGTERM and SIGHUP end any watch after a whole sample, with exit code 0.
 - Each sample briefly opens the board's regular files for reading, to learn their times of birth, and that breaks a write lease such as Samba's. Where the disk has no such times, a fresh file that gets its predecessor's inode looks like the same file.
 - A file that the watch may not open has no time of birth. So if its permissions change that while it's in a slot, it looks like a fresh file at the same path.

@@ -15,7 +15,9 @@ pub type Board { names: List<Text>, followed: Map<ProcessId, Status> }
 pub fn Board.new(pids: [Size], names: [Text]) -> Board {
   var followed = Map<ProcessId, Status>()
   for pid in pids {
-    match procfs.presence(pid) {
+    // /proc answers for a thread too, but doesn't list it, and no child would name it as a parent.
+    presence = if procfs.pids().has(pid) { procfs.presence(pid) } else { :gone }
+    match presence {
       :running(status) => followed[status.id] = status
       :gone => fail error.other("there's no process {pid}")
       :unreadable => fail error.other("process {pid} can't be read")
