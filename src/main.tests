@@ -317,3 +317,17 @@ test "a file with no time of birth isn't fresh if its inode was written before" 
 
   expect_report(stays, 0, "0 dangerous changes, 0 suspects, {rotations}, 0 ordinary reuses\n")
 }
+
+test "a file that only shared an affected file's inode isn't searched" with scenarios {
+  stays = [closed(stay(903, ["/bbs/1.msg"])), stay(903, ["/log"], 5, 9, 3)]
+  ending = """
+    In "/bbs/1.msg"
+      byte 11: "no carrier"
+    0 dangerous changes, 1 suspect, 0 rotations, 0 ordinary reuses
+
+    """
+  with_entries(finished(stays), () => {
+    for path in ["texts", "/log"] { write_file(path, "no carrier\n") }
+    expect run_command("report seen texts --data /bbs").stdout.ends_with(ending)
+  })
+}
