@@ -20,7 +20,7 @@
 - A place is followed through links, but links inside it aren't. A folder that's linked in from elsewhere needs its own `--data`.
 - A place that's neither on the disk nor in the history is refused, as a likely typo.
 - A file's role comes from all the paths that the history has for it, earlier or later, in any slot or process, and the first that gives a role decides. `report` and `history` list them all, in the order seen.
-- A different file that only got the same inode shares no paths. A file with no time of birth is judged by each stay's own paths.
+- A different file that only got the same inode shares no paths. A file with no time of birth is judged by each stay's own paths, and searched for only at those.
 - A regular file in a message slot that isn't data counts as a log for rotation within that slot, declared or not. Only the paths that each file had by the time it left the slot are compared.
 - In any slot, a stay is also a rotation if it's a declared log open for writing, no earlier sample has that process writing that file, and an earlier sample has it writing a different declared log at the same path. That's any path of the fresh log's that the old one had by the time it left its slot. A fresh log that's first seen in two slots at once is two rotations.
 - Only regular files have roles. One in a message slot whose path was never seen is listed as "Not seen".

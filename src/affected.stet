@@ -3,7 +3,6 @@ import file_details
 import io
 import system
 import ./findings { Finding }
-import ./history { History }
 import ./procfs
 import ./samples { FileId }
 import ./search { KnownTexts }
@@ -25,12 +24,10 @@ fn paths_to_search(file: FileId, paths: [Text]) -> List<Text> {
 }
 
 // A file that can't be searched doesn't keep the others from it.
-pub fn print_hits(recorded: History, findings: [Finding], texts: KnownTexts) {
+pub fn print_hits(findings: [Finding], texts: KnownTexts) {
+  files = Set.of(findings.map(finding => (finding.later.occupant.file, finding.later.paths)))
   var chosen = Set<Text>()
-  for file in Set.of(findings.map(finding => finding.later.occupant.file)) {
-    paths = recorded.paths.get(file) else panic("a data file is known by its path")
-    chosen.extend(paths_to_search(file, paths))
-  }
+  for (file, paths) in files { chosen.extend(paths_to_search(file, paths)) }
 
   for path in chosen {
     Console.print("In {wording.name(path)}")

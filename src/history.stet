@@ -20,8 +20,8 @@ pub Entry is Json {
 
 pub fn encode(entries: [Entry]) -> Text { entries.map(entry => "{json.encode(entry)}\n").join("") }
 
-// `paths` has every path that a file was seen under, in any slot. `forks` are by child. `stopped`
-// is the last sample, and is none if the watch is still running or was killed.
+// `paths` has every path that a file with a time of birth was seen under, in any slot. `forks` are
+// by child. `stopped` is the last sample, and is none if the watch is still running or was killed.
 pub type History {
   pub readonly slots: Map<Slot, List<Stay>>,
   pub readonly paths: Map<FileId, List<Text>>,
@@ -126,10 +126,10 @@ fn Loader.with_earlier_paths(edit self, take stay: Stay) -> Stay {
       or ((old @paths).get(result.occupant.file) is some(had) and had.has(path))
   }
 
-  if stay.occupant.kind is not :file { return stay }
+  if not shares_paths(stay) { return stay }
   edit known = @paths.get_or_insert(stay.occupant.file, [])
   for path in stay.paths { known.push_unique(path) }
-  if shares_paths(stay) { Stay { ..stay, paths: known } } else { stay }
+  Stay { ..stay, paths: known }
 }
 
 // A draft may only be seen among the data after it was closed.

@@ -63,7 +63,7 @@ pub fn print(recorded: History, policy: Policy, texts: KnownTexts?) -> Outcome {
   review = findings.review(recorded, policy)
   for finding in review.findings { print_finding(finding) }
   for gap in review.gaps { print_gap(gap) }
-  if texts is some(known) { affected.print_hits(recorded, review.findings, known) }
+  if texts is some(known) { affected.print_hits(review.findings, known) }
   Console.print(summary(review))
   outcome(review)
 }
