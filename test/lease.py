@@ -1,16 +1,44 @@
 #!/usr/bin/env python3
-"""Checks that a watch leaves the board's leases alone."""
+"""Checks that a watch leaves the board's leases alone, and still sees the files."""
 import fcntl
+import itertools
 import os
 import signal
+import subprocess
+from pathlib import Path
 
-from harness import append_to, run
+from harness import HERE, run, stays
 
-# Breaking a lease sends SIGIO, which kills a process that doesn't handle it.
-signals = []
-signal.signal(signal.SIGIO, lambda number, _: (signals.append(number), os.close(held)))
+LEASES = [(os.O_RDONLY, fcntl.F_RDLCK), (os.O_RDONLY, fcntl.F_WRLCK), (os.O_RDWR, fcntl.F_WRLCK)]
 
-held = append_to("1.msg")
-fcntl.fcntl(held, fcntl.F_SETLEASE, fcntl.F_WRLCK)
-run("watch", "seen", "--pid", str(os.getpid()), "--samples", "1")
-assert signals == [], signals
+
+def on_broken_lease(*_):
+    raise AssertionError("the board was sent SIGIO")
+
+
+def watch_leased_file(name, access, lease, is_locked):
+    """The lease is held through two descriptors, and through a child's descriptor 2."""
+    path = f"{HERE}/messages/{name}"
+    Path(path).write_text("Welcome!\nmodem: no carrier\n")
+    held = os.open(path, access)
+    copy = os.dup(held)
+    if is_locked:
+        fcntl.flock(held, fcntl.LOCK_SH)
+    fcntl.fcntl(held, fcntl.F_SETLEASE, lease)
+    with subprocess.Popen(["cat"], stdin=subprocess.PIPE, stderr=held):
+        run("watch", name, "--pid", str(os.getpid()), "--samples", "2", "--every", "1ms")
+
+    assert fcntl.fcntl(held, fcntl.F_GETLEASE) == lease
+    for descriptor in [held, copy]:
+        assert [stay["paths"] for stay in stays(name, descriptor)] == [[path]]
+        os.close(descriptor)
+
+    report = run("report", name, "texts", "--data", "messages", code=1)
+    assert report.splitlines()[3:-1] == [f'In "{path}"', '  byte 9: "modem: no carrier"'], report
+
+
+signal.signal(signal.SIGIO, on_broken_lease)
+os.mkdir("messages")
+Path("texts").write_text("modem: no carrier\n")
+for number, ((access, lease), is_locked) in enumerate(itertools.product(LEASES, [False, True])):
+    watch_leased_file(str(number), access, lease, is_locked)
