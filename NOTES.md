@@ -28,8 +28,9 @@
 - A process is followed until it exits, through exec and the loss of its parent or its first thread. One that's orphaned before any sample sees it is found only by `--name`, which compares the 15 bytes that Linux keeps.
 - `--pid` refuses the id of a thread other than a process's first.
 - A watch with no `--name` ends when its last process has exited. SIGINT, SIGTERM and SIGHUP end any watch after a whole sample, with exit code 0.
-- Each sample briefly opens the board's regular files for reading, to learn their times of birth, and that breaks a write lease such as Samba's. Where the disk has no such times, a fresh file that gets its predecessor's inode looks like the same file.
-- A file that the watch may not open has no time of birth. So if its permissions change that while it's in a slot, it looks like a fresh file at the same path.
- it's written, and after a kill. Its findings are then exact, but an occupant that's still in place may show an earlier last sample. It's synced only when the watch ends, and only its owner may read it.
+- Each sample briefly opens the board's regular files for reading, to learn their times of birth. Where the disk has no such times, a fresh file that gets its predecessor's inode looks like the same file.
+- A file that the board has a write lease on isn't opened, since that would send the board SIGIO. A lease that's being taken just as a sample opens its file can still be refused or broken, and a search always breaks one.
+- A file that the watch doesn't open, for its permissions or its lease, has no time of birth. So if that changes while it's in a slot, it looks like a fresh file at the same path.
+- A history can be read while it's written, and after a kill. Its findings are then exact, but an occupant that's still in place may show an earlier last sample. It's synced only when the watch ends, and only its owner may read it.
 - Known texts are matched byte for byte, and blank lines are skipped. Offsets count from 0, overlapping matches are all given, and the whole file is searched as it is now, so a message that quotes an error matches too.
 - If an affected file is at none of its known paths, the report says so, and searches whatever is at those paths now.

@@ -15,7 +15,9 @@ fn open(path: Str) -> io.File { file_details.open_regular_file(system.any_path(p
 fn paths_to_search(file: FileId, paths: [Text]) -> List<Text> {
   for path in paths {
     there = procfs.id_of(open(path)) catch _ { continue }
-    if there == file { return [path] }
+
+    // The watch may not have learned the time of birth that can be read now.
+    if file == there or file == (FileId { ..there, born: none }) { return [path] }
   }
 
   names = paths.map(path => wording.name(path)).join(" or ")

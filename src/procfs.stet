@@ -97,11 +97,12 @@ fn read_descriptor(thread: Size, descriptor: Size) -> Reading {
 fn try_descriptor(thread: Size, descriptor: Size) -> Reading? {
   link = system.any_path("/proc/{thread}/fd/{descriptor}")
   target = file_details.metadata(link, true) else return :closed
-  is_writable = try allows_writing(io.read("/proc/{thread}/fdinfo/{descriptor}"))
+  fdinfo = io.read("/proc/{thread}/fdinfo/{descriptor}")
+  is_writable = try allows_writing(fdinfo)
   again = try file_details.metadata(link, true)
   if not again.is_same_file(target) { return none }
 
-  (file, path) = try identify(link, target)
+  (file, path) = try identify(link, target, fdinfo)
   :holds(Occupant { kind: kind_of(target.kind), file, is_writable }, path)
 }
 
@@ -110,6 +111,14 @@ fn allows_writing(fdinfo: [u8]) -> Bool? {
   line = try fdinfo.split('\n').first_where(one => one.starts_with("flags:"))
   flags = try (try line.cut(':').1).trim().parse_digits(8)
   (flags & 3) is 1 | 2
+}
+
+// A lease is listed as in "lock: 1: LEASE ACTIVE WRITE 40 fe:00:12 0 EOF". One that's being broken
+// shows only the kind that it will become.
+fn may_have_write_lease(fdinfo: [u8]) -> Bool {
+  fdinfo.split('\n').any(line => {
+    line.contains(" LEASE ") and not (line.contains(" ACTIVE ") and line.contains(" READ "))
+  })
 }
 
 table kind_of(kind: system.FileKind) -> Kind {
@@ -133,10 +142,13 @@ pub fn id_of(file: io.File) -> FileId {
 }
 
 // Returns the target's id and its path. A regular file is opened, which gives its time of birth and
-// holds it still. Nothing else is, since opening a modem or a pipe would disturb the board.
-fn identify(link: Path, target: Metadata) -> (FileId, Text?)? {
+// holds it still. But opening a modem or a pipe would disturb the board, and opening a file that it
+// has a write lease on would send it SIGIO.
+fn identify(link: Path, target: Metadata, fdinfo: [u8]) -> (FileId, Text?)? {
   numbers = FileId { device: target.device, inode: target.inode }
-  if target.kind is not :file { return (numbers, path_by_link(link, target)) }
+  if target.kind is not :file or may_have_write_lease(fdinfo) {
+    return (numbers, path_by_link(link, target))
+  }
 
   file = file_details.open_regular_file(link) catch e {
     if e.reason is not :denied { return none }
