@@ -331,3 +331,17 @@ test "a file that only shared an affected file's inode isn't searched" with scen
     expect run_command("report seen texts --data /bbs").stdout.ends_with(ending)
   })
 }
+
+test "a data file that may have taken a log's slot and inode isn't called clean" with scenarios {
+  // The log was removed and closed, and a new message got both its inode and its descriptor.
+  merged = stay(11, ["/bbs/error.log", "/bbs/messages/1.msg"], 1, 9)
+  summary = "0 dangerous changes, 0 suspects, 0 rotations, 0 ordinary reuses\n"
+  gap = """
+    Not seen: whether descriptor 2 of "bbs" (pid 40) held a log that was moved, or lost it to a data file with its inode: file "/bbs/error.log", later "/bbs/messages/1.msg", from sample 1 at 1970-01-01T00:00:01.000Z
+
+    """
+  expect_report([merged], 3, gap + summary)
+
+  // A time of birth shows that it's the log itself.
+  expect_report([born_at(11000, merged)], 0, summary)
+}
