@@ -57,6 +57,23 @@ pub spec fn has_exposed_data(recorded: History, policy: Policy) -> Bool {
   }
 }
 
+// A clean report never rests on an inode alone to explain a data path in a message slot.
+pub proof fn a_data_path_is_never_passed_over(
+  recorded: History,
+  policy: Policy,
+  slot: Slot,
+  at: Size,
+  path: Text,
+) {
+  require at < recorded.stays_in(slot).size
+  require recorded.stays_in(slot)[at].occupant.kind is :file
+  require recorded.stays_in(slot)[at].occupant.file.born is none
+  require recorded.stays_in(slot)[at].paths.has(path)
+  require roles.role_of_path(policy.places, path) == :data
+  require policy.carries_messages(slot, recorded.stays_in(slot)[..at + 1])
+  claim has_exposed_data(recorded, policy) or not is_fully_seen(recorded, policy)
+}
+
 spec fn has_all(findings: [Finding], policy: Policy, slot: Slot, stays: [Stay]) -> Bool {
   every at in 0..stays.size {
     if is_exposed(policy, slot, stays, at) { findings.has(finding_at(stays, at)) }

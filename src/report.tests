@@ -183,7 +183,15 @@ fn expected_gap_count(seen: [Sample]) -> Int {
       and carries_messages(seen, run.slot, run.first.number)
   })
 
-  unlisted + unread + unnamed + if runs.is_empty() { 1 } else { 0 }
+  // Without a time of birth, a log that moves among the data may really be two files.
+  ambiguous = runs.count(run => {
+    run.occupant.file.born is none
+      and deciding_path(seen, run) == log_path
+      and run.paths.has(data_path)
+      and carries_messages(seen, run.slot, run.first.number)
+  })
+
+  unlisted + unread + unnamed + ambiguous + if runs.is_empty() { 1 } else { 0 }
 }
 
 data Told { changes: List<Change>, gap_count: Int, exit_code: u8 }

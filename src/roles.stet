@@ -28,7 +28,7 @@ spec fn Place.decides(self, places: [Place], path: Str) -> Bool {
 }
 
 // The narrowest place decides, so logs can be kept among data, and data among logs.
-fn role_of_path(places: [Place], path: Str) -> Role? {
+pub fn role_of_path(places: [Place], path: Str) -> Role? {
   claim (result is none) == every place in places { not place.covers(path) }
   claim every place in places {
     if place.decides(places, path) { result == place.role }
