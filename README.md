@@ -58,7 +58,7 @@ The proofs go from the samples to the history's entries, and from a loaded histo
 - **Message slots.** They're exactly 1, 2, each `--slot`, those that have had a log open for writing, and those passed down through the history's forks. Noticing a fork is only tested.
 - **Findings.** Every data file in a message slot, anywhere in the history, is a finding, and nothing else is. Each is paired with the stay just before it in that slot, if there's one. Every finding and "Not seen" line is passed on to be printed, but their wording and the closing counts are only tested.
 - **Rotation.** A log that's replaced in its slot by a fresh file at its path is rotation, unless that file is data in a message slot. In a message slot, the log needn't be declared. A declared log that a process starts to write, at a path where it has written another, is rotation in any slot. Nothing else is. Which paths a file had by the time it left a slot is only tested.
-- **The exit code.** A `report` that can do its job exits with 1 exactly when there's a finding. Otherwise it exits with 3 if the history has no stays or is unfinished, a process or a message slot couldn't be read, or a file in a message slot never had a path, and with 0 if none of those is so.
+- **The exit code.** A `report` that can do its job exits with 1 exactly when there's a finding. Otherwise it exits with 3 if the history has no stays or is unfinished, a process or a message slot couldn't be read, or a file in a message slot never had a path or was a log with no time of birth that showed a data path, and with 0 if none of those is so.
 - **Offsets.** Each text that a search prints is at that offset in the bytes that it read, however they came in pieces. That rests on a check at run time: the search library isn't proved, so each of its matches is compared with the bytes, and a false one would stop the program. That no match is missed or repeated, finding and reading the affected files, and the exit code of `search` are only tested.
 - **No harm.** No command changes a file, except that `watch` adds to one that it has just created.
 

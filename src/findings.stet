@@ -1,6 +1,6 @@
 // Goes through a history for its alarms, and for what it can't vouch for.
 import ./history { BlindSpot, History }
-import ./roles { role_of }
+import ./roles { may_be_unseen_data, role_of, writes_log }
 import ./samples { Slot }
 import ./stays { Stay }
 import ./verdicts { Judgment, Policy }
@@ -25,11 +25,11 @@ spec fn is_exposed(policy: Policy, slot: Slot, stays: [Stay], at: Int) -> Bool {
   role_of(policy.places, stays[at]) == :data and policy.carries_messages(slot, stays[..at])
 }
 
-// Each file that came while the slot carried messages was seen under some path.
-spec fn are_named(policy: Policy, slot: Slot, stays: [Stay]) -> Bool {
+// Each file that the slot held while it carried messages is known to be data, or not to be.
+spec fn are_roles_known(policy: Policy, slot: Slot, stays: [Stay]) -> Bool {
   every at, stay in stays {
-    if stay.occupant.kind is :file and policy.carries_messages(slot, stays[..at]) {
-      not stay.paths.is_empty()
+    if policy.carries_messages(slot, stays[..at]) or writes_log(policy.places, stay) {
+      not may_be_unseen_data(policy.places, stay)
     }
   }
 }
@@ -48,7 +48,7 @@ spec fn is_watch_whole(recorded: History, policy: Policy) -> Bool {
 
 pub spec fn is_fully_seen(recorded: History, policy: Policy) -> Bool {
   is_watch_whole(recorded, policy)
-    and every slot, stays in recorded.slots { are_named(policy, slot, stays) }
+    and every slot, stays in recorded.slots { are_roles_known(policy, slot, stays) }
 }
 
 pub spec fn has_exposed_data(recorded: History, policy: Policy) -> Bool {
@@ -114,17 +114,26 @@ fn findings_in(stays: [Stay], judgments: [Judgment]) -> List<Finding> {
   findings
 }
 
-// A file with no path has no role, so it may be data for all that we know.
-fn unnamed_files(stays: [Stay], judgments: [Judgment]) -> List<Text> {
+fn unknown_role(stay: Stay) -> Text {
+  (slot, since) = (wording.slot(stay), wording.sample(stay.first))
+  if stay.paths.is_empty() { return "{slot} held a file with no path, from {since}" }
+  "whether the log in {slot} was moved, or a data file got its inode: "
+    + "{wording.occupant(stay)}, from {since}"
+}
+
+fn unknown_roles(policy: Policy, stays: [Stay], judgments: [Judgment]) -> List<Text> {
   require judgments.size == stays.size
   claim result.is_empty() == every at, stay in stays {
-    if judgments[at].is_message_slot and stay.occupant.kind is :file { not stay.paths.is_empty() }
+    if judgments[at].is_message_slot or writes_log(policy.places, stay) {
+      not may_be_unseen_data(policy.places, stay)
+    }
   }
 
   var gaps = List<Text>()
   for at, stay in stays {
-    if judgments[at].is_message_slot and stay.occupant.kind is :file and stay.paths.is_empty() {
-      gaps.push("{wording.slot(stay)} held a file with no path, from {wording.sample(stay.first)}")
+    carries_messages = judgments[at].is_message_slot or writes_log(policy.places, stay)
+    if carries_messages and may_be_unseen_data(policy.places, stay) {
+      gaps.push(unknown_role(stay))
     }
   }
 
@@ -179,7 +188,7 @@ pub fn review(recorded: History, policy: Policy) -> Review {
     invariant every finding in findings { is_genuine(recorded, policy, finding) }
     invariant gaps.is_empty()
       == (is_watch_whole(recorded, policy)
-        and every past in slots[..done] { are_named(policy, past, recorded.stays_in(past)) })
+        and every past in slots[..done] { are_roles_known(policy, past, recorded.stays_in(past)) })
 
     stays = recorded.stays_in(slot)
     judgments = policy.judge(slot, stays)
@@ -195,9 +204,9 @@ pub fn review(recorded: History, policy: Policy) -> Review {
     prove has_all(found, policy, slot, stays)
     prove every finding in found { is_genuine(recorded, policy, finding) }
     findings.append(found)
-    unnamed = unnamed_files(stays, judgments)
-    prove unnamed.is_empty() == are_named(policy, slot, stays)
-    gaps.append(unnamed)
+    unknown = unknown_roles(policy, stays, judgments)
+    prove unknown.is_empty() == are_roles_known(policy, slot, stays)
+    gaps.append(unknown)
     rotations += judgments.count(judgment => judgment.verdict is :rotation)
     reuses += judgments.count(judgment => judgment.verdict is :reuse)
   }

@@ -337,7 +337,7 @@ test "a data file that may have taken a log's slot and inode isn't called clean"
   merged = stay(11, ["/bbs/error.log", "/bbs/messages/1.msg"], 1, 9)
   summary = "0 dangerous changes, 0 suspects, 0 rotations, 0 ordinary reuses\n"
   gap = """
-    Not seen: whether descriptor 2 of "bbs" (pid 40) held a log that was moved, or lost it to a data file with its inode: file "/bbs/error.log", later "/bbs/messages/1.msg", from sample 1 at 1970-01-01T00:00:01.000Z
+    Not seen: whether the log in descriptor 2 of "bbs" (pid 40) was moved, or a data file got its inode: file "/bbs/error.log", later "/bbs/messages/1.msg", from sample 1 at 1970-01-01T00:00:01.000Z
 
     """
   expect_report([merged], 3, gap + summary)

@@ -68,6 +68,15 @@ pub fn writes_log(places: [Place], stay: Stay) -> Bool {
   stay.occupant.is_writable and role_of(places, stay) == :log
 }
 
+// A file with no path has no role. And with no time of birth, a log that's moved among the data
+// looks just like a data file that has been given the log's inode.
+pub fn may_be_unseen_data(places: [Place], stay: Stay) -> Bool {
+  if stay.paths.is_empty() { return stay.occupant.kind is :file }
+  stay.occupant.file.born is none
+    and role_of(places, stay) == :log
+    and stay.paths.any(path => role_of_path(places, path) == :data)
+}
+
 // Only a --log that covers one of its paths can keep a file that's seen among the data from being
 // data.
 pub proof fn data_is_never_overlooked(places: [Place], stay: Stay, home: Place, seen: Text) {
