@@ -17,7 +17,7 @@
 - A child that was already running when the watch began inherits its parent's message slots as of the first sample that has it. In a history that was recorded without forks, no child inherits any.
 - A data file in a message slot is reported even if it's open read-only, and is marked so.
 - Where `--data` and `--log` both cover a path, the narrower decides, and data wins a tie.
-- A place is followed through links, but links inside it aren't. A folder that's linked in from elsewhere needs its own `--data`.
+- A place is followed through links, and also stands for the path as it's written, in case a link is newer than the watch. Links inside it aren't followed. A folder that's linked in from elsewhere needs its own `--data`.
 - A place that's neither on the disk nor in the history is refused, as a likely typo.
 - A file's role comes from all the paths that the history has for it, earlier or later, in any slot or process, and the first that gives a role decides. `report` and `history` list them all, in the order seen.
 - A different file that only got the same inode shares no paths. A file with no time of birth is judged by each stay's own paths, and searched for only at those.

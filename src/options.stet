@@ -52,35 +52,42 @@ pub fn Layout.policy(self, recorded: History) -> Policy {
     }
   }
 
-  places = @data_places.map(given => place(given, :data, recorded))
-    + @log_places.map(given => place(given, :log, recorded))
+  places = @data_places.flat_map(given => places_for(given, :data, recorded))
+    + @log_places.flat_map(given => places_for(given, :log, recorded))
   Policy.new(recorded, places, @slots + [1, 2])
 }
 
 // A mistyped place would match nothing, and so make a damaged board look clean.
-fn place(given: cli.File, role: Role, recorded: History) -> Place {
-  named = Place { path: resolve(given.path().display()), role }
-  is_known = io.exists(given.path())
-    or recorded.slots.any(
-      (_, stays) => stays.any(stay => stay.paths.any(path => named.covers(path)))
-    )
+fn places_for(given: cli.File, role: Role, recorded: History) -> List<Place> {
+  named = spellings(given.path().display()).map(path => Place { path, role })
+  is_known = io.exists(given.path()) or named.any(place => is_in_history(place, recorded))
   if not is_known {
-    fail error.other("{named.path} is neither on the disk nor in the history")
+    fail error.other("{named[0].path} is neither on the disk nor in the history")
   }
 
   named
 }
 
-// Spells a path as a sample would, even if the end of it has since been removed.
-fn resolve(path: Str) -> Text {
-  io.real_path(system.any_path(path)) catch e {
-    if e.reason is not :missing or path == "." or path.is_empty() { fail e }
-    (folder, name) = match path.cut_last('/') {
-      (whole, none) => (".", whole)
-      ("", some(last)) => ("/", last)
-      (above, some(last)) => (above, last)
-    }
-
-    if name.is_empty() { resolve(folder) } else { "{resolve(folder).trim_suffix("/")}/{name}" }
-  }
+fn is_in_history(place: Place, recorded: History) -> Bool {
+  recorded.slots.any((_, stays) => stays.any(stay => stay.paths.any(path => place.covers(path))))
 }
+
+// The ways that a sample may have spelled a path, beginning with how one would now. Since the
+// watch, any part of it may have been removed, or replaced by a link.
+fn spellings(path: Str) -> List<Text> {
+  (folder, name) = match path.cut_last('/') {
+    (whole, none) => (".", whole)
+    ("", some(last)) => ("/", last)
+    (above, some(last)) => (above, last)
+  }
+
+  if folder == path or name == ".." { return [real_path(path)] }
+  if name is "" | "." { return spellings(folder) }
+
+  var found = List<Text>()
+  found.push(real_path(path)) catch io.Error { reason: :missing, .. } {}
+  for above in spellings(folder) { found.push_unique("{above.trim_suffix("/")}/{name}") }
+  found
+}
+
+fn real_path(path: Str) -> Text { io.real_path(system.any_path(path)) }
