@@ -59,7 +59,19 @@ def mistakes_leave_no_file():
     assert not os.path.exists("unused")
 
 
+def lost_output_is_a_failure():
+    watched = append_to("watched")
+    run("watch", "lost", "--pid", ME, "--samples", "1")
+    report = ["report", "lost", "--data", "watched"]
+    alarm = [*report, "--slot", str(watched)]
+    for arguments in [alarm, report, ["history", "lost"], ["search", "lost", "lost"]]:
+        with open("/dev/full", "w") as full:
+            result = subprocess.run([PROGRAM, *arguments], stdout=full, stderr=subprocess.PIPE)
+        assert result.returncode == 2 and b"fdtwo: " in result.stderr, result
+
+
 every_kind_of_occupant()
 a_process_that_starts_later_is_found_by_name_or_by_descent()
 the_history_never_takes_descriptor_two_itself()
 mistakes_leave_no_file()
+lost_output_is_a_failure()
