@@ -73,6 +73,10 @@ fn run(command: Command) -> u8 {
   // Apart from recording a history, every command only reads.
   claim never uses files except [files.read, watch.record]
 
+  // A command has done its job only if all that it printed was written.
+  claim if succeeds { Stdout.flush returned :done }
+  claim before Console.print(_) { Stdout.flush never called }
+
   match command {
     :watch(file, given) => run_watch(file.path(), given)
     :history(file, layout) => run_history(file.path(), layout)
