@@ -42,7 +42,7 @@ A forked child starts with all the message slots that its parent has as of the c
 
 A `--log` that a process replaces by a fresh file at the same path is a rotation, in whichever slot the fresh one lands. The old slot remains a message slot, since forgotten code may still use it. **So a healthy board that rotates into another slot gets findings** when a data file takes the old number. The search shows whether any known text got in.
 
-`report` and `search` exit with 1 if they found something, and otherwise 0. But `report` exits with 3 if it found nothing and couldn't see everything, as its "Not seen" lines explain. Any command exits with 2 if it couldn't do its job.
+`report` and `search` exit with 1 if they found something, and otherwise 0. But `report` exits with 3 if it found nothing and couldn't see everything, as its "Not seen" lines explain. Any command exits with 2 if it couldn't do its job or write its output, and quietly with 141 if its reader leaves, as `head` does.
 
 ## What a sample can miss
 A file that's opened and closed between two samples isn't seen, so use a shorter `--every` for a board that opens files briefly. A sample took about 2 ms here, plus 50 µs for each descriptor. Run it in the board's own container, if it has one, or the files' paths won't resolve.
@@ -58,7 +58,7 @@ The proofs go from the samples to the history's entries, and from a loaded histo
 - **Message slots.** They're exactly 1, 2, each `--slot`, those that have had a log open for writing, and those passed down through the history's forks. Noticing a fork is only tested.
 - **Findings.** Every data file in a message slot, anywhere in the history, is a finding, and nothing else is. Each is paired with the stay just before it in that slot, if there's one. Every finding and "Not seen" line is passed on to be printed, but their wording and the closing counts are only tested.
 - **Rotation.** A log that's replaced in its slot by a fresh file at its path is rotation, unless that file is data in a message slot. In a message slot, the log needn't be declared. A declared log that a process starts to write, at a path where it has written another, is rotation in any slot. Nothing else is. Which paths a file had by the time it left a slot is only tested.
-- **The exit code.** A `report` that can do its job exits with 1 exactly when there's a finding. Otherwise it exits with 3 if the history has no stays or is unfinished, a process or a message slot couldn't be read, or a file in a message slot never had a path or was a log with no time of birth that showed a data path, and with 0 if none of those is so.
+- **The exit code.** A `report` that can do its job exits with 1 exactly when there's a finding. Otherwise it exits with 3 if the history has no stays or is unfinished, a process or a message slot couldn't be read, or a file in a message slot never had a path or was a log with no time of birth that showed a data path, and with 0 if none of those is so. A command has done its job only if all that it printed was written.
 - **Offsets.** Each text that a search prints is at that offset in the bytes that it read, however they came in pieces. That rests on a check at run time: the search library isn't proved, so each of its matches is compared with the bytes, and a false one would stop the program. That no match is missed or repeated, finding and reading the affected files, and the exit code of `search` are only tested.
 - **No harm.** No command changes a file, except that `watch` adds to one that it has just created.
 

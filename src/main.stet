@@ -1,4 +1,5 @@
 import cli
+import error
 import file_details
 import io
 import sockets
@@ -77,17 +78,22 @@ fn run(command: Command) -> u8 {
   claim if succeeds { Stdout.flush returned :done }
   claim before Console.print(_) { Stdout.flush never called }
 
-  match command {
+  code = match command {
     :watch(file, given) => run_watch(file.path(), given)
     :history(file, layout) => run_history(file.path(), layout)
     :report(file, texts, layout) => run_report(file.path(), texts, layout)
     :search(texts, files) => run_search(texts.path(), files)
   }
+
+  if Stdout.flush() is :failed(reason) { fail error.other("output was lost: {reason}") }
+  code
 }
 
 fn main() -> u8 {
-  // A report's exit code is the program's.
-  claim every run_report returned code { result == code }
+  // A report's exit code is the program's, unless its output was lost.
+  claim every run_report returned code {
+    result == if Stdout.flush returned :done { code } else { 2 }
+  }
 
   system.private_file_modes()  // A history has what /proc shows only to the board's user.
   command = cli.read<Command>("fdtwo") catch e { return cli.report(e) }
