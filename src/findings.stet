@@ -29,9 +29,17 @@ spec fn is_exposed(policy: Policy, slot: Slot, stays: [Stay], at: Int) -> Bool {
 spec fn are_roles_known(policy: Policy, slot: Slot, stays: [Stay]) -> Bool {
   every at, stay in stays {
     if policy.carries_messages(slot, stays[..at]) or writes_log(policy.places, stay) {
-      not may_be_unseen_data(policy.places, stay)
+      is_role_known(policy, stay)
     }
   }
+}
+
+spec fn is_role_known(policy: Policy, stay: Stay) -> Bool {
+  if stay.occupant.kind is not :file { return true }
+  not stay.paths.is_empty()
+    and if stay.occupant.file.born is none and role_of(policy.places, stay) == :log {
+      every path in stay.paths { roles.role_of_path(policy.places, path) != :data }
+    }
 }
 
 spec fn may_hide_messages(recorded: History, policy: Policy, spot: BlindSpot) -> Bool {
@@ -125,7 +133,7 @@ fn unknown_roles(policy: Policy, stays: [Stay], judgments: [Judgment]) -> List<T
   require judgments.size == stays.size
   claim result.is_empty() == every at, stay in stays {
     if judgments[at].is_message_slot or writes_log(policy.places, stay) {
-      not may_be_unseen_data(policy.places, stay)
+      is_role_known(policy, stay)
     }
   }
 
