@@ -1,7 +1,15 @@
 # Notes
 
 ## Open questions
-- Should a slot that may have held a log unseen count as "Not seen" under rule 6? Say that descriptor 5 couldn't be read, or held a log that was removed before any sample saw its path, and then a data file takes it. Nothing shows that 5 is a message slot, so the report is clean, unless it's named with `--slot`. Counting it would also give exit code 3 to a healthy board that uses unnamed temporary files.
+In each of the first four, a damaged board is called clean.
+- **Should a slot that may have held a log unseen count as "Not seen"?** Say that descriptor 5 couldn't be read, or held a log that was removed before the watch, and then a data file takes it. Nothing shows that 5 is a message slot, unless it's named with `--slot`. Counting it would give exit code 3 to healthy boards that are busy or use unnamed temporary files, and would still miss a log that was renamed before the watch.
+- **Should a report also know data files by their identity?** Roles come only from sampled paths. That misses a file that's among the data by a hard or symbolic link, and a data folder that's given by a name it got after the watch. The report could walk the `--data` folders, and match inodes and times of birth.
+- **Should a process that may be the board's count as "Not seen"?** One whose status can never be read isn't mentioned, and nor is a daemon that's orphaned between two samples. Counting the first would give every report exit code 3 where /proc has `hidepid=1`. Following sessions or control groups could find the second, along with strangers.
+- **Should a `--name` that matches nothing count as "Not seen"?** It does only if nothing else was watched. The history would have to record the names, and a program that just never ran would give exit code 3.
+- **Is a fresh log that's prepared among the data a rotation?** If it's sampled as error.new in a data folder, and then renamed over the declared log, its first path makes it data, and it raises an alarm despite rule 2. Letting the later path decide would hide a message file that's renamed over the log.
+- **Should times of birth be read by a call into C?** Stet can read one only from an open file, which causes the limits on leases and permissions below. `statx` needs no open, but the proof that nothing is altered wouldn't cover that code.
+- **Should `history` list what wasn't seen?** Only `report` does, so a process that could never be read is just absent from it.
+- **Does the board rename one file thousands of times?** Each stay lists all of its file's paths, so a file that's opened under 4,000 names takes a report 0.9 GB, and twice as many take four times that. Listing them once for each file would avoid it.
 
 ## Rules that must always hold
 1. If a sample saw one of my data files in a message slot, the process's own or an inherited one, I'm told, whichever of the file's paths was seen first.
@@ -27,10 +35,11 @@
 - A descriptor that couldn't be read is listed as "Not seen" only if it's ever a message slot. A process whose descriptors couldn't be listed always is, but one whose status could never be read isn't known to be the board's.
 - A process is followed until it exits, through exec and the loss of its parent or its first thread. One that's orphaned before any sample sees it is found only by `--name`, which compares the 15 bytes that Linux keeps.
 - `--pid` refuses the id of a thread other than a process's first.
-- A watch with no `--name` ends when its last process has exited. SIGINT, SIGTERM and SIGHUP end any watch after a whole sample, with exit code 0.
+- A watch with no `--name` ends when its last process has exited. SIGINT, SIGTERM and, except under nohup, SIGHUP end any watch after a whole sample, with exit code 0.
 - Each sample briefly opens the board's regular files for reading, to learn their times of birth. Where the disk has no such times, a fresh file that gets its predecessor's inode looks like the same file.
 - A file that the board has a write lease on isn't opened, since that would send the board SIGIO. A lease that's being taken just as a sample opens its file can still be refused or broken, and a search always breaks one.
 - A file that the watch doesn't open, for its permissions or its lease, has no time of birth. So if that changes while it's in a slot, it looks like a fresh file at the same path.
 - A history can be read while it's written, and after a kill. Its findings are then exact, but an occupant that's still in place may show an earlier last sample. It's synced only when the watch ends, and only its owner may read it.
-- Known texts are matched byte for byte, and blank lines are skipped. Offsets count from 0, overlapping matches are all given, and the whole file is searched as it is now, so a message that quotes an error matches too.
+- Known texts are matched byte for byte, without their line ends or a leading byte-order mark, and blank lines are skipped. Offsets count from 0, overlapping matches are all given, and the whole file is searched as it is now, so a message that quotes an error matches too.
 - If an affected file is at none of its known paths, the report says so, and searches whatever is at those paths now.
+- `search` stops with exit code 2 at the first file that it can't read. `report` says so, and goes on.

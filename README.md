@@ -49,6 +49,8 @@ A file that's opened and closed between two samples isn't seen, so use a shorter
 
 A draft that's moved among the data counts as data from the start, if any sample sees it there. **A draft that's never sampled under a data path is missed,** unless its own place is named with `--data`.
 
+A log that was renamed or removed before the watch isn't known by its old path, so name its descriptor with `--slot`. Name each place as it was during the watch. Watch a board that turns itself into a daemon by `--name`, since `--pid` can lose it.
+
 ## What's proved
 The proofs go from the samples to the history's entries, and from a loaded history to the report's exit code. They're about runs that don't panic. A *stay* is one occupant's time in one slot.
 
@@ -59,8 +61,8 @@ The proofs go from the samples to the history's entries, and from a loaded histo
 - **Findings.** Every data file in a message slot, anywhere in the history, is a finding, and nothing else is. Each is paired with the stay just before it in that slot, if there's one. Every finding and "Not seen" line is passed on to be printed, but their wording and the closing counts are only tested.
 - **Rotation.** A log that's replaced in its slot by a fresh file at its path is rotation, unless that file is data in a message slot. In a message slot, the log needn't be declared. A declared log that a process starts to write, at a path where it has written another, is rotation in any slot. Nothing else is. Which paths a file had by the time it left a slot is only tested.
 - **The exit code.** A `report` that can do its job exits with 1 exactly when there's a finding. Otherwise it exits with 3 if the history has no stays or is unfinished, a process or a message slot couldn't be read, or a file in a message slot never had a path or was a log with no time of birth that showed a data path, and with 0 if none of those is so. A command has done its job only if all that it printed was written.
-- **Offsets.** Each text that a search prints is at that offset in the bytes that it read, however they came in pieces. That rests on a check at run time: the search library isn't proved, so each of its matches is compared with the bytes, and a false one would stop the program. That no match is missed or repeated, finding and reading the affected files, and the exit code of `search` are only tested.
-- **No harm.** No command changes a file, except that `watch` adds to one that it has just created.
+- **Offsets.** Each text that a search prints is at that offset in the bytes that it was handed, however they came in pieces. That rests on a check at run time: the search library isn't proved, so each of its matches is compared with the bytes, and a false one would stop the program. That no match is missed or repeated, finding the affected files, handing over all of their bytes in order, and the exit code of `search` are only tested.
+- **No changes.** No command changes a file, except that `watch` adds to one that it has just created. That a watch leaves the board's leases alone is only tested.
 
 Finding the board's processes, reading /proc and what `history` prints are only tested too.
 
