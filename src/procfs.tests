@@ -29,17 +29,29 @@ test "a process that can't be read isn't gone" {
   expect presence(40) == :unreadable
 }
 
-test "a descriptor gives its file's path, and whether it can be written" {
-  (flags, is_writable) = each(("0100000", false), ("0102001", true), ("02100002", true))
+fn hold_message(flags: Str) {
   Fs.files["/bbs/1.msg"] = []
   Fs.files["/proc/40/fdinfo/2"] = "pos:\t0\nflags:\t{flags}\n".bytes
   io.make_folders("/proc/40/fd")
   file_details.make_symlink("/bbs/1.msg", "/proc/40/fd/2")
+}
 
+test "a descriptor gives its file's path, and whether it can be written" {
+  (flags, is_writable) = each(("0100000", false), ("0102001", true), ("02100002", true))
+  hold_message(flags)
   :holds(occupant, path) = read_descriptor(40, 2) else panic("descriptor 2 is open")
   expect path == "/bbs/1.msg" and occupant.kind == :file and occupant.is_writable == is_writable
   expect read_descriptor(40, 3) == :closed
 
   Fs.denied = ["/proc/40/fdinfo/2"]
   expect read_descriptor(40, 2) == :unreadable
+}
+
+// A link in /proc is denied if its descriptor comes or goes while Stet follows it.
+test "a denial that passes changes nothing in a reading, whichever calls meet it" {
+  hold_message("01")
+  at_rest = read_descriptor(40, 2)
+  for _ in 0..each(0..3) { FileInfo.stat.answer_next(:failed(:denied)) }
+  for _ in 0..each(0..3) { Disk.real_path.answer_next(:failed(:denied)) }
+  expect read_descriptor(40, 2) == at_rest
 }

@@ -1,0 +1,70 @@
+#!/usr/bin/env python3
+"""Changes descriptors at random while they're read, and checks every occupant that's recorded."""
+import os
+import random
+import subprocess
+import time
+
+from harness import PROGRAM, append_to, stays
+
+ME = str(os.getpid())
+
+
+def described(stay):
+    return stay["occupant"], stay["paths"]
+
+
+def hold_other_kinds():
+    os.close(append_to("motd"))
+    held = [
+        append_to("error.log"),
+        os.open("motd", os.O_RDONLY),
+        append_to("removed"),
+        os.open("/dev/null", os.O_WRONLY),
+        os.open(".", os.O_RDONLY),
+    ]
+    os.remove("removed")
+    return held
+
+
+def watch(history, samples, meanwhile):
+    command = [PROGRAM, "watch", history, "--pid", ME, "--every", "1us", "--samples", str(samples)]
+    with subprocess.Popen(command, stdout=subprocess.PIPE, stderr=subprocess.STDOUT) as watcher:
+        while watcher.poll() is None:
+            meanwhile()
+        printed = watcher.stdout.read()
+    assert (watcher.returncode, printed) == (0, b""), printed
+
+
+def churn(choices, longest_pause):
+    """Each slot gets one of its choices, with or without being closed first."""
+    for slot, held in choices.items():
+        if random.random() < 0.5:
+            os.close(slot)
+        os.dup2(random.choice(held), slot)
+    until = time.perf_counter() + random.random() * longest_pause
+    while time.perf_counter() < until:
+        pass
+
+
+# A watch of the descriptors at rest says what each occupant is.
+os.mkfifo("chat")
+pipes, others = [os.open("chat", os.O_RDWR), os.pipe()[0]], hold_other_kinds()
+held = pipes + others
+watch("rest", 1, lambda: time.sleep(0.001))
+truth = {descriptor: described(stays("rest", descriptor)[0]) for descriptor in held}
+
+# Each occupant has a slot in which it's only reopened, and two more slots are shared. The pipes
+# never share one, since a named pipe that's swapped with an unnamed one may be read without a path.
+choices = {os.dup(descriptor): [descriptor] for descriptor in held}
+for pipe in pipes:
+    choices[os.dup(pipe)] = [*others, pipe]
+
+for longest_pause in [0, 0.00003, 0.0001, 0.001]:
+    history = f"seen-{longest_pause}"
+    watch(history, 500, lambda: churn(choices, longest_pause))
+    for slot, possible in choices.items():
+        for stay in stays(history, slot):
+            assert described(stay) in [truth[one] for one in possible], stay
+
+assert all(stays(history, slot) for slot in choices)
