@@ -18,6 +18,7 @@ In each of the first four, a damaged board is called clean.
 4. Known text is reported wherever it is in an affected file, at its exact byte offset, and nowhere else.
 5. The board's files are never altered.
 6. What couldn't be seen is never passed off as closed, or as clean.
+7. A file that's only closed and reopened is never called a different file.
 
 ## Other rules
 - A message slot stays one for the rest of the process's life, even through exec. That errs toward a finding, and the search then shows whether any harm came of it.
@@ -36,6 +37,7 @@ In each of the first four, a damaged board is called clean.
 - A process is followed until it exits, through exec and the loss of its parent or its first thread. One that's orphaned before any sample sees it is found only by `--name`, which compares the 15 bytes that Linux keeps.
 - `--pid` refuses the id of a thread other than a process's first.
 - A watch with no `--name` ends when its last process has exited. SIGINT, SIGTERM and, except under nohup, SIGHUP end any watch after a whole sample, with exit code 0.
+- A descriptor that's closed or reopened during a sample is recorded as closed, or with an occupant that it really had, whole, and nothing is printed. It's unreadable only after 24 tries. A missing path that a change could explain is believed once 8 tries in a row agree. But a named pipe of mode 600 that's swapped with something unnamed, and back, may be recorded without its path.
 - Each sample briefly opens the board's regular files for reading, to learn their times of birth. Where the disk has no such times, a fresh file that gets its predecessor's inode looks like the same file.
 - A file that the board has a write lease on isn't opened, since that would send the board SIGIO. A lease that's being taken just as a sample opens its file can still be refused or broken, and a search always breaks one.
 - A file that the watch doesn't open, for its permissions or its lease, has no time of birth. So if that changes while it's in a slot, it looks like a fresh file at the same path.

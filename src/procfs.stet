@@ -80,37 +80,89 @@ pub fn descriptors(thread: Size) -> Map<Size, Reading>? {
   Map.of(numbers, descriptor => (descriptor, read_descriptor(thread, descriptor)))
 }
 
+// A `doubtful` reading lacks a path or a time of birth, or has flags that may be another file's.
+// That may be all there is to know, or the descriptor may have changed and changed back.
+type Attempt = certain(Reading) | doubtful(Reading) | spoiled
+
+// A board would have to change a descriptor at the same step of this many attempts in a row.
+const repeats_to_believe = 8
+
+// Stet follows a link in /proc in several steps, and denies it if the descriptor comes or goes
+// between them. So no failure is final.
 fn read_descriptor(thread: Size, descriptor: Size) -> Reading {
-  for _ in 0..max_attempts {
+  var previous = Attempt.spoiled, repeats = 0
+  for _ in 0..max_attempts * repeats_to_believe {
     attempt = try_descriptor(thread, descriptor) catch e {
-      return if e.reason is :missing { :closed } else { :unreadable }
+      if e.reason is :missing { :certain(:closed) } else { :spoiled }
     }
 
-    if attempt is some(reading) { return reading }
+    repeats = if attempt == previous { repeats + 1 } else { 1 }
+    match attempt {
+      :certain(reading) => return reading
+      :doubtful(reading) if repeats == repeats_to_believe => return reading
+      :doubtful(_) | :spoiled => previous = attempt
+    }
   }
 
   :unreadable
 }
 
-// Returns none if the descriptor changed meanwhile. Each fact takes a call of its own, so each is
-// checked against the first, or one file's path could be given to another.
-fn try_descriptor(thread: Size, descriptor: Size) -> Reading? {
+// Each fact takes a call of its own, so each is checked against the first, or one file's path could
+// be given to another. It fails with `missing` only if the descriptor is closed.
+fn try_descriptor(thread: Size, descriptor: Size) -> Attempt {
   link = system.any_path("/proc/{thread}/fd/{descriptor}")
-  target = file_details.metadata(link, true) else return :closed
-  fdinfo = io.read("/proc/{thread}/fdinfo/{descriptor}")
-  is_writable = try allows_writing(fdinfo)
-  again = try file_details.metadata(link, true)
-  if not again.is_same_file(target) { return none }
+  info: Path = "/proc/{thread}/fdinfo/{descriptor}"
+  target = file_details.metadata(link, true) else return :certain(:closed)
+  var (path, is_certain) = path_by_link(link, target)
+  var fdinfo = io.read(info)
 
-  (file, path) = try identify(link, target, fdinfo)
-  :holds(Occupant { kind: kind_of(target.kind), file, is_writable }, path)
+  // A regular file is opened, which gives its time of birth. But opening a modem or a pipe would
+  // disturb the board, and opening a file that it has a write lease on would send it SIGIO.
+  var opened: io.File? = none
+  if target.kind is :file and not may_have_write_lease(fdinfo) {
+    if path is none and not leads_to(link, target) { return :spoiled }
+
+    // Only a denial of the file's own path is sure to be a matter of permission. This isn't
+    // `open_regular_file`, which prints a warning if a link appears just as it looks.
+    opened = io.open(if path is some(name) { system.any_path(name) } else { link }) catch e {
+      if e.reason is not :denied { return :spoiled }
+      if path is none { is_certain = false }
+      none
+    }
+
+    // While the file is held open, no other can be given its inode.
+    fdinfo = io.read(info)
+  }
+
+  if not leads_to(link, target) { return :spoiled }
+  numbers = FileId { device: target.device, inode: target.inode }
+  file = if opened is some(held) { id_of(held) } else { numbers }
+  if (FileId { ..file, born: none }) != numbers { return :spoiled }
+
+  is_writable = allows_writing(fdinfo) else return :spoiled
+  reading = Reading.holds(Occupant { kind: kind_of(target.kind), file, is_writable }, path)
+  if is_certain and may_describe(fdinfo, target) { :certain(reading) } else { :doubtful(reading) }
+}
+
+fn leads_to(link: Path, target: Metadata) -> Bool {
+  file_details.metadata(link, true) is some(now) and now.is_same_file(target)
+}
+
+fn field_of(fdinfo: [u8], label: Str) -> [u8]? {
+  line = try fdinfo.split('\n').first_where(one => one.starts_with(label))
+  line[label.size..].trim()
 }
 
 // The low two bits of the flags are O_RDONLY, O_WRONLY or O_RDWR.
 fn allows_writing(fdinfo: [u8]) -> Bool? {
-  line = try fdinfo.split('\n').first_where(one => one.starts_with("flags:"))
-  flags = try (try line.cut(':').1).trim().parse_digits(8)
+  flags = try (try field_of(fdinfo, "flags:")).parse_digits(8)
   (flags & 3) is 1 | 2
+}
+
+// Linux gives the inode from 5.14 on. On a few kinds of disk, it's never the one that `stat` gives.
+fn may_describe(fdinfo: [u8], target: Metadata) -> Bool {
+  inode = field_of(fdinfo, "ino:") else return true
+  inode.to_int() == target.inode
 }
 
 // A lease is listed as in "lock: 1: LEASE ACTIVE WRITE 40 fe:00:12 0 EOF". One that's being broken
@@ -141,33 +193,25 @@ pub fn id_of(file: io.File) -> FileId {
   FileId { device: details.device, inode: details.inode, born }
 }
 
-// Returns the target's id and its path. A regular file is opened, which gives its time of birth and
-// holds it still. But opening a modem or a pipe would disturb the board, and opening a file that it
-// has a write lease on would send it SIGIO.
-fn identify(link: Path, target: Metadata, fdinfo: [u8]) -> (FileId, Text?)? {
-  numbers = FileId { device: target.device, inode: target.inode }
-  if target.kind is not :file or may_have_write_lease(fdinfo) {
-    return (numbers, path_by_link(link, target))
+// Returns the target's path, and whether that answer is certain.
+fn path_by_link(link: Path, target: Metadata) -> (Text?, Bool) {
+  is_removed = target.links == 0
+  FileInfo.forget_causes()
+  path = io.real_path(link) catch e {
+    // For an open descriptor with no name, it's Stet that says `missing`, and not the system.
+    is_nameless = e.reason is :missing and FileInfo.take_cause(e.reason) is none
+    return (none, is_removed or (is_nameless and may_be_nameless(target)))
   }
 
-  file = file_details.open_regular_file(link) catch e {
-    if e.reason is not :denied { return none }
-    return (numbers, path_by_link(link, target))
-  }
-
-  id = id_of(file)
-  if id.device != target.device or id.inode != target.inode { return none }
-  :ok(path) = FileInfo.real_path_of(file.handle) else return (id, none)
-  (id, confirmed(path, target))
+  if is_named(path, target) { (path, true) } else { (none, is_removed) }
 }
 
-fn path_by_link(link: Path, target: Metadata) -> Text? {
-  path = io.real_path(link) catch _ { return none }
-  confirmed(path, target)
+// Only its mode tells an unnamed pipe from most named ones.
+fn may_be_nameless(target: Metadata) -> Bool {
+  target.kind is :socket | :unknown or (target.kind is :pipe and target.mode == 0o600)
 }
 
-// Returns none unless the path leads to this very file.
-fn confirmed(path: Str, target: Metadata) -> Text? {
-  named = try (file_details.metadata(system.any_path(path), false) catch _ { return none })
-  if named.is_same_file(target) { path } else { none }
+fn is_named(path: Str, target: Metadata) -> Bool {
+  named = file_details.metadata(system.any_path(path), false) catch _ { return false }
+  named is some(found) and found.is_same_file(target)
 }

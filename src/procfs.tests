@@ -55,3 +55,24 @@ test "a denial that passes changes nothing in a reading, whichever calls meet it
   for _ in 0..each(0..3) { Disk.real_path.answer_next(:failed(:denied)) }
   expect read_descriptor(40, 2) == at_rest
 }
+
+test "a descriptor that fails every try is unreadable" {
+  hold_message("01")
+  for _ in 0..max_attempts * repeats_to_believe { FileInfo.stat.answer_next(:failed(:denied)) }
+  expect read_descriptor(40, 2) == :unreadable
+}
+
+test "a doubtful reading is believed if it lasts" {
+  hold_message("01")
+  :holds(occupant, _) = read_descriptor(40, 2) else panic("descriptor 2 is open")
+  Fs.files["/proc/40/fdinfo/2"] = "flags:\t01\nino:\t{occupant.file.inode + 1}\n".bytes
+  expect try_descriptor(40, 2) is :doubtful(_)
+  expect read_descriptor(40, 2) == :holds(occupant, "/bbs/1.msg")
+}
+
+test "a file that the watch may not read still has its path" {
+  hold_message("01")
+  readable = read_descriptor(40, 2)
+  file_details.chmod("/bbs/1.msg", 0o200)
+  expect try_descriptor(40, 2) == :certain(readable)
+}

@@ -14,7 +14,9 @@ def described(stay):
     return stay["occupant"], stay["paths"]
 
 
-def hold_other_kinds():
+def hold_each_kind():
+    os.mkfifo("chat")
+    os.chmod("chat", 0o644)
     os.close(append_to("motd"))
     held = [
         append_to("error.log"),
@@ -22,6 +24,8 @@ def hold_other_kinds():
         append_to("removed"),
         os.open("/dev/null", os.O_WRONLY),
         os.open(".", os.O_RDONLY),
+        os.open("chat", os.O_RDWR),
+        os.pipe()[0],
     ]
     os.remove("removed")
     return held
@@ -48,17 +52,13 @@ def churn(choices, longest_pause):
 
 
 # A watch of the descriptors at rest says what each occupant is.
-os.mkfifo("chat")
-pipes, others = [os.open("chat", os.O_RDWR), os.pipe()[0]], hold_other_kinds()
-held = pipes + others
+held = hold_each_kind()
 watch("rest", 1, lambda: time.sleep(0.001))
 truth = {descriptor: described(stays("rest", descriptor)[0]) for descriptor in held}
 
-# Each occupant has a slot in which it's only reopened, and two more slots are shared. The pipes
-# never share one, since a named pipe that's swapped with an unnamed one may be read without a path.
+# Each occupant has a slot in which it's only reopened, and they all share two more.
 choices = {os.dup(descriptor): [descriptor] for descriptor in held}
-for pipe in pipes:
-    choices[os.dup(pipe)] = [*others, pipe]
+choices |= {os.dup(held[0]): held for _ in range(2)}
 
 for longest_pause in [0, 0.00003, 0.0001, 0.001]:
     history = f"seen-{longest_pause}"
