@@ -19,6 +19,7 @@ In each of the first four, a damaged board is called clean.
 5. The board's files are never altered.
 6. What couldn't be seen is never passed off as closed, or as clean.
 7. A file that's only closed and reopened is never called a different file.
+8. If a sample saw a file with a time of birth in a message slot, and it's among my data now and was never a declared log, I'm told.
 
 ## Other rules
 - A message slot stays one for the rest of the process's life, even through exec. That errs toward a finding, and the search then shows whether any harm came of it.
@@ -26,9 +27,11 @@ In each of the first four, a damaged board is called clean.
 - A child that was already running when the watch began inherits its parent's message slots as of the first sample that has it. In a history that was recorded without forks, no child inherits any.
 - A data file in a message slot is reported even if it's open read-only, and is marked so.
 - Where `--data` and `--log` both cover a path, the narrower decides, and data wins a tie.
-- A place is followed through links, and also stands for the path as it's written, in case a link is newer than the watch. Links inside it aren't followed. A folder that's linked in from elsewhere needs its own `--data`.
+- A place is followed through links, and also stands for the path as it's written, in case a link is newer than the watch. Links inside it are followed only to files. A folder that's linked in from elsewhere needs its own `--data`.
 - A place that's neither on the disk nor in the history is refused, as a likely typo.
 - A file's role comes from all the paths that the history has for it, earlier or later, in any slot or process, and the first that gives a role decides. `report` and `history` list them all, in the order seen.
+- `report` and `history` look through the `--data` places at any depth, and use only the paths that count as data. A file there is a sampled one if its device, inode and time of birth all match. Unless it's still at one of its sampled data paths, it gains the first of those that were found, in byte order, as its last path. That's shown after `now`, it's searched there, and it makes no rotation. One that no sample named is shown as `unnamed file #12, now "…"`.
+- That look opens only files that have the inode of a sampled file with a time of birth. It skips whatever is gone, and links that are broken or loop. A data folder that can't be listed is "Not seen". So is a file that may match and can't be examined, as when it has a write lease.
 - A different file that only got the same inode shares no paths. A file with no time of birth is judged by each stay's own paths, and searched for only at those.
 - A regular file in a message slot that isn't data counts as a log for rotation within that slot, declared or not. Only the paths that each file had by the time it left the slot are compared.
 - In any slot, a stay is also a rotation if it's a declared log open for writing, no earlier sample has that process writing that file, and an earlier sample has it writing a different declared log at the same path. That's any path of the fresh log's that the old one had by the time it left its slot. A fresh log that's first seen in two slots at once is two rotations.
@@ -39,7 +42,7 @@ In each of the first four, a damaged board is called clean.
 - A watch with no `--name` ends when its last process has exited. SIGINT, SIGTERM and, except under nohup, SIGHUP end any watch after a whole sample, with exit code 0.
 - A descriptor that's closed or reopened during a sample is recorded as closed, or with an occupant that it really had, whole, and nothing is printed. It's unreadable only after 24 tries. A missing path that a change could explain is believed once 8 tries in a row agree. But a named pipe of mode 600 that's swapped with something unnamed, and back, may be recorded without its path.
 - Each sample briefly opens the board's regular files for reading, to learn their times of birth. Where the disk has no such times, a fresh file that gets its predecessor's inode looks like the same file.
-- A file that the board has a write lease on isn't opened, since that would send the board SIGIO. A lease that's being taken just as a sample opens its file can still be refused or broken, and a search always breaks one.
+- A file that the board has a write lease on isn't opened, since that would send the board SIGIO. A lease that's being taken just as a sample or a look through the data opens its file can still be refused or broken, and a search always breaks one.
 - A file that the watch doesn't open, for its permissions or its lease, has no time of birth. So if that changes while it's in a slot, it looks like a fresh file at the same path.
 - A history can be read while it's written, and after a kill. Its findings are then exact, but an occupant that's still in place may show an earlier last sample. It's synced only when the watch ends, and only its owner may read it.
 - Known texts are matched byte for byte, without their line ends or a leading byte-order mark, and blank lines are skipped. Offsets count from 0, overlapping matches are all given, and the whole file is searched as it is now, so a message that quotes an error matches too.

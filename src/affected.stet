@@ -6,14 +6,21 @@ import ./findings { Finding }
 import ./procfs
 import ./samples { FileId }
 import ./search { KnownTexts }
+import ./stays { Stay }
+import ./survey
 import ./wording
 
 fn open(path: Str) -> io.File { file_details.open_regular_file(system.any_path(path)) }
+
+fn paths_of(stay: Stay) -> List<Text> {
+  if stay.current_path() is some(now) { [now] } else { stay.paths }
+}
 
 // If the file is at none of its paths, they're all searched, since a board that packs its messages
 // copies them to a new file of the same name. That search reports any that can't be opened.
 fn paths_to_search(file: FileId, paths: [Text]) -> List<Text> {
   for path in paths {
+    if not survey.has_inode_at(file, path) { continue }
     there = procfs.id_of(open(path)) catch _ { continue }
 
     // The watch may not have learned the time of birth that can be read now.
@@ -27,7 +34,7 @@ fn paths_to_search(file: FileId, paths: [Text]) -> List<Text> {
 
 // A file that can't be searched doesn't keep the others from it.
 pub fn print_hits(findings: [Finding], texts: KnownTexts) {
-  files = Set.of(findings.map(finding => (finding.later.occupant.file, finding.later.paths)))
+  files = Set.of(findings.map(finding => (finding.later.occupant.file, paths_of(finding.later))))
   var chosen = Set<Text>()
   for (file, paths) in files { chosen.extend(paths_to_search(file, paths)) }
 

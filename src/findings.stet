@@ -51,6 +51,7 @@ spec fn may_hide_messages(recorded: History, policy: Policy, spot: BlindSpot) ->
 spec fn is_watch_whole(recorded: History, policy: Policy) -> Bool {
   recorded.stopped is not none
     and not recorded.slots.is_empty()
+    and recorded.unexamined.is_empty()
     and every spot in recorded.blind_spots { not may_hide_messages(recorded, policy, spot) }
 }
 
@@ -165,6 +166,10 @@ fn gaps_in_watch(recorded: History, policy: Policy) -> List<Text> {
 
     process = wording.process(spot.process, spot.program)
     gaps.push("{what} of {process} couldn't be read, first in {wording.sample(spot.stamp)}")
+  }
+
+  for path, reason in recorded.unexamined {
+    gaps.push("{wording.name(path)} couldn't be examined: {reason}")
   }
 
   gaps

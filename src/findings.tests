@@ -1,7 +1,7 @@
 // Saves and loads drawn samples, and compares what's found with a model that reads the samples.
 import sim
 import system { FakeDisk }
-import ./examples { places, stamp }
+import ./examples { born_at, places, replaced, stamp, stay }
 import ./history { Entry }
 import ./samples { FileId, Occupant, ProcessId, ProcessSample, Sample }
 import ./stays { Tracker }
@@ -136,4 +136,15 @@ test "a replaced log is a rotation in whichever slot it lands, and nothing else 
 
   rotations = seen.filter(one => begins_stay(seen, one) and is_rotation(seen, one))
   expect found == Set.of(rotations.map(one => (one.slot, one.number)))
+}
+
+// Two logs are archived under one name in turn, and a sample sees only the first there.
+test "a path that a file has only now makes no rotation" {
+  first = born_at(1, replaced(stay(11, ["/var/log/errors", "/bbs/archive"], 1, 2)))
+  second = born_at(2, stay(12, ["/var/log/calls"], 3, 4))
+  Fs.files["history"] = history.encode([:started(stamp(1)), :stay(first), :stay(second)]).bytes
+  var recorded = history.load("history")
+  moved: Map<FileId, Text> = Map.of_pairs([(second.occupant.file, "/bbs/archive")])
+  recorded.add_survey(history.Survey { moved, unexamined: Map() })
+  expect review(recorded, Policy.new(recorded, places(), [1, 2])).rotations == 0
 }

@@ -1,6 +1,7 @@
 // The history file, which has one JSON entry on each line and is only ever added to.
 import io
 import json { Json }
+import system
 import ./samples { FileId, ProcessId, Slot, Stamp }
 import ./stays { Stay }
 
@@ -20,14 +21,20 @@ pub Entry is Json {
 
 pub fn encode(entries: [Entry]) -> Text { entries.map(entry => "{json.encode(entry)}\n").join("") }
 
-// `paths` has every path that a file with a time of birth was seen under, in any slot. `forks` are
-// by child. `stopped` is the last sample, and is none if the watch is still running or was killed.
+// What a look through the data found. `moved` has a data path for each sampled file that's there,
+// but at none of its sampled data paths. `unexamined` has the paths that could hide another.
+pub data Survey { moved: Map<FileId, Text>, unexamined: Map<Text, system.FsError> }
+
+// `paths` has every path that a file with a time of birth was seen under, in any slot or by a
+// survey. `forks` are by child. `stopped` is the last sample, and is none if the watch is still
+// running or was killed.
 pub type History {
   pub readonly slots: Map<Slot, List<Stay>>,
   pub readonly paths: Map<FileId, List<Text>>,
   pub readonly forks: Map<ProcessId, Fork>,
   pub readonly blind_spots: List<BlindSpot>,
   pub readonly stopped: Stamp?,
+  pub readonly unexamined: Map<Text, system.FsError> = Map(),
 }
   claim every slot, stays in @slots { are_in_order(slot, stays) }
   claim every child, fork in @forks { fork.child == child }
@@ -111,7 +118,12 @@ fn shares_paths(stay: Stay) -> Bool {
 }
 
 spec fn differ_only_in_paths(one: Stay, other: Stay) -> Bool {
-  one == Stay { ..other, paths: one.paths, later_path_count: one.later_path_count }
+  one == Stay {
+    ..other,
+    paths: one.paths,
+    later_path_count: one.later_path_count,
+    has_current_path: one.has_current_path,
+  }
 }
 
 // A child that inherits a log after it was moved or removed is never seen with the log's own path.
@@ -232,6 +244,55 @@ pub fn load(path: Path) -> History {
 
   if line_number == 0 { fail Damaged { line_number: 1 } }
   loader.finish()
+}
+
+// A file that has moved gains its new path, after all its others. Nothing else in a stay changes.
+pub spec fn has_gained(stay: Stay, was: Stay, moved: Map<FileId, Text>) -> Bool {
+  if shares_paths(was) and moved.get(was.occupant.file) is some(now) {
+    differ_only_in_paths(stay, was)
+      and stay.paths == was.paths + [now]
+      and stay.later_path_count == was.later_path_count + 1
+      and stay.has_current_path
+  } else {
+    stay == was
+  }
+}
+
+// It has all that was sampled, and all that the survey found.
+pub spec fn History.combines(self, sampled: History, survey: Survey) -> Bool {
+  @forks == sampled.forks
+    and @blind_spots == sampled.blind_spots
+    and @stopped == sampled.stopped
+    and @unexamined == survey.unexamined
+    and (every slot, _ in @slots { sampled.slots.has(slot) })
+    and every slot, had in sampled.slots {
+      @slots.get(slot) is some(stays)
+        and stays.size == had.size
+        and every at, was in had { has_gained(stays[at], was, survey.moved) }
+    }
+}
+
+fn add_current_paths(edit stays: [Stay], moved: Map<FileId, Text>) {
+  claim every at, was in old stays { has_gained(stays[at], was, moved) }
+
+  for edit stay in stays {
+    if not shares_paths(stay) { continue }
+    now = moved.get(stay.occupant.file) else continue
+    stay.paths.push(now)
+    stay.later_path_count += 1
+    stay.has_current_path = true
+  }
+}
+
+pub fn History.add_survey(edit self, survey: Survey) {
+  claim @combines(old self, survey)
+
+  for file, edit known in @paths {
+    if survey.moved.get(file) is some(now) { known.push(now) }
+  }
+
+  for _, edit stays in @slots { add_current_paths(edit stays, survey.moved) }
+  @unexamined = survey.unexamined
 }
 
 // The oldest process comes first.

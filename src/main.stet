@@ -31,20 +31,20 @@ fn run_watch(path: Path, given: Watch) -> u8 {
 }
 
 fn run_history(path: Path, layout: Layout) -> u8 {
-  recorded = history.load(path)
-  timeline.print(recorded, layout.policy(recorded))
+  (recorded, policy) = layout.apply(history.load(path))
+  timeline.print(recorded, policy)
   0
 }
 
 fn run_report(path: Path, texts: cli.File?, layout: Layout) -> u8 {
   // The exit code is the one that's due for the history at this path.
   claim if succeeds and not layout.data_places.is_empty() {
-    any history.load(from) returned recorded {
+    any history.load(from) returned sampled {
       from == path
-        and any Layout.policy(given, basis) returned policy {
+        and any Layout.apply(given, basis) returned applied {
           identical(given, layout)
-            and identical(basis, recorded)
-            and result == report.due_exit_code(recorded, policy)
+            and identical(basis, sampled)
+            and result == report.due_exit_code(applied.0, applied.1)
         }
     }
   }
@@ -53,9 +53,10 @@ fn run_report(path: Path, texts: cli.File?, layout: Layout) -> u8 {
     return cli.report(cli.invalid("fdtwo", "say where the data files are, with --data"))
   }
 
-  recorded = history.load(path)
+  sampled = history.load(path)
   known = texts.map(file => KnownTexts.load(file.path()))
-  report.print(recorded, layout.policy(recorded), known).exit_code
+  (recorded, policy) = layout.apply(sampled)
+  report.print(recorded, policy, known).exit_code
 }
 
 fn run_search(texts: Path, files: [cli.File]) -> u8 {

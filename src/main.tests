@@ -345,3 +345,32 @@ test "a data file that may have taken a log's slot and inode isn't called clean"
   // A time of birth shows that it's the log itself.
   expect_report([born_at(11000, merged)], 0, summary)
 }
+
+test "a file among the data that only has a draft's name isn't that draft" with scenarios {
+  stays = [
+    born_at(11000, replaced(stay(11, ["/bbs/error.log"], 1, 2))),
+    born_at(12000, closed(stay(12, ["/bbs/draft"], 3, 4))),
+  ]
+
+  with_entries(finished(stays), () => {
+    write_file("texts", "modem: no carrier\n")
+    for path in ["messages/draft", "messages/sub/3.msg"] { write_file(path, "Hello\n") }
+    expect run_command("report seen texts --data messages --log /bbs/error.log") == CommandResult {
+      stdout: "0 dangerous changes, 0 suspects, 0 rotations, 1 ordinary reuse\n",
+    }
+  })
+}
+
+test "a data folder that can't be listed isn't called clean" with scenarios {
+  expected = """
+    Not seen: "/bbs/private" couldn't be examined: access is denied
+    0 dangerous changes, 0 suspects, 0 rotations, 0 ordinary reuses
+
+    """
+  with_entries(finished([stay(901, ["/log"])]), () => {
+    write_file("/bbs/private/2.msg", "")
+    scenarios.main_host().edit_disk(disk => disk.denied = ["/bbs/private"])
+    expect run_command("report seen --data /bbs")
+      == CommandResult { exit_code: 3, stdout: expected }
+  })
+}

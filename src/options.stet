@@ -5,6 +5,7 @@ import io
 import system
 import ./history { History }
 import ./roles { Place, Role }
+import ./survey
 import ./verdicts { Policy }
 import ./watch { Interval, SampleCount }
 
@@ -44,17 +45,28 @@ pub Layout is cli.Cli {
   slots as "--slot N"
 }
 
-pub fn Layout.policy(self, recorded: History) -> Policy {
-  claim if succeeds { result.fits(recorded) }
+// Adds to the history where its files are now, and returns it with the policy to judge it by.
+pub fn Layout.apply(self, take recorded: History) -> (History, Policy) {
+  claim if succeeds { result.1.fits(result.0) }
+  claim if succeeds {
+    any survey.of_data(basis, places) returned found {
+      identical(basis, old recorded)
+        and places == result.1.places
+        and result.0.combines(old recorded, found)
+    }
+  }
+
   claim if succeeds {
     every descriptor: Size {
-      result.message_slots.has(descriptor) == (descriptor is 1 | 2 or @slots.has(descriptor))
+      result.1.message_slots.has(descriptor) == (descriptor is 1 | 2 or @slots.has(descriptor))
     }
   }
 
   places = @data_places.flat_map(given => places_for(given, :data, recorded))
     + @log_places.flat_map(given => places_for(given, :log, recorded))
-  Policy.new(recorded, places, @slots + [1, 2])
+  recorded.add_survey(survey.of_data(recorded, places))
+  policy = Policy.new(recorded, places, @slots + [1, 2])
+  (recorded, policy)
 }
 
 // A mistyped place would match nothing, and so make a damaged board look clean.

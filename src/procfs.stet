@@ -119,7 +119,7 @@ fn try_descriptor(thread: Size, descriptor: Size) -> Attempt {
   // A regular file is opened, which gives its time of birth. But opening a modem or a pipe would
   // disturb the board, and opening a file that it has a write lease on would send it SIGIO.
   var opened: io.File? = none
-  if target.kind is :file and not may_have_write_lease(fdinfo) {
+  if target.kind is :file and not fdinfo.split('\n').any(line => may_be_write_lease(line)) {
     if path is none and not leads_to(link, target) { return :spoiled }
 
     // Only a denial of the file's own path is sure to be a matter of permission. This isn't
@@ -167,10 +167,15 @@ fn may_describe(fdinfo: [u8], target: Metadata) -> Bool {
 
 // A lease is listed as in "lock: 1: LEASE ACTIVE WRITE 40 fe:00:12 0 EOF". One that's being broken
 // shows only the kind that it will become.
-fn may_have_write_lease(fdinfo: [u8]) -> Bool {
-  fdinfo.split('\n').any(line => {
-    line.contains(" LEASE ") and not (line.contains(" ACTIVE ") and line.contains(" READ "))
-  })
+fn may_be_write_lease(line: [u8]) -> Bool {
+  line.contains(" LEASE ") and not (line.contains(" ACTIVE ") and line.contains(" READ "))
+}
+
+// These are on any disk, since a lock's device isn't always the one that `stat` gives.
+pub fn write_leased_inodes() -> Set<Int> {
+  locks = io.read("/proc/locks") catch io.Error { reason: :missing | :denied, .. } { [] }
+  leases = locks.split('\n').filter(line => may_be_write_lease(line))
+  Set.of(leases.filter_map(line => line.cut_last(':').1?.cut(' ').0.to_int()))
 }
 
 table kind_of(kind: system.FileKind) -> Kind {

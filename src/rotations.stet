@@ -23,7 +23,7 @@ spec fn wrote_same_file(earlier: Stay, stay: Stay) -> Bool {
 spec fn logged_at_same_path(places: [Place], earlier: Stay, stay: Stay) -> Bool {
   is_earlier_write(earlier, stay)
     and role_of(places, earlier) == :log
-    and any path in stay.paths { earlier.paths_by_its_end().has(path) }
+    and any path in stay.sampled_paths() { earlier.paths_by_its_end().has(path) }
 }
 
 // It's a declared log that its process hasn't written before, at a path where it has written one.
@@ -72,7 +72,7 @@ fn Writes.add(edit self, places: [Place], stay: Stay) {
   if not is_log { return }
   for done, path in stay.paths_by_its_end() {
     invariant every later: Stay {
-      every other in later.paths {
+      every other in later.sampled_paths() {
         key = (later.slot.process, other)
         is_before(@log_paths.get(key), later)
           == (is_before((old @log_paths).get(key), later)
@@ -131,7 +131,7 @@ fn Writes.has_written(self, stay: Stay) -> Bool {
 }
 
 fn Writes.has_logged_there(self, stay: Stay) -> Bool {
-  stay.paths.any(path => is_before(@log_paths.get((stay.slot.process, path)), stay))
+  stay.sampled_paths().any(path => is_before(@log_paths.get((stay.slot.process, path)), stay))
 }
 
 pub fn Writes.is_rotation(self, places: [Place], stay: Stay) -> Bool {

@@ -15,10 +15,19 @@ pub data Stay {
   first: Stamp,
   last: Stamp,
   ending: Ending? = none,
-  later_path_count: Size = 0,  // in a loaded history, how many paths came after its last entry
-} where later_path_count <= paths.size
+  later_path_count: Size = 0,      // in a loaded history, how many paths came after its last entry
+  has_current_path: Bool = false,  // the last of those is from no sample, but is where it is now
+} where later_path_count <= paths.size and (later_path_count > 0 or not has_current_path)
 
-pub Stay is Json { skip later_path_count }
+pub Stay is Json { skip later_path_count, has_current_path }
+
+pub fn Stay.sampled_paths(self) -> [Text] {
+  if @has_current_path { @paths[..@paths.size - 1] } else { @paths }
+}
+
+pub fn Stay.current_path(self) -> Text? {
+  if @has_current_path { @paths.last() } else { none }
+}
 
 pub fn Stay.paths_by_its_end(self) -> [Text] { @paths[..@paths.size - @later_path_count] }
 

@@ -19,6 +19,11 @@ pub fn slot(stay: Stay) -> Text {
 pub fn occupant(stay: Stay) -> Text {
   kind = stay.occupant.kind.name
   access = if stay.occupant.is_writable { "" } else { " (read-only)" }
-  if stay.paths.is_empty() { return "unnamed {kind} #{stay.occupant.file.inode}{access}" }
-  "{kind} {stay.paths.map(path => name(path)).join(", later ")}{access}"
+  now = if stay.current_path() is some(path) { ", now {name(path)}" } else { "" }
+  sampled = stay.sampled_paths()
+  if sampled.is_empty() {
+    return "unnamed {kind} #{stay.occupant.file.inode}{now}{access}"
+  }
+
+  "{kind} {sampled.map(path => name(path)).join(", later ")}{now}{access}"
 }

@@ -1,5 +1,5 @@
 #!/usr/bin/env python3
-"""Checks that a watch leaves the board's leases alone, and still sees the files."""
+"""Checks that a watch and a look through the data leave the board's leases alone."""
 import fcntl
 import itertools
 import os
@@ -37,8 +37,21 @@ def watch_leased_file(name, access, lease, is_locked):
     assert report.splitlines()[3:-1] == [f'In "{path}"', '  byte 9: "modem: no carrier"'], report
 
 
+def look_through_leased_data():
+    """The file is sampled before it's leased, so it has a time of birth to compare."""
+    held = os.open("draft", os.O_RDWR | os.O_CREAT, 0o644)
+    run("watch", "before", "--pid", str(os.getpid()), "--samples", "1")
+    os.rename("draft", "messages/draft")
+    fcntl.fcntl(held, fcntl.F_SETLEASE, fcntl.F_WRLCK)
+    run("history", "before", "--data", "messages")
+    report = run("report", "before", "--data", "messages", "--slot", str(held), code=3)
+    assert f'Not seen: "{HERE}/messages/draft" couldn\'t be examined' in report, report
+    assert fcntl.fcntl(held, fcntl.F_GETLEASE) == fcntl.F_WRLCK
+
+
 signal.signal(signal.SIGIO, on_broken_lease)
 os.mkdir("messages")
 Path("texts").write_text("modem: no carrier\n")
 for number, ((access, lease), is_locked) in enumerate(itertools.product(LEASES, [False, True])):
     watch_leased_file(str(number), access, lease, is_locked)
+look_through_leased_data()

@@ -55,6 +55,16 @@ def a_file_is_linked_in():
     check_finding("outside", "messages/a.msg")
 
 
+def an_unnamed_file_is_given_a_name():
+    enter_board("unnamed")
+    os.dup2(os.open(".", os.O_TMPFILE | os.O_WRONLY, 0o644), 2)
+    run("watch", "seen", "--pid", ME, "--samples", "1")
+    os.link("/proc/self/fd/2", "messages/1.msg", src_dir_fd=quiet, follow_symlinks=True)
+    report = run("report", "seen", "--data", "messages", code=1)
+    assert f'unnamed file #{os.fstat(2).st_ino}, now "{os.getcwd()}/messages/1.msg"' in report, report
+    assert "Not seen" not in report, report
+
+
 def a_rotated_log_stays_a_log():
     enter_board("rotated")
     run("watch", "seen", "--pid", ME, "--samples", "1")
@@ -70,3 +80,4 @@ a_rotated_log_stays_a_log()
 a_draft_is_renamed("outside", "draft")
 a_draft_is_renamed("inside", "messages/3.tmp")
 a_file_is_linked_in()
+an_unnamed_file_is_given_a_name()

@@ -1,0 +1,111 @@
+// Looks through the data for the files that the samples saw, which may have other names by now.
+import file_details
+import file_trees
+import io
+import system
+import unix { Metadata }
+import ./history { History, Survey }
+import ./procfs
+import ./roles { Place, role_of_path }
+import ./samples { FileId }
+
+// `inodes` has the device and inode of each sampled file with a time of birth, and `found` the
+// first data path so far of each file that has one of those.
+type Surveyor {
+  inodes: Set<(Int, Int)>,
+  leased_inodes: Set<Int>,
+  found: Map<FileId, Text> = Map(),
+  unexamined: Map<Text, system.FsError> = Map(),
+}
+
+fn Surveyor.note_failure(edit self, path: Str, reason: system.FsError) {
+  if reason is not :missing | :not_folder { @unexamined[path] = reason }
+}
+
+fn Surveyor.examine(
+  edit self,
+  path: Str,
+  details: Metadata?,
+  open: fn() -> io.File? fails io.Error,
+) {
+  Metadata { kind: :file, device, inode, .. } = details else return
+  if not @inodes.has((device, inode)) { return }
+
+  // Opening it would send the board SIGIO.
+  if @leased_inodes.has(inode) { fail io.error(system.any_path(path), :busy) }
+
+  file = open() else return
+  edit first = @found.get_or_insert(procfs.id_of(file), path)
+  if system.raw_name_bytes(path) < system.raw_name_bytes(first) { first = path }
+}
+
+// Linux's PATH_MAX. A longer path is invalid, as is a link that leads round in a loop.
+const max_path_bytes = 4096
+
+fn Surveyor.follow(edit self, path: Str) {
+  link = system.any_path(path)
+  details = file_details.metadata(link, true) catch e {
+    if e.reason is not :invalid or system.raw_name_bytes(path).size >= max_path_bytes { fail e }
+    none
+  }
+
+  @examine(path, details, () => file_details.open_regular_file(link))
+}
+
+fn Surveyor.visit(edit self, path: Str, entry: file_trees.WalkEntry) {
+  match entry.event {
+    :failed(reason) => @note_failure(path, reason)
+    :found(:link) if not @inodes.is_empty() => @follow(path)
+    :found(:file) if not @inodes.is_empty() => {
+      @examine(path, file_trees.metadata_of(entry), () => file_trees.open_entry(entry))
+    }
+    else => {}
+  }
+}
+
+// A --data place inside a --log place has a walk of its own.
+fn Surveyor.walk(edit self, top: Str, places: [Place]) {
+  if io.stat(system.any_path(top))?.kind != :folder { return @follow(top) }
+
+  file_trees.walk(system.any_path(top), entry => {
+    below = system.decode_file_name(entry.relative_path)
+    path = if below.is_empty() { copy top } else { "{top.trim_suffix("/")}/{below}" }
+    if role_of_path(places, path) != :data { return :skip }
+    @visit(path, entry) catch e { @note_failure(path, e.reason) }
+    :enter
+  })
+}
+
+pub fn has_inode_at(file: FileId, path: Str) -> Bool {
+  there = file_details.metadata(system.any_path(path), true) catch _ { return false }
+  there is some(details) and (details.device, details.inode) == (file.device, file.inode)
+}
+
+pub fn of_data(recorded: History, places: [Place]) -> Survey {
+  var surveyor = Surveyor {
+    inodes: Set.of(recorded.paths.map((file, _) => (file.device, file.inode))),
+    leased_inodes: procfs.write_leased_inodes(),
+  }
+
+  // A place has several spellings, and its files are named as a sample would name them now.
+  var walked = Set<Text>()
+  for place in places {
+    if place.role is not :data { continue }
+    {
+      top = io.real_path(system.any_path(place.path))
+      if walked.add(top) { surveyor.walk(top, places) }
+    } catch e {
+      surveyor.note_failure(place.path, e.reason)
+    }
+  }
+
+  // A file that has just been found still has its inode, so that's enough to know it by.
+  var moved = Map<FileId, Text>()
+  for file, now in surveyor.found {
+    sampled = recorded.paths.get(file) else continue
+    data_paths = sampled.filter(path => role_of_path(places, path) == :data)
+    if not data_paths.any(path => path == now or has_inode_at(file, path)) { moved[file] = now }
+  }
+
+  Survey { moved, unexamined: surveyor.unexamined }
+}
