@@ -374,3 +374,63 @@ test "a data folder that can't be listed isn't called clean" with scenarios {
       == CommandResult { exit_code: 3, stdout: expected }
   })
 }
+
+const no_log = "Not seen: no sample has a --log open for writing; name its descriptor with --slot\n"
+
+test "a log that was renamed before the watch doesn't let damage pass as clean" with scenarios {
+  stays = [
+    born_at(11000, replaced(stay(11, ["/bbs/error.log.1"], 1, 2, 3))),
+    born_at(12000, stay(12, ["/bbs/messages/1.msg"], 3, 9, 3)),
+  ]
+
+  named = """
+    DANGEROUS: a data file took descriptor 3 of "bbs" (pid 40)
+      old: file "/bbs/error.log.1", last in sample 2 at 1970-01-01T00:00:02.000Z
+      new: file "/bbs/messages/1.msg", first in sample 3 at 1970-01-01T00:00:03.000Z
+    1 dangerous change, 0 suspects, 0 rotations, 0 ordinary reuses
+
+    """
+  with_entries(finished(stays), () => {
+    write_file("error.log", "")
+    command = "report seen --data /bbs/messages --log error.log"
+    expect run_command(command) == CommandResult {
+      exit_code: 3,
+      stdout: no_log + "0 dangerous changes, 0 suspects, 0 rotations, 1 ordinary reuse\n",
+    }
+
+    expect run_command("{command} --slot 3") == CommandResult { exit_code: 1, stdout: named }
+  })
+}
+
+test "a log that's only read leaves its slot unknown, and that's said first" with scenarios {
+  stays = [
+    born_at(11000, read_only(stay(11, ["/bbs/error.log"], 1, 9, 3))),
+    born_at(12000, stay(12, ["/bbs/messages/1.msg"], 1, 9, 2)),
+    born_at(13000, stay(13, [], 1, 9, 1)),
+  ]
+
+  expected = """
+    SUSPECT: a data file is in descriptor 2 of "bbs" (pid 40)
+      old: in no sample
+      new: file "/bbs/messages/1.msg", first in sample 1 at 1970-01-01T00:00:01.000Z
+    {no_log}Not seen: descriptor 1 of "bbs" (pid 40) held a file with no path, from sample 1 at 1970-01-01T00:00:01.000Z
+    0 dangerous changes, 1 suspect, 0 rotations, 0 ordinary reuses
+
+    """
+  expect_report(stays, 1, expected)
+}
+
+test "one declared log that's open for writing is enough" with scenarios {
+  stays = [
+    born_at(11000, stay(11, ["/bbs/error.log"], 1, 9, 3)),
+    born_at(12000, stay(12, ["/bbs/messages/1.msg"], 3, 9, 4)),
+  ]
+
+  with_entries(finished(stays), () => {
+    write_file("other.log", "")
+    expect run_command("report seen --data /bbs/messages --log /bbs/error.log --log other.log")
+      == CommandResult {
+        stdout: "0 dangerous changes, 0 suspects, 0 rotations, 0 ordinary reuses\n",
+      }
+  })
+}
