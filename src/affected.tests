@@ -26,7 +26,7 @@ test "each affected file's path is searched once, and no other, whoever has its 
   entries = [Entry.started(stamp(1))] + draw_stays().map(held => Entry.stay(held))
   Fs.files["history"] = history.encode(entries).bytes
   recorded = history.load("history")
-  policy = Policy.new(recorded, places(), [1, 2])
+  policy = Policy.new(recorded, places(), [])
   _ = report.print(recorded, policy, KnownTexts.load("texts"))
 
   affected = Set.of(findings.review(recorded, policy).findings.map(one => one.later.paths[0]))

@@ -48,8 +48,20 @@ spec fn may_hide_messages(recorded: History, policy: Policy, spot: BlindSpot) ->
   policy.carries_messages(slot, recorded.stays_in(slot))
 }
 
+// If the board has a log, either the operator or a sample has said what slot it uses.
+spec fn is_log_slot_known(recorded: History, policy: Policy) -> Bool {
+  policy.has_named_slots
+    or (every place in policy.places { place.role is :data })
+    or any _, stays in recorded.slots {
+      any stay in stays {
+        stay.occupant.is_writable and role_of(policy.places, stay) == :log
+      }
+    }
+}
+
 spec fn is_watch_whole(recorded: History, policy: Policy) -> Bool {
   recorded.stopped is not none
+    and is_log_slot_known(recorded, policy)
     and not recorded.slots.is_empty()
     and recorded.unexamined.is_empty()
     and every spot in recorded.blind_spots { not may_hide_messages(recorded, policy, spot) }

@@ -94,7 +94,7 @@ test "data in a message slot is found, whichever of its paths was seen first" (_
   drawn = draw_sightings(_ => paths.get(Sim.below(paths.size + 1)))
   recorded = history_of(drawn)
   seen = with_ties_as_in(recorded, drawn)
-  reviewed = review(recorded, Policy.new(recorded, places(), [1, 2]))
+  reviewed = review(recorded, Policy.new(recorded, places(), []))
 
   found = reviewed.findings.map(finding => (finding.later.slot, finding.later.first.number))
   exposed = drawn.filter(one => begins_stay(seen, one) and is_exposed(seen, one))
@@ -126,7 +126,7 @@ test "a replaced log is a rotation in whichever slot it lands, and nothing else 
   })
 
   recorded = history_of(seen)
-  policy = Policy.new(recorded, places(), [1, 2])
+  policy = Policy.new(recorded, places(), [])
   var found = Set<(Slot, Size)>()
   for slot, stays in recorded.slots {
     for at, judgment in policy.judge(slot, stays) {
@@ -146,5 +146,5 @@ test "a path that a file has only now makes no rotation" {
   var recorded = history.load("history")
   moved: Map<FileId, Text> = Map.of_pairs([(second.occupant.file, "/bbs/archive")])
   recorded.add_survey(history.Survey { moved, unexamined: Map() })
-  expect review(recorded, Policy.new(recorded, places(), [1, 2])).rotations == 0
+  expect review(recorded, Policy.new(recorded, places(), [])).rotations == 0
 }

@@ -114,7 +114,7 @@ fn expected_alarms(family: Map<Int, Life>) -> Set<Alarm> {
 test "data is found in every message slot, own or inherited, and in no other" (_run: Int) {
   family = draw_family()
   recorded = history_of(family)
-  review = findings.review(recorded, Policy.new(recorded, places(), [1, 2]))
+  review = findings.review(recorded, Policy.new(recorded, places(), []))
   alarms = review.findings.map(finding => Alarm {
     pid: finding.later.slot.process.pid,
     descriptor: finding.later.slot.descriptor,

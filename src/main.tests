@@ -420,6 +420,16 @@ test "a log that's only read leaves its slot unknown, and that's said first" wit
   expect_report(stays, 1, expected)
 }
 
+test "an unwritten log is mentioned only if it's declared, and no slot is named" with scenarios {
+  (options, is_mentioned) =
+    each(("", false), (" --log /log", true), (" --log /log --slot 2", false))
+  with_entries(finished([read_only(stay(901, ["/log"], descriptor: 3))]), () => {
+    ran = run_command("report seen --data /bbs{options}")
+    expect ran.stdout.starts_with(no_log) == is_mentioned
+    expect ran.exit_code == if is_mentioned { 3 } else { 0 }
+  })
+}
+
 test "one declared log that's open for writing is enough" with scenarios {
   stays = [
     born_at(11000, stay(11, ["/bbs/error.log"], 1, 9, 3)),

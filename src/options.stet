@@ -48,6 +48,7 @@ pub Layout is cli.Cli {
 // Adds to the history where its files are now, and returns it with the policy to judge it by.
 pub fn Layout.apply(self, take recorded: History) -> (History, Policy) {
   claim if succeeds { result.1.fits(result.0) }
+  claim if succeeds { result.1.has_named_slots == not @slots.is_empty() }
   claim if succeeds {
     any survey.of_data(basis, places) returned found {
       identical(basis, old recorded)
@@ -65,7 +66,7 @@ pub fn Layout.apply(self, take recorded: History) -> (History, Policy) {
   places = @data_places.flat_map(given => places_for(given, :data, recorded))
     + @log_places.flat_map(given => places_for(given, :log, recorded))
   recorded.add_survey(survey.of_data(recorded, places))
-  policy = Policy.new(recorded, places, @slots + [1, 2])
+  policy = Policy.new(recorded, places, @slots)
   (recorded, policy)
 }
 

@@ -191,7 +191,10 @@ fn expected_gap_count(seen: [Sample]) -> Int {
       and carries_messages(seen, run.slot, run.first.number)
   })
 
-  unlisted + unread + unnamed + ambiguous + if runs.is_empty() { 1 } else { 0 }
+  has_log = runs.any(run => run.occupant.is_writable and deciding_path(seen, run) == log_path)
+  unlogged = if has_log { 0 } else { 1 }
+
+  unlisted + unread + unnamed + ambiguous + unlogged + if runs.is_empty() { 1 } else { 0 }
 }
 
 data Told { changes: List<Change>, gap_count: Int, exit_code: u8 }
@@ -206,7 +209,7 @@ fn expected(seen: [Sample], is_cut_short: Bool) -> Told {
 fn report_on(saved: [u8]) -> Told {
   Fs.files["history"] = saved
   recorded = history.load("history")
-  review = findings.review(recorded, Policy.new(recorded, places(), [1, 2]))
+  review = findings.review(recorded, Policy.new(recorded, places(), []))
   changes = review.findings.map(finding => Change {
     slot: finding.later.slot,
     earlier: finding.earlier.map(stay => (stay.occupant, stay.last)),

@@ -11,17 +11,20 @@ import ./stays { Stay }
 pub data Policy {
   places: List<Place>,
   message_slots: List<Size>,
+  has_named_slots: Bool,  // the operator gave a --slot, even if it's 1 or 2
   inherited: Inherited,
   writes: Writes,
 }
 
-pub fn Policy.new(recorded: History, places: [Place], message_slots: [Size]) -> Policy {
-  claim result.places == places and result.message_slots == message_slots
+pub fn Policy.new(recorded: History, places: [Place], named_slots: [Size]) -> Policy {
+  claim result.places == places and result.message_slots == named_slots + [1, 2]
+  claim result.has_named_slots == not named_slots.is_empty()
   claim result.fits(recorded)
 
   Policy {
     places,
-    message_slots,
+    message_slots: named_slots + [1, 2],
+    has_named_slots: not named_slots.is_empty(),
     inherited: inheritance.inherited_slots(recorded, places),
     writes: Writes.new(recorded, places),
   }

@@ -10,7 +10,7 @@ fn verdicts_at(descriptor: Size, paths: [Str]) -> List<Verdict> {
 
 fn verdicts_of(descriptor: Size, stays: [Stay]) -> List<Verdict> {
   Fs.files["empty"] = history.encode([:started(stamp(1))]).bytes
-  policy = Policy.new(history.load("empty"), places(), [1, 2])
+  policy = Policy.new(history.load("empty"), places(), [])
   policy.judge(Slot { process: board, descriptor }, stays).map(judgment => judgment.verdict)
 }
 
