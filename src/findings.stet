@@ -161,10 +161,23 @@ fn unknown_roles(policy: Policy, stays: [Stay], judgments: [Judgment]) -> List<T
   gaps
 }
 
+// A log that was renamed or removed before the watch looks like any other file.
+fn may_have_missed_log(recorded: History, policy: Policy) -> Bool {
+  claim result == not is_log_slot_known(recorded, policy)
+
+  not policy.has_named_slots
+    and policy.places.any(place => place.role is :log)
+    and not recorded.slots.any((_, stays) => stays.any(stay => writes_log(policy.places, stay)))
+}
+
 fn gaps_in_watch(recorded: History, policy: Policy) -> List<Text> {
   claim result.is_empty() == is_watch_whole(recorded, policy)
 
   var gaps = List<Text>()
+  if may_have_missed_log(recorded, policy) {
+    gaps.push("no sample has a --log open for writing; name its descriptor with --slot")
+  }
+
   if recorded.slots.is_empty() { gaps.push("no sample has any of the board's descriptors") }
   if recorded.stopped is none { gaps.push("the watch is still running, or was cut short") }
 
