@@ -444,3 +444,20 @@ test "one declared log that's open for writing is enough" with scenarios {
       }
   })
 }
+
+test "each name that matched nothing is listed once, before all else" with scenarios {
+  expected = """
+    Not seen: no process was named "no-such-tosser"
+    Not seen: no process was named "no-such-board-at-all"
+    {no_log}Not seen: no sample has any of the board's descriptors
+    0 dangerous changes, 0 suspects, 0 rotations, 0 ordinary reuses
+
+    """
+  names = "--name no-such-tosser --name no-such-board-at-all --name no-such-tosser"
+  with_entries([], () => {
+    for path in ["/proc/uptime", "error.log"] { write_file(path, "") }
+    expect run_command("watch named {names} --samples 2") == CommandResult {}
+    expect run_command("report named --data /bbs --log error.log")
+      == CommandResult { exit_code: 3, stdout: expected }
+  })
+}

@@ -42,6 +42,17 @@ def a_process_that_starts_later_is_found_by_name_or_by_descent():
     assert watcher.returncode == 0 and entries("named")[-1]["type"] == "stopped"
 
 
+def a_mistyped_name_is_not_called_clean():
+    name = f"tosser{ME}"
+    os.symlink(shutil.which("sh"), name)
+    os.mkdir("messages")
+    pipes = {"stdin": subprocess.PIPE, "stdout": subprocess.PIPE, "stderr": subprocess.DEVNULL}
+    with subprocess.Popen([f"./{name}", "-c", "read line"], **pipes):
+        run("watch", "mistyped", "--name", name, "--name", "toser", "--samples", "1")
+    report = run("report", "mistyped", "--data", "messages", code=3)
+    assert report.splitlines()[:-1] == ['Not seen: no process was named "toser"'], report
+
+
 def the_history_never_takes_descriptor_two_itself():
     command = [PROGRAM, "watch", "own", "--pid", ME]
     with subprocess.Popen(command, preexec_fn=lambda: os.close(2)) as watcher:
@@ -72,6 +83,7 @@ def lost_output_is_a_failure():
 
 every_kind_of_occupant()
 a_process_that_starts_later_is_found_by_name_or_by_descent()
+a_mistyped_name_is_not_called_clean()
 the_history_never_takes_descriptor_two_itself()
 mistakes_leave_no_file()
 lost_output_is_a_failure()
