@@ -1,8 +1,11 @@
 import file_details
+import sim
 import system { FakeDisk }
 import tasks
 import unix { FakeProcess }
 import ./examples { stat_line }
+import ./findings
+import ./verdicts { Policy }
 
 with Fs, Disk, FileInfo, FileControl = FakeDisk.new(), Process = FakeProcess.new()
 
@@ -69,4 +72,29 @@ test "a full disk fails the watch, and leaves a history that can be read" {
   }) fails io.Error { reason: :full, .. }
 
   expect recorded_stays() == ["/log 1-1"] and history.load("history").stopped is none
+}
+
+// Linux keeps 15 bytes of a name, so the last two are the same to it.
+const all_names: List<Text> = ["bbs", "toser", "tosser", "bulletin-board-one", "bulletin-board-two"]
+
+test "exactly the names that no sample matched are reported, once each and in order" (_run: Int) {
+  given = List.filled_by(1 + Sim.below(5), _ => sim.one_of(all_names))
+  kept = List.filled_by(3, _ => copy sim.one_of(all_names).first_bytes(15))
+  _ = start_board()
+  Fs.files["/proc/40/stat"] = stat_line(examples.board, 1, kept[0]).bytes
+
+  // The process may also be followed by its pid, and has another name in each sample.
+  var number = 0
+  board = if Sim.below(2) == 0 { Board.new([40], given) } else { Board.new([], given) }
+  record("history", board, Schedule { interval: 1s, max_samples: kept.size }, _ => {
+    number += 1
+    Fs.files["/proc/40/stat"] = stat_line(examples.board, 1, kept[number]).bytes
+    true
+  })
+
+  recorded = history.load("history")
+  gaps = findings.review(recorded, Policy.new(recorded, [], [])).gaps
+  unmatched = Set.of(given).keys().filter(name => not kept.has(name.first_bytes(15)))
+  expect gaps.filter(gap => gap != "no sample has any of the board's descriptors")
+    == unmatched.map(name => "no process was named \"{name}\"")
 }
