@@ -36,7 +36,8 @@ In each of the first four, a damaged board is called clean.
 - A regular file in a message slot that isn't data counts as a log for rotation within that slot, declared or not. Only the paths that each file had by the time it left the slot are compared.
 - In any slot, a stay is also a rotation if it's a declared log open for writing, no earlier sample has that process writing that file, and an earlier sample has it writing a different declared log at the same path. That's any path of the fresh log's that the old one had by the time it left its slot. A fresh log that's first seen in two slots at once is two rotations.
 - Only regular files have roles. One in a message slot whose path was never seen is listed as "Not seen". So is a log there with no time of birth that then shows a data path, since a data file may have been given its inode. Naming the rotated log with `--log` settles that.
-- If there's a `--log` and no `--slot`, and no sample has any declared log open for writing, `report` says so in a "Not seen" line, before the others. Any `--slot` will do, even 1 or 2.
+- Once a watch has ended, `report` has a "Not seen" line for each `--name` that no process had in any sample. They come first, once each, spelled and ordered as given. A history from before names were recorded gets none.
+- If there's a `--log` and no `--slot`, and no sample has any declared log open for writing, `report` says so in a "Not seen" line, before all but those about names. Any `--slot` will do, even 1 or 2.
 - A descriptor that couldn't be read is listed as "Not seen" only if it's ever a message slot. A process whose descriptors couldn't be listed always is, but one whose status could never be read isn't known to be the board's.
 - A process is followed until it exits, through exec and the loss of its parent or its first thread. One that's orphaned before any sample sees it is found only by `--name`, which compares the 15 bytes that Linux keeps.
 - `--pid` refuses the id of a thread other than a process's first.

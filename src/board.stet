@@ -9,8 +9,13 @@ import ./samples { ProcessId, ProcessSample, Sample, Stamp }
 const max_name_bytes = 15
 
 // `followed` has the status of each process in the last sample. Each is followed until it exits,
-// even if it changes its name or loses its parent, as a daemon does.
-pub type Board { names: List<Text>, followed: Map<ProcessId, Status> }
+// even if it changes its name or loses its parent, as a daemon does. `unmatched_names` are those
+// that no sample has had yet, as they were given.
+pub type Board {
+  names: List<Text>,
+  followed: Map<ProcessId, Status>,
+  pub readonly unmatched_names: List<Text> = [],
+}
 
 pub fn Board.new(pids: [Size], names: [Text]) -> Board {
   var followed = Map<ProcessId, Status>()
@@ -24,7 +29,11 @@ pub fn Board.new(pids: [Size], names: [Text]) -> Board {
     }
   }
 
-  Board { names: names.map(name => shortened(name)), followed }
+  Board {
+    names: names.map(name => shortened(name)),
+    followed,
+    unmatched_names: Set.of(names).keys(),
+  }
 }
 
 fn shortened(name: Str) -> Text {
@@ -69,6 +78,11 @@ pub fn Board.sample(edit self, stamp: Stamp) -> Sample {
   }
 
   @followed.retain((id, _) => processes.has(id))
+  @unmatched_names.retain(name => {
+    kept = shortened(name)
+    not processes.any((_, process) => process.name == kept)
+  })
+
   Sample { stamp, processes }
 }
 

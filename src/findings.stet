@@ -61,6 +61,7 @@ spec fn is_log_slot_known(recorded: History, policy: Policy) -> Bool {
 
 spec fn is_watch_whole(recorded: History, policy: Policy) -> Bool {
   recorded.stopped is not none
+    and recorded.unmatched.is_empty()
     and is_log_slot_known(recorded, policy)
     and not recorded.slots.is_empty()
     and recorded.unexamined.is_empty()
@@ -174,6 +175,10 @@ fn gaps_in_watch(recorded: History, policy: Policy) -> List<Text> {
   claim result.is_empty() == is_watch_whole(recorded, policy)
 
   var gaps = List<Text>()
+  if recorded.stopped is not none {
+    gaps = recorded.unmatched.map(given => "no process was named {wording.name(given.name)}")
+  }
+
   if may_have_missed_log(recorded, policy) {
     gaps.push("no sample has a --log open for writing; name its descriptor with --slot")
   }

@@ -11,8 +11,17 @@ pub data BlindSpot { process: ProcessId, program: Text, descriptor: Size? = none
 // A child whose first sample also had its parent, under the same name.
 pub data Fork { child: ProcessId, parent: ProcessId, noticed: Stamp }
 
+// A --name that no process had in any sample. These are written as the watch ends.
+pub data Unmatched { name: Text }
+
 // A stay is written again whenever there's more to say of it, and its latest entry counts.
-pub type Entry = started(Stamp) | stay(Stay) | blind_spot(BlindSpot) | stopped(Stamp) | fork(Fork)
+pub type Entry =
+  | started(Stamp)
+  | stay(Stay)
+  | blind_spot(BlindSpot)
+  | stopped(Stamp)
+  | fork(Fork)
+  | unmatched(Unmatched)
 
 pub Entry is Json {
   tag = :member("type")
@@ -33,6 +42,7 @@ pub type History {
   pub readonly paths: Map<FileId, List<Text>>,
   pub readonly forks: Map<ProcessId, Fork>,
   pub readonly blind_spots: List<BlindSpot>,
+  pub readonly unmatched: List<Unmatched>,
   pub readonly stopped: Stamp?,
   pub readonly unexamined: Map<Text, system.FsError> = Map(),
 }
@@ -62,6 +72,7 @@ type Loader {
   paths: Map<FileId, List<Text>> = Map(),
   forks: Map<ProcessId, Fork> = Map(),
   blind_spots: List<BlindSpot> = [],
+  unmatched: List<Unmatched> = [],
   stopped: Stamp? = none,
 }
   claim every slot, stays in @slots { are_in_order(slot, stays) }
@@ -167,7 +178,7 @@ fn add_later_paths(edit stays: [Stay], paths: Map<FileId, List<Text>>) {
 fn Loader.finish(take self) -> History {
   // Nothing that was read is dropped.
   claim result.forks == old @forks and result.blind_spots == old @blind_spots
-  claim result.stopped == old @stopped
+  claim result.unmatched == old @unmatched and result.stopped == old @stopped
   claim every slot, stays in old @slots {
     result.slots.get(slot) is some(loaded)
       and loaded.size == stays.size
@@ -176,7 +187,14 @@ fn Loader.finish(take self) -> History {
 
   var slots = take @slots
   for _, edit stays in slots { add_later_paths(edit stays, @paths) }
-  History { slots, paths: @paths, forks: @forks, blind_spots: @blind_spots, stopped: @stopped }
+  History {
+    slots,
+    paths: @paths,
+    forks: @forks,
+    blind_spots: @blind_spots,
+    unmatched: @unmatched,
+    stopped: @stopped,
+  }
 }
 
 // Returns false if the entry can't follow what's already known.
@@ -185,6 +203,8 @@ fn Loader.add(edit self, take entry: Entry) -> Bool {
   claim @stopped == if old entry is :stopped(stamp) { some(stamp) } else { old @stopped }
   claim @blind_spots
     == if old entry is :blind_spot(spot) { old @blind_spots + [spot] } else { old @blind_spots }
+  claim @unmatched
+    == if old entry is :unmatched(name) { old @unmatched + [name] } else { old @unmatched }
   claim every child: ProcessId {
     @forks.get(child)
       == if old entry is :fork(fork) and fork.child == child {
@@ -213,6 +233,7 @@ fn Loader.add(edit self, take entry: Entry) -> Bool {
     }
     :fork(fork) => @forks[fork.child] = fork
     :blind_spot(spot) => @blind_spots.push(spot)
+    :unmatched(name) => @unmatched.push(name)
     :stopped(stamp) => @stopped = stamp
   }
 
@@ -262,6 +283,7 @@ pub spec fn has_gained(stay: Stay, was: Stay, moved: Map<FileId, Text>) -> Bool 
 pub spec fn History.combines(self, sampled: History, survey: Survey) -> Bool {
   @forks == sampled.forks
     and @blind_spots == sampled.blind_spots
+    and @unmatched == sampled.unmatched
     and @stopped == sampled.stopped
     and @unexamined == survey.unexamined
     and (every slot, _ in @slots { sampled.slots.has(slot) })

@@ -1,7 +1,7 @@
 // Samples the board at an interval, and writes what changes to a history file.
 import io
 import ./board { Board }
-import ./history { BlindSpot, Entry, Fork }
+import ./history { BlindSpot, Entry, Fork, Unmatched }
 import ./samples { ProcessId, ProcessSample, Sample, Slot, Stamp }
 import ./stays { Stay, Tracker }
 
@@ -124,11 +124,14 @@ pub fn Recorder.entries_for(edit self, sample: Sample) -> List<Entry> {
   entries
 }
 
-pub fn Recorder.last_entries(self, stamp: Stamp) -> List<Entry> {
+pub fn Recorder.last_entries(self, stamp: Stamp, unmatched_names: [Text] = []) -> List<Entry> {
   claim are_true_to(result, @tracker.seen)
   claim every _, stay in @tracker.current { result.has(:stay(stay)) }
+  claim every name in unmatched_names { result.has(:unmatched(Unmatched { name })) }
 
-  @tracker.unfinished().map(stay => Entry.stay(stay)) + [Entry.stopped(stamp)]
+  @tracker.unfinished().map(stay => Entry.stay(stay))
+    + unmatched_names.map(name => Entry.unmatched(Unmatched { name }))
+    + [Entry.stopped(stamp)]
 }
 
 // `pause` waits between samples, and returns false to end the watch. The history has to be a new
@@ -155,7 +158,7 @@ pub fn record(path: Path, take board: Board, schedule: Schedule, pause: fn(Durat
 
     is_done = number == schedule.max_samples or board.has_ended()
     if is_done or not pause(max(next_due - Clock.monotonic(), 0s)) {
-      file.add(history.encode(recorder.last_entries(stamp)))
+      file.add(history.encode(recorder.last_entries(stamp, board.unmatched_names)))
       break
     }
   }
