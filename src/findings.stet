@@ -96,6 +96,49 @@ pub proof fn a_data_path_is_never_passed_over(
   claim has_exposed_data(recorded, policy) or not is_fully_seen(recorded, policy)
 }
 
+// A file that was sampled in a message slot, and that a survey found among the data, is a finding
+// unless one of its sampled paths was a declared log's.
+pub proof fn a_moved_file_is_never_passed_over(
+  sampled: History,
+  survey: history.Survey,
+  recorded: History,
+  policy: Policy,
+  slot: Slot,
+  at: Size,
+) {
+  require recorded.combines(sampled, survey) and at < sampled.stays_in(slot).size
+
+  spec stay = sampled.stays_in(slot)[at]
+
+  require stay.occupant.kind is :file and stay.occupant.file.born is not none
+  require survey.moved.get(stay.occupant.file) is some(now)
+    and roles.role_of_path(policy.places, now) == :data
+  require every path in stay.paths { roles.role_of_path(policy.places, path) != :log }
+  require policy.carries_messages(slot, sampled.stays_in(slot)[..at])
+
+  claim has_exposed_data(recorded, policy)
+
+  spec had = sampled.stays_in(slot)
+  spec stays = recorded.stays_in(slot)
+  prove stays.size == had.size
+  prove every past in 0..=at { history.has_gained(stays[past], had[past], survey.moved) }
+  prove every past in 0..=at {
+    if role_of(policy.places, had[past]) == :log { role_of(policy.places, stays[past]) == :log }
+  } by {
+    if stays[past] != had[past] and survey.moved.get(had[past].occupant.file) is some(path) {
+      roles.a_last_path_decides_last(policy.places, had[past], stays[past], path)
+    }
+  }
+
+  if survey.moved.get(stay.occupant.file) is some(path) {
+    roles.a_last_path_decides_last(policy.places, stay, stays[at], path)
+  }
+
+  prove role_of(policy.places, stays[at]) == :data
+  prove policy.carries_messages(slot, stays[..at])
+  prove is_exposed(policy, slot, stays, at)
+}
+
 spec fn has_all(findings: [Finding], policy: Policy, slot: Slot, stays: [Stay]) -> Bool {
   every at in 0..stays.size {
     if is_exposed(policy, slot, stays, at) { findings.has(finding_at(stays, at)) }

@@ -279,6 +279,10 @@ pub spec fn has_gained(stay: Stay, was: Stay, moved: Map<FileId, Text>) -> Bool 
   }
 }
 
+spec fn have_gained(stays: [Stay], had: [Stay], moved: Map<FileId, Text>) -> Bool {
+  stays.size == had.size and every at, was in had { has_gained(stays[at], was, moved) }
+}
+
 // It has all that was sampled, and all that the survey found.
 pub spec fn History.combines(self, sampled: History, survey: Survey) -> Bool {
   @forks == sampled.forks
@@ -288,14 +292,22 @@ pub spec fn History.combines(self, sampled: History, survey: Survey) -> Bool {
     and @unexamined == survey.unexamined
     and (every slot, _ in @slots { sampled.slots.has(slot) })
     and every slot, had in sampled.slots {
-      @slots.get(slot) is some(stays)
-        and stays.size == had.size
-        and every at, was in had { has_gained(stays[at], was, survey.moved) }
+      @slots.get(slot) is some(stays) and have_gained(stays, had, survey.moved)
     }
 }
 
-fn add_current_paths(edit stays: [Stay], moved: Map<FileId, Text>) {
-  claim every at, was in old stays { has_gained(stays[at], was, moved) }
+fn add_to_files(edit paths: Map<FileId, List<Text>>, moved: Map<FileId, Text>) {
+  claim every file, had in old paths {
+    paths.get(file) == if moved.get(file) is some(now) { had + [now] } else { had }
+  }
+
+  for file, edit known in paths {
+    if moved.get(file) is some(now) { known.push(now) }
+  }
+}
+
+fn add_to_stays(edit stays: [Stay], moved: Map<FileId, Text>) {
+  claim have_gained(stays, old stays, moved)
 
   for edit stay in stays {
     if not shares_paths(stay) { continue }
@@ -309,11 +321,24 @@ fn add_current_paths(edit stays: [Stay], moved: Map<FileId, Text>) {
 pub fn History.add_survey(edit self, survey: Survey) {
   claim @combines(old self, survey)
 
-  for file, edit known in @paths {
-    if survey.moved.get(file) is some(now) { known.push(now) }
+  add_to_files(edit @paths, survey.moved)
+  for slot, edit stays in @slots {
+    invariant every past, had in old @slots {
+      _rest.has(past)
+        or (@slots.get(past) is some(done)
+          and have_gained(done, had, survey.moved)
+          and are_in_order(past, done)
+          and every stay in done { has_all_paths(@paths, stay) })
+    }
+
+    spec before = stays
+    add_to_stays(edit stays, survey.moved)
+    prove are_in_order(slot, stays)
+    prove every at, stay in stays { has_all_paths(@paths, stay) } by {
+      prove has_all_paths(old @paths, before[at])
+    }
   }
 
-  for _, edit stays in @slots { add_current_paths(edit stays, survey.moved) }
   @unexamined = survey.unexamined
 }
 

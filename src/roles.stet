@@ -89,6 +89,14 @@ pub proof fn data_is_never_overlooked(places: [Place], stay: Stay, home: Place, 
   claim role_of(places, stay) == :data
 }
 
+// A path that's added last gives a role only to a file that had none.
+pub proof fn a_last_path_decides_last(places: [Place], was: Stay, stay: Stay, now: Text) {
+  require stay.occupant == was.occupant and stay.occupant.kind is :file
+  require stay.paths == was.paths + [now]
+  claim role_of(places, stay)
+    == if role_of(places, was) is some(role) { some(role) } else { role_of_path(places, now) }
+}
+
 // A file with a time of birth has one role throughout a history, in every slot and process.
 pub proof fn a_file_has_one_role(recorded: History, places: [Place], one: Stay, other: Stay) {
   require recorded.stays_in(one.slot).has(one) and recorded.stays_in(other.slot).has(other)

@@ -72,7 +72,7 @@ fn Writes.add(edit self, places: [Place], stay: Stay) {
   if not is_log { return }
   for done, path in stay.paths_by_its_end() {
     invariant every later: Stay {
-      every other in later.sampled_paths() {
+      every other in later.paths {
         key = (later.slot.process, other)
         is_before(@log_paths.get(key), later)
           == (is_before((old @log_paths).get(key), later)
