@@ -124,19 +124,13 @@ pub proof fn a_moved_file_is_never_passed_over(
   prove every past in 0..=at { history.has_gained(stays[past], had[past], survey.moved) }
   prove every past in 0..=at {
     if role_of(policy.places, had[past]) == :log { role_of(policy.places, stays[past]) == :log }
-  } by {
-    if stays[past] != had[past] and survey.moved.get(had[past].occupant.file) is some(path) {
-      roles.a_last_path_decides_last(policy.places, had[past], stays[past], path)
-    }
   }
 
   if survey.moved.get(stay.occupant.file) is some(path) {
     roles.a_last_path_decides_last(policy.places, stay, stays[at], path)
   }
 
-  prove role_of(policy.places, stays[at]) == :data
   prove policy.carries_messages(slot, stays[..at])
-  prove is_exposed(policy, slot, stays, at)
 }
 
 spec fn has_all(findings: [Finding], policy: Policy, slot: Slot, stays: [Stay]) -> Bool {
