@@ -1,19 +1,8 @@
 # Notes
 
-## Open questions
-In each of the first four, a damaged board is called clean.
-- **Should a slot that may have held a log unseen count as "Not seen"?** Say that descriptor 5 couldn't be read, or held a log that was removed before the watch, and then a data file takes it. Nothing shows that 5 is a message slot, unless it's named with `--slot`. Counting it would give exit code 3 to healthy boards that are busy or use unnamed temporary files, and would still miss a log that was renamed before the watch.
-- **Should a report also know data files by their identity?** Roles come only from sampled paths. That misses a file that's among the data by a hard or symbolic link, and a data folder that's given by a name it got after the watch. The report could walk the `--data` folders, and match inodes and times of birth.
-- **Should a process that may be the board's count as "Not seen"?** One whose status can never be read isn't mentioned, and nor is a daemon that's orphaned between two samples. Counting the first would give every report exit code 3 where /proc has `hidepid=1`. Following sessions or control groups could find the second, along with strangers.
-- **Should a `--name` that matches nothing count as "Not seen"?** It does only if nothing else was watched. The history would have to record the names, and a program that just never ran would give exit code 3.
-- **Is a fresh log that's prepared among the data a rotation?** If it's sampled as error.new in a data folder, and then renamed over the declared log, its first path makes it data, and it raises an alarm despite rule 2. Letting the later path decide would hide a message file that's renamed over the log.
-- **Should times of birth be read by a call into C?** Stet can read one only from an open file, which causes the limits on leases and permissions below. `statx` needs no open, but the proof that nothing is altered wouldn't cover that code.
-- **Should `history` list what wasn't seen?** Only `report` does, so a process that could never be read is just absent from it.
-- **Does the board rename one file thousands of times?** Each stay lists all of its file's paths, so a file that's opened under 4,000 names takes a report 0.9 GB, and twice as many take four times that. Listing them once for each file would avoid it.
-
 ## Rules that must always hold
 1. If a sample saw one of my data files in a message slot, the process's own or an inherited one, I'm told, whichever of the file's paths was seen first.
-2. Log rotation and ordinary reuse never raise an alarm. A log replaced in its slot by a fresh file at the same path is rotation, and so is a declared log that a process replaces that way, in whichever slot the fresh one lands.
+2. Log rotation and ordinary reuse never raise an alarm. A log replaced in its slot by a fresh file at the same path is rotation, and so is a declared log that a process replaces that way, in whichever slot the fresh one lands. But a file that's first sampled among the data is data, even if it then replaces a log.
 3. Every finding gives the last sample with the old occupant and the first with the new.
 4. Known text is reported wherever it is in an affected file, at its exact byte offset, and nowhere else.
 5. The board's files are never altered.
@@ -31,7 +20,7 @@ In each of the first four, a damaged board is called clean.
 - A place that's neither on the disk nor in the history is refused, as a likely typo.
 - A file's role comes from all the paths that the history has for it, earlier or later, in any slot or process, and the first that gives a role decides. `report` and `history` list them all, in the order seen.
 - `report` and `history` look through the `--data` places at any depth, and use only the paths that count as data. A file there is a sampled one if its device, inode and time of birth all match. Unless it's still at one of its sampled data paths, it gains the first of those that were found, in byte order, as its last path. That's shown after `now`, it's searched there, and it makes no rotation. One that no sample named is shown as `unnamed file #12, now "…"`.
-- That look opens only files that have the inode of a sampled file with a time of birth. It skips whatever is gone, and links that are broken or loop. A data folder that can't be listed is "Not seen". So is a file that may match and can't be examined, as when it has a write lease.
+- That look opens only files that have the inode of a sampled file with a time of birth. It skips whatever is gone, and links that are broken or loop. A data folder that can't be listed is "Not seen" in a report. So is a file that may match and can't be examined, as when it has a write lease.
 - A different file that only got the same inode shares no paths. A file with no time of birth is judged by each stay's own paths, and searched for only at those.
 - A regular file in a message slot that isn't data counts as a log for rotation within that slot, declared or not. Only the paths that each file had by the time it left the slot are compared.
 - In any slot, a stay is also a rotation if it's a declared log open for writing, no earlier sample has that process writing that file, and an earlier sample has it writing a different declared log at the same path. That's any path of the fresh log's that the old one had by the time it left its slot. A fresh log that's first seen in two slots at once is two rotations.

@@ -38,18 +38,32 @@ A *suspect* is the first occupant that was seen in its slot. Here `sleep` inheri
 
 `history` and `report` take `--data PATH` and `--log PATH`, each a file or a folder, as often as needed. The message slots are 1, 2, any `--slot N`, and any slot in which the process has had a `--log` open for writing. **If a log is kept inside a data folder, name it with `--log`,** or it counts as data.
 
+Both commands also look through the data, at any depth, for the files that the samples saw. They follow links to files, but not to folders, and know a file by its device, inode and time of birth. One that has been renamed or linked in is shown as in `file "/bbs/draft", now "/bbs/messages/3.msg"`, and is searched there. A log that's rotated in among the data stays a log.
+
 A forked child starts with all the message slots that its parent has as of the child's first sample, and passes them on in the same way. What either opens later doesn't affect the other. **A child inherits nothing if it's first seen under another name than its parent's, or if its parent isn't in that sample.** To cover such children, name the log's descriptor with `--slot`.
 
 A `--log` that a process replaces by a fresh file at the same path is a rotation, in whichever slot the fresh one lands. The old slot remains a message slot, since forgotten code may still use it. **So a healthy board that rotates into another slot gets findings** when a data file takes the old number. The search shows whether any known text got in.
 
-`report` and `search` exit with 1 if they found something, and otherwise 0. But `report` exits with 3 if it found nothing and couldn't see everything, as its "Not seen" lines explain. Any command exits with 2 if it couldn't do its job or write its output, and quietly with 141 if its reader leaves, as `head` does.
+`report` and `search` exit with 1 if they found something, and otherwise 0. But `report` exits with 3 if it found nothing and couldn't see everything, as its "Not seen" lines explain. Those include a `--name` that matched no process, and data that couldn't be examined. Any command exits with 2 if it couldn't do its job or write its output, and quietly with 141 if its reader leaves, as `head` does.
 
 ## What a sample can miss
 A file that's opened and closed between two samples isn't seen, so use a shorter `--every` for a board that opens files briefly. A sample took about 2 ms here, plus 50 µs for each descriptor. Run it in the board's own container, if it has one, or the files' paths won't resolve.
 
-A draft that's moved among the data counts as data from the start, if any sample sees it there. **A draft that's never sampled under a data path is missed,** unless its own place is named with `--data`.
+A draft that's moved among the data counts as data from the start, if any sample sees it there or it's there now. **One that no sample saw there, and that has since been removed or replaced by a copy, is missed.** So is one with no time of birth.
 
-A log that was renamed or removed before the watch isn't known by its old path, so name its descriptor with `--slot`. Name each place as it was during the watch. Watch a board that turns itself into a daemon by `--name`, since `--pid` can lose it.
+A log that was renamed or removed before the watch isn't known by its old path, so name its descriptor with `--slot`. `report` asks for that only if there's no `--slot` and no sample has any `--log` open for writing. So one log that's seen can hide another that isn't, and a slot that held a log only while it couldn't be read isn't known as a message slot either. Name each place as it was during the watch, if you can, and always each `--log`.
+
+**A child that starts another program inherits message slots only if a sample falls between its fork and its exec,** so such a finding can come and go from one watch to the next.
+
+Watch a board that turns itself into a daemon by `--name`, since `--pid` loses one that's orphaned between two samples. A process whose status can never be read, as where /proc has `hidepid`, isn't watched either. Neither is listed as "Not seen", unless that leaves a `--name` with no match. A `--name` whose program just never ran is listed too.
+
+## Other limits
+- A fresh log that's sampled among the data, say as messages/error.new, is data even after it's renamed over the declared log, and raises an alarm. Prepare it elsewhere, or name it with `--log` too.
+- A time of birth is read from an open file. So a file has none if the watch may not read it, the board has a write lease on it, or its disk keeps no such times. If its permissions or its lease change during a watch, it looks like a fresh file at the same path, which can count as a rotation.
+- A search breaks the board's write lease on a file, which sends the board SIGIO. A watch and a look through the data leave a lease alone, unless it's taken while they look.
+- Only `report` lists what wasn't seen. In `history`, a process whose descriptors could never be read is just absent, and nothing is said of data that couldn't be examined.
+- A file that's moved while the data is being looked through can be missed. One whose path is over 4,095 bytes is found, but can't be searched.
+- Memory grows with the square of the number of names that one file has had. A file that's opened under 4,000 names takes a report 0.9 GB.
 
 ## What's proved
 The proofs go from the samples to the history's entries, and from a loaded history to the report's exit code. They're about runs that don't panic. A *stay* is one occupant's time in one slot.
@@ -57,14 +71,15 @@ The proofs go from the samples to the history's entries, and from a loaded histo
 - **Stays.** Over a whole watch, each entry has the first sample of its stay and the latest so far. Only a sample that could read the slot ends a stay. Each new occupant, path and ending gets an entry, and so does anything unreadable, the first time. Writing the entries in order and parsing them again are only tested.
 - **Loading.** Each entry that's parsed goes into the history, or else is refused. A slot's stays are in order, and only a later entry of the same stay replaces one.
 - **Roles.** The narrowest place that covers a path decides, and data wins a tie. A file gets the role of its first path that has one. If it has a time of birth, it has that role in all of its stays. Resolving `--data` and `--log` to places, and keeping a file's paths in the order seen, are only tested.
+- **Moved files.** A file that the look through the data says has moved gains that path after all its others, and nothing else in the history's stays changes. If that's a data path, the file was in a message slot, and none of its sampled paths is a declared log's, there's a finding. The look itself, which finds the files and chooses their paths, is only tested.
 - **Message slots.** They're exactly 1, 2, each `--slot`, those that have had a log open for writing, and those passed down through the history's forks. Noticing a fork is only tested.
-- **Findings.** Every data file in a message slot, anywhere in the history, is a finding, and nothing else is. Each is paired with the stay just before it in that slot, if there's one. Every finding and "Not seen" line is passed on to be printed, but their wording and the closing counts are only tested.
+- **Findings.** Every data file in a message slot, anywhere in the history, is a finding, and nothing else is. Each is paired with the stay just before it in that slot, if there's one. Every finding and "Not seen" line is passed on to be printed, but their wording, their order and the closing counts are only tested.
 - **Rotation.** A log that's replaced in its slot by a fresh file at its path is rotation, unless that file is data in a message slot. In a message slot, the log needn't be declared. A declared log that a process starts to write, at a path where it has written another, is rotation in any slot. Nothing else is. Which paths a file had by the time it left a slot is only tested.
-- **The exit code.** A `report` that can do its job exits with 1 exactly when there's a finding. Otherwise it exits with 3 if the history has no stays or is unfinished, a process or a message slot couldn't be read, or a file in a message slot never had a path or was a log with no time of birth that showed a data path, and with 0 if none of those is so. A command has done its job only if all that it printed was written.
+- **The exit code.** A `report` that can do its job exits with 1 exactly when there's a finding. Otherwise it exits with 3 if the history has no stays or is unfinished, a process or a message slot couldn't be read, or a file in a message slot never had a path or was a log with no time of birth that showed a data path. It also exits with 3 if the history lists a name that matched nothing, the look through the data lists something that it couldn't examine, or there's a log place and no `--slot` and no stay has a declared log open for writing. It exits with 0 if none of those is so. Which names matched is only tested. A command has done its job only if all that it printed was written.
 - **Offsets.** Each text that a search prints is at that offset in the bytes that it was handed, however they came in pieces. That rests on a check at run time: the search library isn't proved, so each of its matches is compared with the bytes, and a false one would stop the program. That no match is missed or repeated, finding the affected files, handing over all of their bytes in order, and the exit code of `search` are only tested.
-- **No changes.** No command changes a file, except that `watch` adds to one that it has just created. That a watch leaves the board's leases alone is only tested.
+- **No changes.** No command changes a file, except that `watch` adds to one that it has just created. That a watch and a look through the data leave the board's leases alone is only tested.
 
-Finding the board's processes, reading /proc and what `history` prints are only tested too.
+Finding the board's processes, reading /proc, even as a descriptor is reopened, and what `history` prints are only tested too.
 
 ## How it's tested
-`stet prove --thorough` checks the proofs, and `stet test --thorough --scripts` runs the tests. Drawn samples go through a saved history to the findings and the exit code, and are compared with a plain model. They have forks, unreadable descriptors and processes, files with no time of birth, and histories that are cut short. Rotation and searching have models too, each call of a sample is made to fail in turn, and the scripts in test/ watch real processes.
+`stet prove --thorough` checks the proofs, and `stet test --thorough --scripts` runs the tests. Drawn samples go through a saved history to the findings and the exit code, and are compared with a plain model. They have forks, unreadable descriptors and processes, files with no time of birth, and histories that are cut short. Rotation, searching and unmatched names have models too, and each call of a sample or a look through the data is made to fail in turn. The scripts in test/ watch real processes. One changes descriptors at random as they're read, and another moves and links real files at random and compares the findings with a model.
