@@ -61,8 +61,8 @@ def an_unnamed_file_is_given_a_name():
     run("watch", "seen", "--pid", ME, "--samples", "1")
     os.link("/proc/self/fd/2", "messages/1.msg", src_dir_fd=quiet, follow_symlinks=True)
     report = run("report", "seen", "--data", "messages", code=1)
-    assert f'unnamed file #{os.fstat(2).st_ino}, now "{os.getcwd()}/messages/1.msg"' in report, report
-    assert "Not seen" not in report, report
+    occupant = f'unnamed file #{os.fstat(2).st_ino}, now "{os.getcwd()}/messages/1.msg"'
+    assert occupant in report and "Not seen" not in report, report
 
 
 def a_rotated_log_stays_a_log():
