@@ -1,5 +1,8 @@
 # Notes
 
+## Open questions
+- Should a sweep leave out a log with no time of birth that was moved among the data after the watch? It's swept, and so may be `DAMAGED`, since nothing tells it from a message that was given the log's inode.
+
 ## Rules that must always hold
 1. If a sample saw one of my data files in a message slot, the process's own or an inherited one, I'm told, whichever of the file's paths was seen first.
 2. Log rotation and ordinary reuse never raise an alarm. A log replaced in its slot by a fresh file at the same path is rotation, and so is a declared log that a process replaces that way, in whichever slot the fresh one lands. But a file that's first sampled among the data is data, even if it then replaces a log.
@@ -9,6 +12,8 @@
 6. What couldn't be seen is never passed off as closed, or as clean.
 7. A file that's only closed and reopened is never called a different file.
 8. If a sample saw a file with a time of birth in a message slot, and it's among my data now and was never a declared log, I'm told.
+9. If a file that a sweep covers has known text, I'm given its exact offsets, or told that it wasn't seen.
+10. A slot is never called closed in a sample that didn't see it closed.
 
 ## Other rules
 - A message slot stays one for the rest of the process's life, even through exec. That errs toward a finding, and the search then shows whether any harm came of it.
@@ -39,3 +44,9 @@
 - Known texts are matched byte for byte, without their line ends or a leading byte-order mark, and blank lines are skipped. Offsets count from 0, overlapping matches are all given, and the whole file is searched as it is now, so a message that quotes an error matches too.
 - If an affected file is at none of its known paths, the report says so, and searches whatever is at those paths now.
 - `search` stops with exit code 2 at the first file that it can't read. `report` says so, and goes on.
+- A sweep leaves out a declared log by its device, inode and time of birth. One with no time of birth is left out only while it's still at one of its sampled paths. A file whose search for a finding failed is swept.
+- A sweep lists the data first, and then searches whatever has each name when its turn comes. A name that has gone, and a link that's broken or loops, are skipped, and the file then goes by its next name.
+- A file that a sweep can't read is "Not seen" once, as in `Not seen: "messages/1.msg" couldn't be examined: access is denied`. So is a folder that it can't list, unless the report has already said so. A file that fails partway keeps the offsets that were printed and their exit code, but is in none of the counts.
+- A sweep reads the list of leases again as it goes, about every millisecond. The search of a finding's file still breaks a lease, even with `--sweep`.
+- A sweep's counts have commas, as in `Swept 300,000 files`.
+- For a vacant slot, a process's latest name is the one in its latest stay or unreadable descriptor, by first sample. An unfinished history's latest sample is the latest that any entry mentions, and an occupant that's still in place there counts as open until its slot first couldn't be read. Counting also stops at a sample that took the process to have exited, should it turn up again.
