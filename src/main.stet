@@ -11,6 +11,7 @@ import ./options { Command, Layout, Watch }
 import ./report
 import ./search { KnownTexts }
 import ./timeline
+import ./vacancies
 import ./watch { Schedule }
 import ./wording
 
@@ -36,9 +37,9 @@ fn run_history(path: Path, layout: Layout) -> u8 {
   0
 }
 
-fn run_report(path: Path, texts: cli.File?, layout: Layout) -> u8 {
+fn run_report(path: Path, texts: cli.File?, layout: Layout, is_sweep: Bool) -> u8 {
   // The exit code is the one that's due for the history at this path.
-  claim if succeeds and not layout.data_places.is_empty() {
+  claim if succeeds and not layout.data_places.is_empty() and not (is_sweep and texts is none) {
     any history.load(from) returned sampled {
       from == path
         and any Layout.apply(given, basis) returned applied {
@@ -49,6 +50,10 @@ fn run_report(path: Path, texts: cli.File?, layout: Layout) -> u8 {
     }
   }
 
+  if is_sweep and texts is none {
+    return cli.report(cli.invalid("fdtwo", "--sweep needs TEXTS, the file of texts to search for"))
+  }
+
   if layout.data_places.is_empty() {
     return cli.report(cli.invalid("fdtwo", "say where the data files are, with --data"))
   }
@@ -56,7 +61,12 @@ fn run_report(path: Path, texts: cli.File?, layout: Layout) -> u8 {
   sampled = history.load(path)
   known = texts.map(file => KnownTexts.load(file.path()))
   (recorded, policy) = layout.apply(sampled)
-  report.print(recorded, policy, known).exit_code
+  outcome = report.print(recorded, policy, known)
+  if is_sweep {
+    for line in vacancies.lines(recorded, policy) { Console.print(line) }
+  }
+
+  outcome.exit_code
 }
 
 fn run_search(texts: Path, files: [cli.File]) -> u8 {
@@ -82,7 +92,7 @@ fn run(command: Command) -> u8 {
   code = match command {
     :watch(file, given) => run_watch(file.path(), given)
     :history(file, layout) => run_history(file.path(), layout)
-    :report(file, texts, layout) => run_report(file.path(), texts, layout)
+    :report(file, texts, layout, given) => run_report(file.path(), texts, layout, given.sweep)
     :search(texts, files) => run_search(texts.path(), files)
   }
 

@@ -461,3 +461,11 @@ test "each name that matched nothing is listed once, before all else" with scena
       == CommandResult { exit_code: 3, stdout: expected }
   })
 }
+
+test "only a report with texts can sweep" with scenarios {
+  command = each("report seen --data /bbs", "report seen", "history seen --data /bbs")
+  with_entries(mishap(), () => {
+    ran = run_command("{command} --sweep")
+    expect ran.exit_code == 2 and ran.stdout == "" and ran.stderr.contains("--sweep")
+  })
+}

@@ -11,10 +11,14 @@ import ./watch { Interval, SampleCount }
 
 // Catches a data file landing in a descriptor that's still used for messages.
 pub type Command =
-  | watch(history: cli.File, Watch)                      // sample the board into a new history
-  | history(history: cli.File, Layout)                   // show what each slot has held
-  | report(history: cli.File, texts: cli.File?, Layout)  // show findings, and search their files
-  | search(texts: cli.File, files: Files)                // find each line of TEXTS in these files
+  // sample the board into a new history
+  | watch(history: cli.File, Watch)
+  // show what each slot has held
+  | history(history: cli.File, Layout)
+  // show findings, and search their files
+  | report(history: cli.File, texts: cli.File?, Layout, Report)
+  // find each line of TEXTS in these files
+  | search(texts: cli.File, files: Files)
 
 pub Command is cli.Cli
 
@@ -44,6 +48,12 @@ pub Layout is cli.Cli {
   log_places as "--log PATH"
   slots as "--slot N"
 }
+
+pub data Report {
+  sweep: Bool,  // also list vacant message slots, and search all the data for TEXTS
+}
+
+pub Report is cli.Cli
 
 // Adds to the history where its files are now, and returns it with the policy to judge it by.
 pub fn Layout.apply(self, take recorded: History) -> (History, Policy) {

@@ -53,7 +53,7 @@ pub data Judgment { verdict: Verdict, is_message_slot: Bool }
 
 fn Policy.is_data(self, stay: Stay) -> Bool { role_of(@places, stay) == :data }
 
-fn Policy.starts_with_messages(self, slot: Slot) -> Bool {
+pub fn Policy.starts_with_messages(self, slot: Slot) -> Bool {
   @message_slots.has(slot.descriptor)
     or (@inherited.get(slot.process) is some(slots) and slots.has(slot.descriptor))
 }
