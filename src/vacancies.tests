@@ -1,7 +1,10 @@
+import sim
 import system { FakeDisk }
-import ./examples { board, closed, places, read_only, stamp, stay }
+import ./examples { board, closed, file, places, read_only, stamp, stay }
 import ./history { BlindSpot, Entry, Fork }
+import ./samples { Occupant, ProcessSample, Reading, Sample }
 import ./stays { Ending }
+import ./watch { Recorder }
 
 with Fs, Disk, FileInfo, FileControl = FakeDisk.new()
 
@@ -107,4 +110,123 @@ test "counting stops before the latest sample of an unfinished history" {
 test "a sample that lacks a process doesn't call its slots closed" {
   stays = [exited(stay(10, ["/out"], 1, 2, 1)), stay(10, ["/out"], 5, 9, 1)]
   expect lines_for(finished(stays)) == [vacant(2, "2 samples", 1)]
+}
+
+// The rest compares the samples that are counted with a model that reads only the samples.
+const sample_count = 8
+const child = ProcessId { pid: 41, started: 8 }
+
+fn draw_reading() -> Reading {
+  match Sim.below(6) {
+    0 => :holds(file(11), log_path)
+    1 => :holds(Occupant { ..file(11), is_writable: false }, log_path)
+    2 => :holds(file(12), "/config")
+    else => :closed
+  }
+}
+
+fn draw_samples(has_failures: Bool) -> List<Sample> {
+  (forked, board_ends) = (1 + Sim.below(sample_count), sample_count - Sim.below(4))
+  var held = Map<Slot, Reading>()
+  List.filled_by(sample_count, at => {
+    var processes = Map<ProcessId, ProcessSample>()
+    for (process, is_running) in [(board, at < board_ends), (child, at + 1 >= forked)] {
+      if not is_running { continue }
+      var listed = Map<Size, Reading>()
+      for descriptor in 1..=4 {
+        edit reading = held.get_or_insert(Slot { process, descriptor }, :closed)
+        if Sim.below(3) == 0 { reading = draw_reading() }
+        listed[descriptor] = if has_failures and Sim.below(16) == 0 { :unreadable } else { reading }
+      }
+
+      processes[process] = ProcessSample {
+        name: "bbs",
+        parent: if process == child { board.pid } else { 1 },
+        descriptors: if has_failures and Sim.below(16) == 0 { none } else { listed },
+      }
+    }
+
+    Sample { stamp: stamp(at + 1), processes }
+  })
+}
+
+// Descriptor 5 is named with --slot, and is never open.
+fn is_message_slot(seen: [Sample], slot: Slot, number: Int) -> Bool {
+  if slot.descriptor is 1 | 2 | 5 { return true }
+  if seen[..number].any(sample => sample.reading(slot) == :holds(file(11), log_path)) {
+    return true
+  }
+
+  fork = seen.first_where(sample => sample.processes.has(child)) else return false
+  slot.process == child
+    and fork.processes.has(board)
+    and is_message_slot(seen, Slot { ..slot, process: board }, fork.stamp.number)
+}
+
+fn shows_any_open(seen: [Sample], process: ProcessId) -> Bool {
+  seen.any(sample => {
+    sample.processes.get(process)?.descriptors is some(listed)
+      and listed.any((_, reading) => reading is :holds(_, _))
+  })
+}
+
+fn expected_closings(seen: [Sample]) -> Set<(Slot, Int)> {
+  var closings = Set<(Slot, Int)>()
+  for process in [board, child] {
+    for descriptor in 0..=5 {
+      slot = Slot { process, descriptor }
+      for at, sample in seen {
+        if sample.reading(slot) is :unreadable { break }
+        is_counted = sample.reading(slot) is :closed
+          and is_message_slot(seen, slot, at + 1)
+          and shows_any_open(seen[..at + 1], process)
+          and shows_any_open(seen[at..], process)
+        if is_counted { closings.add((slot, at + 1)) }
+      }
+    }
+  }
+
+  closings
+}
+
+fn counted_closings(entries: [Entry]) -> Set<(Slot, Int)> {
+  Fs.files["history"] = history.encode(entries).bytes
+  recorded = history.load("history")
+  var closings = Set<(Slot, Int)>()
+  for vacancy in find(recorded, Policy.new(recorded, places(), [5])) {
+    for span in vacancy.spans {
+      for number in span.first.number..span.end { expect closings.add((vacancy.slot, number)) }
+    }
+  }
+
+  closings
+}
+
+test "a whole watch counts just the samples that saw a message slot closed" (_run: Int) {
+  seen = draw_samples(has_failures: Sim.below(2) == 0)
+  var recorder = Recorder.new()
+  entries = seen.flat_map(sample => recorder.entries_for(sample))
+  expect counted_closings(entries + recorder.last_entries(stamp(sample_count)))
+    == expected_closings(seen)
+}
+
+test "an unfinished history counts all of those before its latest sample" (_run: Int) {
+  seen = draw_samples(has_failures: false)
+  var recorder = Recorder.new(), entries = List<Entry>(), latest = 0
+  for sample in seen {
+    added = recorder.entries_for(sample)
+    if not added.is_empty() { latest = sample.stamp.number }
+    entries.append(added)
+  }
+
+  expect counted_closings(entries)
+    == expected_closings(seen[..latest]).filter(closing => closing.1 < latest)
+}
+
+test "a history that's cut after any entry counts no other sample" (_run: Int) {
+  seen = draw_samples(has_failures: true)
+  var recorder = Recorder.new()
+  entries = seen.flat_map(sample => recorder.entries_for(sample))
+    + recorder.last_entries(stamp(sample_count))
+  expect expected_closings(seen).has_all(counted_closings(entries[..1 + Sim.below(entries.size)]))
 }
