@@ -235,9 +235,7 @@ fn gaps_in_watch(recorded: History, policy: Policy) -> List<Text> {
     gaps.push("{what} of {process} couldn't be read, first in {wording.sample(spot.stamp)}")
   }
 
-  for path, reason in recorded.unexamined {
-    gaps.push("{wording.name(path)} couldn't be examined: {reason}")
-  }
+  for path, reason in recorded.unexamined { gaps.push(wording.unexamined(path, reason)) }
 
   gaps
 }

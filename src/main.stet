@@ -10,6 +10,7 @@ import ./history
 import ./options { Command, Layout, Watch }
 import ./report
 import ./search { KnownTexts }
+import ./sweep
 import ./timeline
 import ./vacancies
 import ./watch { Schedule }
@@ -45,7 +46,14 @@ fn run_report(path: Path, texts: cli.File?, layout: Layout, is_sweep: Bool) -> u
         and any Layout.apply(given, basis) returned applied {
           identical(given, layout)
             and identical(basis, sampled)
-            and result == report.due_exit_code(applied.0, applied.1)
+            and if is_sweep {
+              any sweep.print returned swept {
+                result
+                  == report.worse_code(report.due_exit_code(applied.0, applied.1), swept.exit_code)
+              }
+            } else {
+              result == report.due_exit_code(applied.0, applied.1)
+            }
         }
     }
   }
@@ -62,8 +70,10 @@ fn run_report(path: Path, texts: cli.File?, layout: Layout, is_sweep: Bool) -> u
   known = texts.map(file => KnownTexts.load(file.path()))
   (recorded, policy) = layout.apply(sampled)
   outcome = report.print(recorded, policy, known)
-  if is_sweep {
+  if is_sweep and known is some(wanted) {
     for line in vacancies.lines(recorded, policy) { Console.print(line) }
+    tops = layout.data_places.map(given => copy given.text())
+    return report.worse(outcome, sweep.print(recorded, policy.places, tops, wanted)).exit_code
   }
 
   outcome.exit_code

@@ -469,3 +469,96 @@ test "only a report with texts can sweep" with scenarios {
     expect ran.exit_code == 2 and ran.stdout == "" and ran.stderr.contains("--sweep")
   })
 }
+
+const no_findings = "0 dangerous changes, 0 suspects, 0 rotations, 0 ordinary reuses\n"
+const sweep_messages = "report seen texts --data messages --log /bbs/error.log --sweep"
+
+const two_is_vacant = "VACANT: descriptor 2 of \"bbs\" (pid 40) was closed in 7 samples, "
+  + "first in sample 3 at 1970-01-01T00:00:03.000Z\n"
+
+fn board_with(second: Stay) -> List<Entry> {
+  finished([stay(910, ["/bbs/out"], 1, 9, 1), second, stay(911, ["/bbs/error.log"], 1, 9, 3)])
+}
+
+fn healthy_board() -> List<Entry> { board_with(stay(912, ["/bbs/err"], 1, 9)) }
+
+fn with_files(entries: [Entry], files: [(Str, Str)], scene: fn()) {
+  with_entries(entries, () => {
+    write_file("texts", "modem: no carrier\ndisk full\n")
+    for (path, contents) in files { write_file(path, contents) }
+    scene()
+  })
+}
+
+test "a sweep finds the damage that no sample saw" with scenarios {
+  files = [
+    ("messages/1.msg", "Welcome!\n"),
+    ("messages/2.msg", "disk full\nHi\nmodem: no carrier\n"),
+    ("messages/sub/3.msg", "Welcome!\nmodem: no carrier\n"),
+  ]
+
+  expected = """
+    {no_findings}{two_is_vacant}DAMAGED: "messages/2.msg"
+      byte 0: "disk full"
+      byte 13: "modem: no carrier"
+    DAMAGED: "messages/sub/3.msg"
+      byte 9: "modem: no carrier"
+    Swept 3 files: 2 damaged, 0 with old damage
+
+    """
+  with_files(board_with(closed(stay(912, ["/bbs/err"], 1, 2))), files, () => {
+    expect run_command(sweep_messages) == CommandResult { exit_code: 1, stdout: expected }
+    expect run_command(sweep_messages.trim_suffix(" --sweep"))
+      == CommandResult { stdout: no_findings }
+  })
+}
+
+test "a vacant slot alone doesn't change the exit code" with scenarios {
+  with_files(board_with(closed(stay(912, ["/bbs/err"], 1, 2))), [("messages/1.msg", "Hi")], () => {
+    expect run_command(sweep_messages) == CommandResult {
+      stdout: no_findings + two_is_vacant + "Swept 1 file: 0 damaged, 0 with old damage\n",
+    }
+  })
+}
+
+test "damage outweighs what the watch didn't see, which outweighs a clean sweep" with scenarios {
+  (contents, exit_code) = each(("disk full", 1), ("Welcome!", 3))
+  with_files(each(blind_spot(2) + healthy_board(), copy healthy_board()[..3]), [], () => {
+    write_file("messages/1.msg", contents)
+    expect run_command(sweep_messages).exit_code == exit_code
+  })
+}
+
+test "a swept file is named from its --data as that was given" with scenarios {
+  (given, name) = each(
+    ("messages/", "messages/1.msg"),
+    ("./messages/.", "./messages/./1.msg"),
+    ("messages/../messages//", "messages/../messages//1.msg"),
+    ("messages//1.msg", "messages//1.msg"),
+    ("messages --data /here/messages --data messages", "/here/messages/1.msg"),
+  )
+
+  with_files(healthy_board(), [("messages/1.msg", "disk full")], () => {
+    expect run_command("report seen texts --sweep --data {given}").stdout
+      == no_findings
+        + "DAMAGED: \"{name}\"\n  byte 0: \"disk full\"\nSwept 1 file: 1 damaged, 0 with old damage\n"
+  })
+}
+
+test "a file that a sweep can't read is listed in its turn, and a folder only once" with scenarios {
+  names = ["messages/1.msg", "messages/2.msg", "messages/3.msg", "messages/private/4.msg"]
+  expected = """
+    Not seen: "/here/messages/private" couldn't be examined: access is denied
+    {no_findings}DAMAGED: "messages/1.msg"
+      byte 0: "disk full"
+    Not seen: "messages/2.msg" couldn't be examined: access is denied
+    DAMAGED: "messages/3.msg"
+      byte 0: "disk full"
+    Swept 2 files: 2 damaged, 0 with old damage
+
+    """
+  with_files(healthy_board(), names.map(name => (name, "disk full")), () => {
+    scenarios.main_host().edit_disk(disk => disk.denied = ["messages/2.msg", "messages/private"])
+    expect run_command(sweep_messages) == CommandResult { exit_code: 1, stdout: expected }
+  })
+}

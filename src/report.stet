@@ -12,6 +12,14 @@ pub table Outcome | exit_code: u8 {
   incomplete      | 3
 }
 
+// An alarm outweighs what wasn't seen.
+pub table worse(one: Outcome, other: Outcome) -> Outcome {
+  :alarming | _         => :alarming
+  _         | :alarming => :alarming
+  :clean    | :clean    => :clean
+  _         | _         => :incomplete
+}
+
 fn print_finding(finding: Finding) {
   later = finding.later
   if finding.earlier is some(earlier) {
@@ -25,7 +33,7 @@ fn print_finding(finding: Finding) {
   Console.print("  new: {wording.occupant(later)}, first in {wording.sample(later.first)}")
 }
 
-fn print_gap(gap: Str) { Console.print("Not seen: {gap}") }
+pub fn print_gap(gap: Str) { Console.print("Not seen: {gap}") }
 
 fn summary(review: Review) -> Text {
   suspects = review.findings.count(finding => finding.earlier is none)
@@ -48,6 +56,10 @@ fn outcome(review: Review) -> Outcome {
 pub spec fn due_exit_code(recorded: History, policy: Policy) -> Int {
   if findings.has_exposed_data(recorded, policy) { return 1 }
   if findings.is_fully_seen(recorded, policy) { 0 } else { 3 }
+}
+
+pub spec fn worse_code(one: Int, other: Int) -> Int {
+  if one == 1 or other == 1 { 1 } else if one == 3 or other == 3 { 3 } else { 0 }
 }
 
 pub fn print(recorded: History, policy: Policy, texts: KnownTexts?) -> Outcome {

@@ -98,11 +98,23 @@ fn KnownTexts.print(self, hits: [Hit], contents: ProofOnly<List<u8>>) -> Int {
   hits.size
 }
 
-// Prints every occurrence in order of offset, and returns how many there were.
-pub fn KnownTexts.print_hits(self, file: io.File) -> Int {
+// Prints every occurrence in order of offset, and returns how many there were. The heading is
+// printed only if there's one to go under it.
+pub fn KnownTexts.print_any_hits(self, file: io.File, print_heading: fn()) -> Int {
   var scan = Scan {}, count = 0
-  file.read_with(piece => count += @print(scan.add(self, piece), scan.contents))
-  count += @print(scan.finish(self), scan.contents)
+  file.read_with(piece => {
+    hits = scan.add(self, piece)
+    if count == 0 and not hits.is_empty() { print_heading() }
+    count += @print(hits, scan.contents)
+  })
+
+  last_hits = scan.finish(self)
+  if count == 0 and not last_hits.is_empty() { print_heading() }
+  count + @print(last_hits, scan.contents)
+}
+
+pub fn KnownTexts.print_hits(self, file: io.File) -> Int {
+  count = @print_any_hits(file, () => {})
   if count == 0 { Console.print("  no known text") }
   count
 }

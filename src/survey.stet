@@ -18,8 +18,10 @@ type Surveyor {
   unexamined: Map<Text, system.FsError> = Map(),
 }
 
+pub fn is_gone(reason: system.FsError) -> Bool { reason is :missing | :not_folder }
+
 fn Surveyor.note_failure(edit self, path: Str, reason: system.FsError) {
-  if reason is not :missing | :not_folder { @unexamined[path] = reason }
+  if not is_gone(reason) { @unexamined[path] = reason }
 }
 
 fn Surveyor.examine(
@@ -42,14 +44,16 @@ fn Surveyor.examine(
 // Linux's PATH_MAX. A longer path is invalid, as is a link that leads round in a loop.
 const max_path_bytes = 4096
 
-fn Surveyor.follow(edit self, path: Str) {
-  link = system.any_path(path)
-  details = file_details.metadata(link, true) catch e {
+// Returns none if the path leads nowhere.
+pub fn target_of(path: Str) -> Metadata? {
+  file_details.metadata(system.any_path(path), true) catch e {
     if e.reason is not :invalid or system.raw_name_bytes(path).size >= max_path_bytes { fail e }
     none
   }
+}
 
-  @examine(path, details, () => file_details.open_regular_file(link))
+fn Surveyor.follow(edit self, path: Str) {
+  @examine(path, target_of(path), () => file_details.open_regular_file(system.any_path(path)))
 }
 
 fn Surveyor.visit(edit self, path: Str, entry: file_trees.WalkEntry) {
@@ -63,16 +67,27 @@ fn Surveyor.visit(edit self, path: Str, entry: file_trees.WalkEntry) {
   }
 }
 
-// A --data place inside a --log place has a walk of its own.
+pub fn joined(top: Str, below: Str) -> Text {
+  if below.is_empty() { copy top } else { "{top.trim_suffix("/")}/{below}" }
+}
+
+// Visits each entry that counts as data, with its real path and the part of that below `top`. A
+// --data place inside a --log place has a walk of its own.
+pub fn walk_data(top: Str, places: [Place], visit: fn(Str, Str, file_trees.WalkEntry)) {
+  file_trees.walk(system.any_path(top), entry => {
+    below = system.decode_file_name(entry.relative_path)
+    path = joined(top, below)
+    if role_of_path(places, path) != :data { return :skip }
+    visit(path, below, entry)
+    :enter
+  })
+}
+
 fn Surveyor.walk(edit self, top: Str, places: [Place]) {
   if io.stat(system.any_path(top))?.kind != :folder { return @follow(top) }
 
-  file_trees.walk(system.any_path(top), entry => {
-    below = system.decode_file_name(entry.relative_path)
-    path = if below.is_empty() { copy top } else { "{top.trim_suffix("/")}/{below}" }
-    if role_of_path(places, path) != :data { return :skip }
+  walk_data(top, places, (path, _, entry) => {
     @visit(path, entry) catch e { @note_failure(path, e.reason) }
-    :enter
   })
 }
 

@@ -27,3 +27,7 @@ pub fn occupant(stay: Stay) -> Text {
 
   "{kind} {sampled.map(path => name(path)).join(", later ")}{now}{access}"
 }
+
+pub fn unexamined(path: Str, reason: system.FsError) -> Text {
+  "{name(path)} couldn't be examined: {reason}"
+}

@@ -1,0 +1,122 @@
+// Searches all the data for known text, since a sample misses a file that's only open for a moment.
+import file_details
+import io
+import system
+import unix { Metadata }
+import ./history { History }
+import ./report { Outcome }
+import ./roles { Place }
+import ./samples { FileId }
+import ./search { KnownTexts }
+import ./survey
+import ./wording
+
+// A path among the data, as it's spelled from its --data. One with a `failure` couldn't be listed.
+data Name { bytes: List<u8>, failure: system.FsError? = none }
+
+// `unlisted` has the real paths of the folders that are already known to have failed.
+type Listing { names: List<Name> = [], unlisted: Set<Text> }
+
+fn Listing.add(edit self, name: Str) { @names.push(Name { bytes: system.raw_name_bytes(name) }) }
+
+fn Listing.add_failure(edit self, name: Str, real_path: Str, reason: system.FsError) {
+  if survey.is_gone(reason) or not @unlisted.add(real_path) { return }
+  @names.push(Name { bytes: system.raw_name_bytes(name), failure: reason })
+}
+
+fn Listing.add_place(edit self, given: Str, top: Str, places: [Place]) {
+  if io.stat(system.any_path(top))?.kind != :folder { return @add(given) }
+
+  survey.walk_data(top, places, (path, below, entry) => match entry.event {
+    :failed(reason) => @add_failure(survey.joined(given, below), path, reason)
+    :found(:file) | :found(:link) => @add(survey.joined(given, below))
+    else => {}
+  })
+}
+
+fn list_names(recorded: History, places: [Place], data_places: [Text]) -> List<Name> {
+  var listing = Listing { unlisted: Set.of(recorded.unexamined.keys()) }
+  for given in data_places {
+    var top = copy given
+    {
+      top = io.real_path(system.any_path(top))
+      listing.add_place(given, top, places)
+    } catch e {
+      listing.add_failure(given, top, e.reason)
+    }
+  }
+
+  listing.names.sort_by(name => name.bytes[..])
+  listing.names.dedup()
+  listing.names
+}
+
+// The counts are of the files that were searched to their end.
+type Tally { swept: Int = 0, damaged: Int = 0, has_damage: Bool = false, has_gap: Bool = false }
+
+fn Tally.summary(self) -> Text {
+  "Swept {@swept.with_noun("file")}: {@damaged.with_commas()} damaged, 0 with old damage"
+}
+
+fn Tally.outcome(self) -> Outcome {
+  if @has_damage { :alarming } else if @has_gap { :incomplete } else { :clean }
+}
+
+// `settled` has the device and inode of each file that needs no more searching, and a path to it.
+type Sweeper { settled: Map<(Int, Int), Text> = Map(), tally: Tally = Tally {} }
+
+// A board that rewrites its messages during a sweep gives one message's inode to the next. So an
+// inode stands for the same file only while it's still at the same path.
+fn Sweeper.is_settled(self, details: Metadata) -> Bool {
+  path = @settled.get((details.device, details.inode)) else return false
+  survey.has_inode_at(FileId { device: details.device, inode: details.inode }, path)
+}
+
+// Returns none for anything that a sweep leaves out.
+fn Sweeper.open(edit self, path: Str) -> io.File? {
+  details = try survey.target_of(path)
+  if details.kind is not :file or @is_settled(details) { return none }
+
+  @settled[(details.device, details.inode)] = path
+  file_details.open_regular_file(system.any_path(path))
+}
+
+fn Sweeper.print_gap(edit self, path: Str, reason: system.FsError) {
+  report.print_gap(wording.unexamined(path, reason))
+  @tally.has_gap = true
+}
+
+fn Sweeper.search(edit self, path: Str, file: io.File, texts: KnownTexts) {
+  hits = texts.print_any_hits(file, () => {
+    Console.print("DAMAGED: {wording.name(path)}")
+    @tally.has_damage = true
+  })
+
+  @tally.swept += 1
+  if hits > 0 { @tally.damaged += 1 }
+}
+
+fn Sweeper.visit(edit self, name: Name, texts: KnownTexts) {
+  path = system.decode_file_name(name.bytes)
+  if name.failure is some(reason) { return @print_gap(path, reason) }
+
+  opened = @open(path) catch e {
+    if not survey.is_gone(e.reason) { @print_gap(path, e.reason) }
+    return
+  }
+
+  file = opened else return
+  @search(path, file, texts) catch e { @print_gap(path, e.reason) }
+}
+
+pub fn print(
+  recorded: History,
+  places: [Place],
+  data_places: [Text],
+  texts: KnownTexts,
+) -> Outcome {
+  var sweeper = Sweeper {}
+  for name in list_names(recorded, places, data_places) { sweeper.visit(name, texts) }
+  Console.print(sweeper.tally.summary())
+  sweeper.tally.outcome()
+}
