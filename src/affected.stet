@@ -32,14 +32,22 @@ fn paths_to_search(file: FileId, paths: [Text]) -> List<Text> {
   paths
 }
 
-// A file that can't be searched doesn't keep the others from it.
-pub fn print_hits(findings: [Finding], texts: KnownTexts) {
+// Returns the paths that were searched to their end. One that can't be doesn't stop the others.
+pub fn print_hits(findings: [Finding], texts: KnownTexts) -> List<Text> {
   files = Set.of(findings.map(finding => (finding.later.occupant.file, paths_of(finding.later))))
   var chosen = Set<Text>()
   for (file, paths) in files { chosen.extend(paths_to_search(file, paths)) }
 
+  var searched = List<Text>()
   for path in chosen {
     Console.print("In {wording.name(path)}")
-    _ = texts.print_hits(open(path)) catch e { Console.print("  couldn't be searched: {e.reason}") }
+    _ = texts.print_hits(open(path)) catch e {
+      Console.print("  couldn't be searched: {e.reason}")
+      continue
+    }
+
+    searched.push(path)
   }
+
+  searched
 }

@@ -8,9 +8,9 @@ import ./board { Board }
 import ./findings
 import ./history
 import ./options { Command, Layout, Watch }
-import ./report
+import ./report { Printed }
 import ./search { KnownTexts }
-import ./sweep
+import ./sweep { Scope }
 import ./timeline
 import ./vacancies
 import ./watch { Schedule }
@@ -69,11 +69,15 @@ fn run_report(path: Path, texts: cli.File?, layout: Layout, is_sweep: Bool) -> u
   sampled = history.load(path)
   known = texts.map(file => KnownTexts.load(file.path()))
   (recorded, policy) = layout.apply(sampled)
-  outcome = report.print(recorded, policy, known)
-  if is_sweep and known is some(wanted) {
+  Printed { outcome, searched } = report.print(recorded, policy, known)
+  if is_sweep and texts is some(file) and known is some(wanted) {
     for line in vacancies.lines(recorded, policy) { Console.print(line) }
-    tops = layout.data_places.map(given => copy given.text())
-    return report.worse(outcome, sweep.print(recorded, policy.places, tops, wanted)).exit_code
+    scope = Scope {
+      tops: layout.data_places.map(given => copy given.text()),
+      left_out: [path.display(), file.path().display()] + searched,
+    }
+
+    return report.worse(outcome, sweep.print(recorded, policy.places, scope, wanted)).exit_code
   }
 
   outcome.exit_code

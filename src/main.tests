@@ -562,3 +562,47 @@ test "a file that a sweep can't read is listed in its turn, and a folder only on
     expect run_command(sweep_messages) == CommandResult { exit_code: 1, stdout: expected }
   })
 }
+
+test "a sweep takes the data in byte order, but not the logs, history or texts" with scenarios {
+  files = [
+    ("a/1.msg", "disk full\n"),
+    ("a.msg", "a disk full\n"),
+    ("B.msg", "B: disk full\n"),
+    ("logs/error.log", "disk full\n"),
+    ("logs/kept.msg", "kept disk full\n"),
+    ("z.msg", "Disk full\n"),
+    ("/other.msg", "disk full\n"),
+  ]
+
+  expected = """
+    {no_findings}DAMAGED: "../here/B.msg"
+      byte 3: "disk full"
+    DAMAGED: "../here/a.msg"
+      byte 2: "disk full"
+    DAMAGED: "../here/a/1.msg"
+      byte 0: "disk full"
+    DAMAGED: "../here/logs/kept.msg"
+      byte 5: "disk full"
+    Swept 5 files: 4 damaged, 0 with old damage
+
+    """
+  places = "--data ../here/a --data ../here/ --log logs --data ../here/logs/kept.msg"
+  with_files(healthy_board(), files, () => {
+    expect run_command("report seen texts {places} --slot 2 --sweep")
+      == CommandResult { exit_code: 1, stdout: expected }
+  })
+}
+
+test "a file that's searched for a finding isn't swept, unless that search failed" with scenarios {
+  (denied, ending) = each(
+    ("/nothing", "  byte 4: \"modem: no carrier\"\n"),
+    ("/bbs/1.msg", "Not seen: \"/bbs/1.msg\" couldn't be examined: access is denied\n"),
+  )
+
+  with_files(board_with(stay(903, ["/bbs/1.msg"], 1, 9)), [], () => {
+    scenarios.main_host().edit_disk(disk => disk.denied = [denied])
+    ran = run_command("report seen texts --data /bbs --sweep")
+    expect ran.exit_code == 1 and ran.stdout.count(ending) == 1
+    expect ran.stdout.ends_with("Swept 0 files: 0 damaged, 0 with old damage\n")
+  })
+}

@@ -62,8 +62,11 @@ pub spec fn worse_code(one: Int, other: Int) -> Int {
   if one == 1 or other == 1 { 1 } else if one == 3 or other == 3 { 3 } else { 0 }
 }
 
-pub fn print(recorded: History, policy: Policy, texts: KnownTexts?) -> Outcome {
-  claim result.exit_code == due_exit_code(recorded, policy)
+// `searched` has the paths whose known text has been shown under the findings.
+pub data Printed { outcome: Outcome, searched: List<Text> }
+
+pub fn print(recorded: History, policy: Policy, texts: KnownTexts?) -> Printed {
+  claim result.outcome.exit_code == due_exit_code(recorded, policy)
 
   // No finding or gap is left unprinted.
   claim every finding in findings.review(recorded, policy).findings {
@@ -75,7 +78,7 @@ pub fn print(recorded: History, policy: Policy, texts: KnownTexts?) -> Outcome {
   review = findings.review(recorded, policy)
   for finding in review.findings { print_finding(finding) }
   for gap in review.gaps { print_gap(gap) }
-  if texts is some(known) { affected.print_hits(review.findings, known) }
+  searched = if texts is some(known) { affected.print_hits(review.findings, known) } else { [] }
   Console.print(summary(review))
-  outcome(review)
+  Printed { outcome: outcome(review), searched }
 }

@@ -5,11 +5,15 @@ import system
 import unix { Metadata }
 import ./history { History }
 import ./report { Outcome }
-import ./roles { Place }
+import ./procfs
+import ./roles { Place, role_of }
 import ./samples { FileId }
 import ./search { KnownTexts }
 import ./survey
 import ./wording
+
+// `tops` has each --data as it was given, and `left_out` the paths of files not to sweep.
+pub data Scope { tops: List<Text>, left_out: List<Text> }
 
 // A path among the data, as it's spelled from its --data. One with a `failure` couldn't be listed.
 data Name { bytes: List<u8>, failure: system.FsError? = none }
@@ -34,9 +38,9 @@ fn Listing.add_place(edit self, given: Str, top: Str, places: [Place]) {
   })
 }
 
-fn list_names(recorded: History, places: [Place], data_places: [Text]) -> List<Name> {
+fn list_names(recorded: History, places: [Place], tops: [Text]) -> List<Name> {
   var listing = Listing { unlisted: Set.of(recorded.unexamined.keys()) }
-  for given in data_places {
+  for given in tops {
     var top = copy given
     {
       top = io.real_path(system.any_path(top))
@@ -63,7 +67,37 @@ fn Tally.outcome(self) -> Outcome {
 }
 
 // `settled` has the device and inode of each file that needs no more searching, and a path to it.
-type Sweeper { settled: Map<(Int, Int), Text> = Map(), tally: Tally = Tally {} }
+// `logs` has the declared logs that can be known by their times of birth.
+type Sweeper {
+  settled: Map<(Int, Int), Text> = Map(),
+  logs: Set<FileId> = Set(),
+  tally: Tally = Tally {},
+}
+
+fn Sweeper.new(recorded: History, places: [Place], left_out: [Text]) -> Sweeper {
+  var sweeper = Sweeper {}
+  for path in left_out {
+    details = (survey.target_of(path) catch _ { none }) else continue
+    sweeper.settled[(details.device, details.inode)] = path
+  }
+
+  for _, stays in recorded.slots {
+    for stay in stays {
+      if role_of(places, stay) == :log { sweeper.leave_out_log(stay.occupant.file, stay.paths) }
+    }
+  }
+
+  sweeper
+}
+
+// Without a time of birth, a file that's elsewhere may be a message that only got the log's inode.
+fn Sweeper.leave_out_log(edit self, log: FileId, paths: [Text]) {
+  if log.born is not none {
+    @logs.add(log)
+  } else if paths.first_where(path => survey.has_inode_at(log, path)) is some(path) {
+    @settled[(log.device, log.inode)] = path
+  }
+}
 
 // A board that rewrites its messages during a sweep gives one message's inode to the next. So an
 // inode stands for the same file only while it's still at the same path.
@@ -78,7 +112,8 @@ fn Sweeper.open(edit self, path: Str) -> io.File? {
   if details.kind is not :file or @is_settled(details) { return none }
 
   @settled[(details.device, details.inode)] = path
-  file_details.open_regular_file(system.any_path(path))
+  file = file_details.open_regular_file(system.any_path(path))
+  if @logs.has(procfs.id_of(file)) { none } else { file }
 }
 
 fn Sweeper.print_gap(edit self, path: Str, reason: system.FsError) {
@@ -109,14 +144,9 @@ fn Sweeper.visit(edit self, name: Name, texts: KnownTexts) {
   @search(path, file, texts) catch e { @print_gap(path, e.reason) }
 }
 
-pub fn print(
-  recorded: History,
-  places: [Place],
-  data_places: [Text],
-  texts: KnownTexts,
-) -> Outcome {
-  var sweeper = Sweeper {}
-  for name in list_names(recorded, places, data_places) { sweeper.visit(name, texts) }
+pub fn print(recorded: History, places: [Place], scope: Scope, texts: KnownTexts) -> Outcome {
+  var sweeper = Sweeper.new(recorded, places, scope.left_out)
+  for name in list_names(recorded, places, scope.tops) { sweeper.visit(name, texts) }
   Console.print(sweeper.tally.summary())
   sweeper.tally.outcome()
 }
