@@ -35,14 +35,15 @@ pub fn encode(entries: [Entry]) -> Text { entries.map(entry => "{json.encode(ent
 pub data Survey { moved: Map<FileId, Text>, unexamined: Map<Text, system.FsError> }
 
 // `paths` has every path that a file with a time of birth was seen under, in any slot or by a
-// survey. `forks` are by child. `stopped` is the last sample, and is none if the watch is still
-// running or was killed.
+// survey. `forks` are by child. `started` is the first sample and `stopped` the last, which is none
+// if the watch is still running or was killed.
 pub type History {
   pub readonly slots: Map<Slot, List<Stay>>,
   pub readonly paths: Map<FileId, List<Text>>,
   pub readonly forks: Map<ProcessId, Fork>,
   pub readonly blind_spots: List<BlindSpot>,
   pub readonly unmatched: List<Unmatched>,
+  pub readonly started: Stamp,
   pub readonly stopped: Stamp?,
   pub readonly unexamined: Map<Text, system.FsError> = Map(),
 }
@@ -73,6 +74,7 @@ type Loader {
   forks: Map<ProcessId, Fork> = Map(),
   blind_spots: List<BlindSpot> = [],
   unmatched: List<Unmatched> = [],
+  started: Stamp? = none,
   stopped: Stamp? = none,
 }
   claim every slot, stays in @slots { are_in_order(slot, stays) }
@@ -175,10 +177,11 @@ fn add_later_paths(edit stays: [Stay], paths: Map<FileId, List<Text>>) {
   }
 }
 
-fn Loader.finish(take self) -> History {
+fn Loader.finish(take self, started: Stamp) -> History {
   // Nothing that was read is dropped.
   claim result.forks == old @forks and result.blind_spots == old @blind_spots
   claim result.unmatched == old @unmatched and result.stopped == old @stopped
+  claim result.started == started
   claim every slot, stays in old @slots {
     result.slots.get(slot) is some(loaded)
       and loaded.size == stays.size
@@ -193,6 +196,7 @@ fn Loader.finish(take self) -> History {
     forks: @forks,
     blind_spots: @blind_spots,
     unmatched: @unmatched,
+    started,
     stopped: @stopped,
   }
 }
@@ -200,6 +204,7 @@ fn Loader.finish(take self) -> History {
 // Returns false if the entry can't follow what's already known.
 fn Loader.add(edit self, take entry: Entry) -> Bool {
   // An entry adds what it says, and leaves the rest as it was.
+  claim @started == if old entry is :started(stamp) { some(stamp) } else { old @started }
   claim @stopped == if old entry is :stopped(stamp) { some(stamp) } else { old @stopped }
   claim @blind_spots
     == if old entry is :blind_spot(spot) { old @blind_spots + [spot] } else { old @blind_spots }
@@ -225,7 +230,7 @@ fn Loader.add(edit self, take entry: Entry) -> Bool {
   }
 
   match take entry {
-    :started(_) => {}
+    :started(stamp) => @started = stamp
     :stay(written) => {
       stay = @with_earlier_paths(written)
       edit known = @slots.get_or_insert(stay.slot, [])
@@ -263,8 +268,8 @@ pub fn load(path: Path) -> History {
     loader.add_line(line, line_number)
   }
 
-  if line_number == 0 { fail Damaged { line_number: 1 } }
-  loader.finish()
+  started = loader.started else fail Damaged { line_number: 1 }
+  loader.finish(started)
 }
 
 // A file that has moved gains its new path, after all its others. Nothing else in a stay changes.
@@ -288,6 +293,7 @@ pub spec fn History.combines(self, sampled: History, survey: Survey) -> Bool {
   @forks == sampled.forks
     and @blind_spots == sampled.blind_spots
     and @unmatched == sampled.unmatched
+    and @started == sampled.started
     and @stopped == sampled.stopped
     and @unexamined == survey.unexamined
     and (every slot, _ in @slots { sampled.slots.has(slot) })

@@ -24,6 +24,7 @@ test "a stay's latest entry counts" {
   expect history.slots.values()
     == [[replaced(stay(5, ["/log"], 1, 3)), stay(6, ["/two\nlines"], 4, 4)]]
   expect history.blind_spots.size == 1 and history.stopped == stamp(4)
+  expect history.started == stamp(1)
 }
 
 test "a history that's cut at any byte gives its whole lines, and doesn't look finished" {

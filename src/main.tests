@@ -606,3 +606,18 @@ test "a file that's searched for a finding isn't swept, unless that search faile
     expect ran.stdout.ends_with("Swept 0 files: 0 damaged, 0 with old damage\n")
   })
 }
+
+test "old damage alone gives exit code 0" with scenarios {
+  expected = """
+    {no_findings}OLD DAMAGE: "messages/1.msg"
+      byte 9: "modem: no carrier"
+    Swept 2 files: 0 damaged, 1 with old damage
+
+    """
+  files = [("messages/1.msg", "Welcome!\nmodem: no carrier\n"), ("messages/2.msg", "")]
+  with_files([], files, () => {
+    watch = history.encode([Entry.started(stamp(1))] + healthy_board())
+    write_file("seen", watch.replace("1970-", "2099-"))
+    expect run_command(sweep_messages) == CommandResult { stdout: expected }
+  })
+}

@@ -55,27 +55,49 @@ fn list_names(recorded: History, places: [Place], tops: [Text]) -> List<Name> {
   listing.names
 }
 
+table Age | label: Str {
+  fresh   | "DAMAGED"
+  earlier | "OLD DAMAGE"
+}
+
+// Some disks keep times only to this much.
+const time_margin = 2s
+
+// The time of modification can be set back, but that changes the file's status.
+fn age_of(details: Metadata, watch_began: Moment) -> Age {
+  cutoff = system.FileTime.of(watch_began - time_margin)
+  if details.modified < cutoff and details.changed < cutoff { :earlier } else { :fresh }
+}
+
 // The counts are of the files that were searched to their end.
-type Tally { swept: Int = 0, damaged: Int = 0, has_damage: Bool = false, has_gap: Bool = false }
+type Tally {
+  swept: Int = 0,
+  fresh: Int = 0,
+  earlier: Int = 0,
+  has_fresh_damage: Bool = false,
+  has_gap: Bool = false,
+}
 
 fn Tally.summary(self) -> Text {
-  "Swept {@swept.with_noun("file")}: {@damaged.with_commas()} damaged, 0 with old damage"
+  damage = "{@fresh.with_commas()} damaged, {@earlier.with_commas()} with old damage"
+  "Swept {@swept.with_noun("file")}: {damage}"
 }
 
 fn Tally.outcome(self) -> Outcome {
-  if @has_damage { :alarming } else if @has_gap { :incomplete } else { :clean }
+  if @has_fresh_damage { :alarming } else if @has_gap { :incomplete } else { :clean }
 }
 
 // `settled` has the device and inode of each file that needs no more searching, and a path to it.
 // `logs` has the declared logs that can be known by their times of birth.
 type Sweeper {
+  watch_began: Moment,
   settled: Map<(Int, Int), Text> = Map(),
   logs: Set<FileId> = Set(),
   tally: Tally = Tally {},
 }
 
 fn Sweeper.new(recorded: History, places: [Place], left_out: [Text]) -> Sweeper {
-  var sweeper = Sweeper {}
+  var sweeper = Sweeper { watch_began: recorded.started.time }
   for path in left_out {
     details = (survey.target_of(path) catch _ { none }) else continue
     sweeper.settled[(details.device, details.inode)] = path
@@ -122,13 +144,18 @@ fn Sweeper.print_gap(edit self, path: Str, reason: system.FsError) {
 }
 
 fn Sweeper.search(edit self, path: Str, file: io.File, texts: KnownTexts) {
+  age = age_of(file_details.metadata_of(file), @watch_began)
   hits = texts.print_any_hits(file, () => {
-    Console.print("DAMAGED: {wording.name(path)}")
-    @tally.has_damage = true
+    Console.print("{age.label}: {wording.name(path)}")
+    if age is :fresh { @tally.has_fresh_damage = true }
   })
 
   @tally.swept += 1
-  if hits > 0 { @tally.damaged += 1 }
+  if hits == 0 { return }
+  match age {
+    :fresh => @tally.fresh += 1
+    :earlier => @tally.earlier += 1
+  }
 }
 
 fn Sweeper.visit(edit self, name: Name, texts: KnownTexts) {

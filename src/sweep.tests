@@ -69,3 +69,12 @@ test "a call that fails never hides known text in silence" {
 
   panic("a sweep makes more calls than this tries")
 }
+
+test "damage is old only if both times are more than two seconds before the first sample" {
+  Fs.files["/bbs/1.msg"] = []
+  var details = file_details.metadata_of(io.open("/bbs/1.msg"))
+  details.modified = system.FileTime.from_nanos(each(-1, 7_999_999_999, 8_000_000_000, 1 << 62))
+  details.changed = system.FileTime.from_nanos(each(-1, 7_999_999_999, 8_000_000_000, 1 << 62))
+  is_old = details.modified.seconds < 8 and details.changed.seconds < 8
+  expect age_of(details, Moment.from_seconds(10)) == if is_old { :earlier } else { :fresh }
+}
