@@ -87,17 +87,39 @@ fn Tally.outcome(self) -> Outcome {
   if @has_fresh_damage { :alarming } else if @has_gap { :incomplete } else { :clean }
 }
 
+// The files that have write leases, which the board may take at any time during a long sweep.
+type Leases { inodes: Set<Int> = Set(), stale_at: MonotonicTime }
+
+const lease_interval = 1ms
+
+// Where there are thousands of locks, reading them is slow. It never takes over half of the time.
+fn Leases.has(edit self, inode: Int) -> Bool {
+  asked = Clock.monotonic()
+  if asked >= @stale_at {
+    @inodes = procfs.write_leased_inodes()
+    answered = Clock.monotonic()
+    @stale_at = answered + max(lease_interval, answered - asked)
+  }
+
+  @inodes.has(inode)
+}
+
 // `settled` has the device and inode of each file that needs no more searching, and a path to it.
 // `logs` has the declared logs that can be known by their times of birth.
 type Sweeper {
   watch_began: Moment,
+  leases: Leases,
   settled: Map<(Int, Int), Text> = Map(),
   logs: Set<FileId> = Set(),
   tally: Tally = Tally {},
 }
 
 fn Sweeper.new(recorded: History, places: [Place], left_out: [Text]) -> Sweeper {
-  var sweeper = Sweeper { watch_began: recorded.started.time }
+  var sweeper = Sweeper {
+    watch_began: recorded.started.time,
+    leases: Leases { stale_at: Clock.monotonic() },
+  }
+
   for path in left_out {
     details = (survey.target_of(path) catch _ { none }) else continue
     sweeper.settled[(details.device, details.inode)] = path
@@ -134,6 +156,10 @@ fn Sweeper.open(edit self, path: Str) -> io.File? {
   if details.kind is not :file or @is_settled(details) { return none }
 
   @settled[(details.device, details.inode)] = path
+
+  // Opening it would send the board SIGIO.
+  if @leases.has(details.inode) { fail io.error(system.any_path(path), :busy) }
+
   file = file_details.open_regular_file(system.any_path(path))
   if @logs.has(procfs.id_of(file)) { none } else { file }
 }

@@ -78,3 +78,11 @@ test "damage is old only if both times are more than two seconds before the firs
   is_old = details.modified.seconds < 8 and details.changed.seconds < 8
   expect age_of(details, Moment.from_seconds(10)) == if is_old { :earlier } else { :fresh }
 }
+
+test "a file with a write lease isn't opened, and one with a read lease is" {
+  Fs.files["/bbs/1.msg"] = "no carrier".bytes
+  inode = procfs.id_of(io.open("/bbs/1.msg")).inode
+  (lease, outcome) = each(("WRITE", Outcome.incomplete), ("READ", Outcome.alarming))
+  Fs.files["/proc/locks"] = "1: LEASE  ACTIVE    {lease} 40 fe:00:{inode} 0 EOF\n".bytes
+  expect sweep_board(history_of([:started(stamp(1))]), known_texts()) == outcome
+}

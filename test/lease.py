@@ -1,5 +1,5 @@
 #!/usr/bin/env python3
-"""Checks that a watch and a look through the data leave the board's leases alone."""
+"""Checks that a watch, a look through the data and a sweep leave the board's leases alone."""
 import fcntl
 import itertools
 import os
@@ -7,7 +7,7 @@ import signal
 import subprocess
 from pathlib import Path
 
-from harness import HERE, run, stays
+from harness import HERE, PROGRAM, run, stays
 
 LEASES = [(os.O_RDONLY, fcntl.F_RDLCK), (os.O_RDONLY, fcntl.F_WRLCK), (os.O_RDWR, fcntl.F_WRLCK)]
 
@@ -49,9 +49,38 @@ def look_through_leased_data():
     assert fcntl.fcntl(held, fcntl.F_GETLEASE) == fcntl.F_WRLCK
 
 
+def sweep_leased_data(is_taken_during_sweep):
+    """No sample sees the leased file, which has two names."""
+    top = f"swept-{is_taken_during_sweep}"
+    os.mkdir(top)
+    Path(f"{top}/1.msg").write_text("modem: no carrier\n" * 20_000 if is_taken_during_sweep else "")
+    Path(f"{top}/2.msg").write_text("modem: no carrier\n")
+    os.link(f"{top}/2.msg", f"{top}/3.msg")
+    run("watch", f"{top}/seen", "--pid", str(os.getpid()), "--samples", "1")
+    held = os.open(f"{top}/2.msg", os.O_RDWR)
+    if not is_taken_during_sweep:
+        fcntl.fcntl(held, fcntl.F_SETLEASE, fcntl.F_WRLCK)
+
+    command = [PROGRAM, "report", f"{top}/seen", "texts", "--data", top, "--sweep"]
+    with subprocess.Popen(command, stdout=subprocess.PIPE, text=True) as report:
+        if is_taken_during_sweep:
+            # The first file's offsets fill the pipe, so the sweep waits there.
+            assert any(line.startswith("DAMAGED") for line in report.stdout)
+            fcntl.fcntl(held, fcntl.F_SETLEASE, fcntl.F_WRLCK)
+        *_, before, gap, count = report.stdout.read().splitlines()
+
+    assert fcntl.fcntl(held, fcntl.F_GETLEASE) == fcntl.F_WRLCK
+    assert gap.startswith(f'Not seen: "{top}/2.msg" ') and "Not seen" not in before, (before, gap)
+    assert count == f"Swept 1 file: {int(is_taken_during_sweep)} damaged, 0 with old damage", count
+    assert report.returncode == (1 if is_taken_during_sweep else 3)
+    os.close(held)
+
+
 signal.signal(signal.SIGIO, on_broken_lease)
 os.mkdir("messages")
 Path("texts").write_text("modem: no carrier\n")
 for number, ((access, lease), is_locked) in enumerate(itertools.product(LEASES, [False, True])):
     watch_leased_file(str(number), access, lease, is_locked)
 look_through_leased_data()
+sweep_leased_data(False)
+sweep_leased_data(True)
