@@ -1,0 +1,151 @@
+#!/usr/bin/env python3
+"""Damages real files, mostly between samples, and checks what a sweep says of them."""
+import os
+import re
+import subprocess
+import time
+from pathlib import Path
+
+from harness import HERE, PROGRAM, append_to, run, stays, wait_until, watching
+
+ME = str(os.getpid())
+TEXT = "modem: no carrier"
+HIT = f'  byte 0: "{TEXT}"'
+REPORT = ["report", "seen", "texts", "--data", "messages", "--log", "error.log", "--sweep"]
+
+
+def enter_board(name):
+    os.makedirs(f"{HERE}/{name}/messages")
+    os.chdir(f"{HERE}/{name}")
+    Path("texts").write_text(f"{TEXT}\n")
+    os.dup2(quiet, 2)
+    opened = append_to("error.log")
+    os.dup2(opened, log)
+    os.close(opened)
+
+
+def watch_once():
+    run("watch", "seen", "--pid", ME, "--samples", "1")
+
+
+def swept(code):
+    """Returns the lines after the report's own."""
+    return re.split(r" ordinary reuses?\n", run(*REPORT, code=code))[1].splitlines()
+
+
+def was_two_seen_closed():
+    return any(stay.get("ending", {}).get("cause") == "closed" for stay in stays("seen", 2))
+
+
+def each_brief_mishap_is_shown_once():
+    enter_board("brief")
+    with watching("seen", "--pid", ME):
+        os.close(2)
+        wait_until(was_two_seen_closed)
+        for number in range(40):
+            # A few are held for long enough to be sampled.
+            assert append_to(f"messages/{number}.msg") == 2
+            os.write(2, TEXT.encode())
+            time.sleep(0.05 if number % 10 == 0 else 0)
+            os.close(2)
+        os.dup2(quiet, 2)
+
+    report = run(*REPORT, code=1)
+    shown = re.findall(rf'^(?:In|DAMAGED:) ".*messages/(\d+).msg"\n{HIT}$', report, re.M)
+    assert sorted(map(int, shown)) == list(range(40)) and report.count(TEXT) == 40, report
+    assert re.search(rf"^VACANT: descriptor 2 of .* \(pid {ME}\)", report, re.M), report
+
+
+def a_finding_is_not_swept_under_another_name():
+    enter_board("finding")
+    os.close(2)
+    assert append_to("messages/1.msg") == 2
+    os.write(2, TEXT.encode())
+    watch_once()
+    os.link("messages/1.msg", "messages/0.msg")
+    report = run(*REPORT, code=1)
+    assert f'/messages/1.msg"\n{HIT}\n' in report and report.count(TEXT) == 1, report
+    assert report.endswith("Swept 0 files: 0 damaged, 0 with old damage\n"), report
+
+
+def a_file_goes_by_its_first_name():
+    enter_board("linked")
+    watch_once()
+    Path("messages/c.msg").write_text(TEXT)
+    os.link("messages/c.msg", "messages/b.msg")
+    os.symlink("c.msg", "messages/a.msg")
+    os.mkfifo("messages/pipe")
+    expected = ['DAMAGED: "messages/a.msg"', HIT, "Swept 1 file: 1 damaged, 0 with old damage"]
+    assert swept(code=1) == expected
+
+
+def a_rotated_log_is_not_swept():
+    enter_board("rotated")
+    os.write(log, TEXT.encode())
+    watch_once()
+    os.rename("error.log", "messages/error.log")
+    assert swept(code=0) == ["Swept 0 files: 0 damaged, 0 with old damage"]
+
+    # This message usually gets the log's inode, once the kernel's clock has ticked.
+    os.dup2(quiet, log)
+    time.sleep(0.02)
+    os.remove("messages/error.log")
+    Path("messages/error.log").write_text(TEXT)
+    assert swept(code=1)[:2] == ['DAMAGED: "messages/error.log"', HIT]
+
+
+def backdating_hides_nothing():
+    enter_board("backdated")
+    Path("messages/1.msg").write_text(TEXT)
+    time.sleep(2.1)
+    with watching("seen", "--pid", ME):
+        Path("messages/2.msg").write_text(TEXT)
+        os.utime("messages/2.msg", (time.time() - 365 * 86400,) * 2)
+
+    count = "Swept 2 files: 1 damaged, 1 with old damage"
+    old = ['OLD DAMAGE: "messages/1.msg"', HIT]
+    assert swept(code=1) == [*old, 'DAMAGED: "messages/2.msg"', HIT, count]
+    os.remove("messages/2.msg")
+    assert swept(code=0) == [*old, "Swept 1 file: 0 damaged, 1 with old damage"]
+
+
+def files_change_during_a_sweep():
+    enter_board("busy")
+    watch_once()
+    for name in "acde":
+        Path(f"messages/{name}").write_text(TEXT)
+    Path("messages/b").write_text(TEXT * 20_000)
+    os.link("messages/d", "messages/f")
+    with subprocess.Popen([PROGRAM, *REPORT], stdout=subprocess.PIPE, text=True) as report:
+        # The offsets in b fill the pipe, so the sweep waits there. Then c usually gets a's inode.
+        assert 'DAMAGED: "messages/b"\n' in report.stdout
+        os.remove("messages/a")
+        Path("messages/packed").write_text(TEXT)
+        os.rename("messages/packed", "messages/c")
+        os.remove("messages/d")
+        os.remove("messages/e")
+        rest = [line for line in report.stdout.read().splitlines() if TEXT not in line]
+
+    count = "Swept 4 files: 4 damaged, 0 with old damage"
+    assert rest == ['DAMAGED: "messages/c"', 'DAMAGED: "messages/f"', count], rest
+
+
+def the_texts_may_be_a_pipe():
+    enter_board("piped")
+    watch_once()
+    Path("messages/1.msg").write_text(TEXT)
+    command = [PROGRAM, *REPORT[:2], "/dev/stdin", *REPORT[3:]]
+    report = subprocess.run(command, input=TEXT, capture_output=True, text=True, timeout=60)
+    assert report.returncode == 1 and HIT in report.stdout, report
+
+
+quiet = os.open("/dev/null", os.O_WRONLY)
+log = os.dup(quiet)
+os.dup2(quiet, 1)
+each_brief_mishap_is_shown_once()
+a_finding_is_not_swept_under_another_name()
+a_file_goes_by_its_first_name()
+a_rotated_log_is_not_swept()
+backdating_hides_nothing()
+files_change_during_a_sweep()
+the_texts_may_be_a_pipe()
