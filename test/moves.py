@@ -1,5 +1,5 @@
 #!/usr/bin/env python3
-"""Moves, links and removes sampled files at random, and compares the reports with a model."""
+"""Moves, links and removes sampled files at random, and compares reports and sweeps with models."""
 import ctypes
 import os
 import random
@@ -62,6 +62,35 @@ def add_clutter():
     return listener
 
 
+def check_sweep(logs):
+    """No data was in a message slot, so every file among the data is swept but the logs."""
+    names = [b"%s/%s" % (folder, name) for folder in DATA for name in os.listdir(folder)]
+    first_names = {}
+    for name in sorted(filter(os.path.isfile, names)):
+        first_names.setdefault(os.stat(name).st_ino, name)
+
+    expected, swept = [], 0
+    for inode, name in first_names.items():
+        offset = random.randrange(-20, 20)
+        if offset >= 0:
+            with open(name, "wb") as file:
+                file.write(b"." * offset + b"no carrier")
+        if inode not in logs:
+            swept += 1
+            if offset >= 0:
+                expected += [f'DAMAGED: "{repr(name)[2:-1]}"', f'  byte {offset}: "no carrier"']
+
+    expected.append(f"Swept {swept} files: {len(expected) // 2} damaged, 0 with old damage")
+    with open("texts", "w") as file:
+        file.write("no carrier\n")
+    listener = libc.inotify_init1(os.O_NONBLOCK)
+    assert libc.inotify_add_watch(listener, b"data/pipe", IN_OPEN) > 0
+    report = run("report", "seen", "texts", *PLACES, "--slot", "2", "--sweep", code=1)
+    assert report.splitlines()[1:] == expected, (report, expected)
+    assert not select.select([listener], [], [], 0)[0], "a named pipe was opened"
+    os.close(listener)
+
+
 def check_board():
     for folder in FOLDERS:
         os.makedirs(folder, exist_ok=True)
@@ -71,10 +100,12 @@ def check_board():
 
     # The kernel's clock has to tick before a new file can have another time of birth.
     time.sleep(0.02)
-    expected = {}
+    expected, logs = {}, set()
     for descriptor, path in sampled.items():
         os.close(descriptor)
         among_data = [now for now in disturb(path) if is_in(DATA, now)]
+        if is_in(LOGS, path):
+            logs.update(os.stat(now).st_ino for now in among_data)
         if not is_in(LOGS, path) and (among_data or is_in(DATA, path)):
             has_moved = among_data and path not in among_data
             now = f", now {quoted(min(among_data))}" if has_moved else ""
@@ -88,6 +119,7 @@ def check_board():
     assert "Not seen" not in report, report
     assert not select.select([listener], [], [], 0)[0], "a file that no sample saw was opened"
     os.close(listener)
+    check_sweep(logs)
 
 
 for descriptor in [1, 2]:
