@@ -33,7 +33,9 @@ def offsets_are_exact_in_a_huge_file():
 
     Path("texts").write_text("no carrier\n")
     found = run("search", "texts", "huge", code=1).splitlines()[1:]
+    swept = run("report", "seen", "texts", "--data", "huge", "--sweep", code=1).splitlines()
     os.remove("huge")
+    assert swept[swept.index('DAMAGED: "huge"') + 1 : -1] == found, swept
     assert found == [f'  byte {offset}: "no carrier"' for offset in offsets], found
 
 

@@ -1,0 +1,27 @@
+#!/usr/bin/env python3
+"""Sweeps 300,000 files. Most are empty, so that the test needs little room on the disk."""
+import os
+import shutil
+from pathlib import Path
+
+from harness import append_to, run
+
+for descriptor in [1, 2]:
+    os.dup2(os.open("/dev/null", os.O_WRONLY), descriptor)
+Path("texts").write_text("no carrier\n")
+run("watch", "seen", "--pid", str(os.getpid()), "--samples", "1")
+
+for folder in range(30):
+    os.makedirs(f"messages/{folder}")
+names = [f"messages/{number % 30}/{number}.msg" for number in range(300_000)]
+for name in names:
+    os.close(append_to(name))
+damaged = sorted(names[::499])
+for name in damaged:
+    Path(name).write_text("Hi!\nno carrier\n")
+
+report = run("report", "seen", "texts", "--data", "messages", "--sweep", code=1).splitlines()
+shutil.rmtree("messages")
+assert report[1:-1:2] == [f'DAMAGED: "{name}"' for name in damaged], report
+assert report[2:-1:2] == ['  byte 4: "no carrier"'] * len(damaged), report
+assert report[-1] == f"Swept 300,000 files: {len(damaged)} damaged, 0 with old damage", report[-1]
