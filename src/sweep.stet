@@ -4,8 +4,8 @@ import io
 import system
 import unix { Metadata }
 import ./history { History }
-import ./report { Outcome }
 import ./procfs
+import ./report { Outcome }
 import ./roles { Place, role_of }
 import ./samples { FileId }
 import ./search { KnownTexts }
@@ -63,8 +63,19 @@ table Age | label: Str {
 // Some disks keep times only to this much.
 const time_margin = 2s
 
+spec fn nanos(time: system.FileTime) -> Int { time.seconds * 1_000_000_000 + time.subsecond_nanos }
+
+spec fn is_normal(time: system.FileTime) -> Bool { 0 <= time.subsecond_nanos < 1_000_000_000 }
+
 // The time of modification can be set back, but that changes the file's status.
 fn age_of(details: Metadata, watch_began: Moment) -> Age {
+  spec limit = watch_began.micros() * 1000 - 2_000_000_000
+  claim if watch_began >= Moment.epoch()
+      and is_normal(details.modified)
+      and is_normal(details.changed) {
+    (result is :earlier) == (nanos(details.modified) < limit and nanos(details.changed) < limit)
+  }
+
   cutoff = system.FileTime.of(watch_began - time_margin)
   if details.modified < cutoff and details.changed < cutoff { :earlier } else { :fresh }
 }
@@ -169,10 +180,16 @@ fn Sweeper.print_gap(edit self, path: Str, reason: system.FsError) {
   @tally.has_gap = true
 }
 
+fn print_heading(age: Age, path: Str) { Console.print("{age.label}: {wording.name(path)}") }
+
 fn Sweeper.search(edit self, path: Str, file: io.File, texts: KnownTexts) {
+  claim @tally.has_fresh_damage == (old @tally.has_fresh_damage or print_heading(:fresh) called)
+  claim @tally.has_gap == old @tally.has_gap
+  claim if succeeds { KnownTexts.print_any_hits returned _ }
+
   age = age_of(file_details.metadata_of(file), @watch_began)
   hits = texts.print_any_hits(file, () => {
-    Console.print("{age.label}: {wording.name(path)}")
+    print_heading(age, path)
     if age is :fresh { @tally.has_fresh_damage = true }
   })
 
@@ -185,6 +202,15 @@ fn Sweeper.search(edit self, path: Str, file: io.File, texts: KnownTexts) {
 }
 
 fn Sweeper.visit(edit self, name: Name, texts: KnownTexts) {
+  // It's searched to its end, or is said not to have been seen, unless it's left out or has gone.
+  claim KnownTexts.print_any_hits returned _
+    or report.print_gap called
+    or Sweeper.open returned none
+    or any Sweeper.open failed e { e.reason is :missing | :not_folder }
+
+  claim @tally.has_fresh_damage == (old @tally.has_fresh_damage or print_heading(:fresh) called)
+  claim @tally.has_gap == (old @tally.has_gap or report.print_gap called)
+
   path = system.decode_file_name(name.bytes)
   if name.failure is some(reason) { return @print_gap(path, reason) }
 
@@ -198,6 +224,14 @@ fn Sweeper.visit(edit self, name: Name, texts: KnownTexts) {
 }
 
 pub fn print(recorded: History, places: [Place], scope: Scope, texts: KnownTexts) -> Outcome {
+  claim after list_names returned names {
+    every name in names { Sweeper.visit(_, name) called }
+  }
+
+  // Old damage has no say in the exit code.
+  claim result.exit_code
+    == if print_heading(:fresh) called { 1 } else if report.print_gap called { 3 } else { 0 }
+
   var sweeper = Sweeper.new(recorded, places, scope.left_out)
   for name in list_names(recorded, places, scope.tops) { sweeper.visit(name, texts) }
   Console.print(sweeper.tally.summary())

@@ -1,6 +1,6 @@
 // Counts the samples in which each message slot was closed, and so was a trap for the next open.
 import system
-import ./history { History }
+import ./history { BlindSpot, History }
 import ./roles { writes_log }
 import ./samples { ProcessId, Slot, Stamp }
 import ./stays { Stay }
@@ -19,7 +19,20 @@ fn Vacancy.sample_count(self) -> Int { @spans.sum(span => span.end - span.first.
 // descriptor, or with none, a process. And if it's unfinished, its latest sample may be partial.
 type Horizon { unseen: Map<(ProcessId, Size?), Size>, partial: Size? }
 
+// The history has something that this sample, or a later one, saw.
+spec fn reaches(recorded: History, number: Int) -> Bool {
+  (any _, stays in recorded.slots {
+    any stay in stays {
+      number <= (stay.ending?.noticed.number else stay.last.number)
+    }
+  })
+    or (any spot in recorded.blind_spots { number <= spot.stamp.number })
+    or any _, fork in recorded.forks { number <= fork.noticed.number }
+}
+
 fn latest_sample(recorded: History) -> Size {
+  claim result == 0 or reaches(recorded, result)
+
   var latest: Size = 0
   for _, stays in recorded.slots {
     for stay in stays {
@@ -37,7 +50,15 @@ fn Horizon.note(edit self, process: ProcessId, descriptor: Size?, stamp: Stamp) 
   first = min(first, stamp.number)
 }
 
+spec fn Horizon.has_noted(self, spot: BlindSpot) -> Bool {
+  @unseen.get((spot.process, spot.descriptor)) is some(first) and first <= spot.stamp.number
+}
+
 fn Horizon.new(recorded: History) -> Horizon {
+  claim every spot in recorded.blind_spots { result.has_noted(spot) }
+  claim recorded.stopped is not none
+    or (result.partial is some(latest) and (latest == 0 or reaches(recorded, latest)))
+
   partial = if recorded.stopped is none { some(latest_sample(recorded)) } else { none }
   var horizon = Horizon { unseen: Map(), partial }
   for spot in recorded.blind_spots { horizon.note(spot.process, spot.descriptor, spot.stamp) }
@@ -69,11 +90,48 @@ fn Horizon.end_of(self, stay: Stay) -> Int {
   max(written, @limit(stay.slot, @partial else written))
 }
 
+// A watch only writes stays like these.
+spec fn end_after_last_samples(stays: [Stay]) -> Bool {
+  every stay in stays {
+    if stay.ending is some(ending) { stay.last.number < ending.noticed.number }
+  }
+}
+
+// Each occupant came after the span, or had left before it.
+spec fn Span.misses(self, stays: [Stay]) -> Bool {
+  every stay in stays {
+    @end <= stay.first.number or (stay.ending is not none and stay.last.number < @first.number)
+  }
+}
+
+proof fn order_carries_on(slot: Slot, stays: [Stay]) {
+  require history.are_in_order(slot, stays)
+  claim every at in 0..stays.size {
+    every past in 0..at { stays[past].last.number < stays[at].first.number }
+  }
+
+  if stays.size > 1 { order_carries_on(slot, stays[..stays.size - 1]) }
+}
+
 // The parts of `life` in which the slot was a message slot, and had no occupant.
 fn closed_spans(policy: Policy, slot: Slot, stays: [Stay], life: Span) -> List<Span> {
+  proved require history.are_in_order(slot, stays)
+  claim every span in result { span.first.number < span.end <= life.end }
+  claim if end_after_last_samples(stays) {
+    every span in result { span.misses(stays) }
+  }
+
+  proof order_carries_on(slot, stays)
   var spans = List<Span>(), is_message_slot = policy.starts_with_messages(slot)
   var closed_since = some(life.first)
-  for stay in stays {
+  for at, stay in stays {
+    invariant if end_after_last_samples(stays) {
+      (every span in spans { span.misses(stays) })
+        and if closed_since is some(first) {
+          every past in stays[..at] { past.ending is not none and past.last.number < first.number }
+        }
+    }
+
     end = min(stay.first.number, life.end)
     if is_message_slot and closed_since is some(first) and first.number < end {
       spans.push(Span { first, end })
@@ -117,7 +175,24 @@ fn slots_to_count(recorded: History, policy: Policy) -> Set<Slot> {
   slots
 }
 
+// Its samples were written whole, could read the slot, and had no occupant there.
+spec fn Span.saw_closed(self, recorded: History, slot: Slot) -> Bool {
+  stays = recorded.stays_in(slot)
+  (recorded.stopped is not none or reaches(recorded, @end))
+    and (every spot in recorded.blind_spots {
+      if spot.process == slot.process
+          and (spot.descriptor else slot.descriptor) == slot.descriptor {
+        @end <= spot.stamp.number
+      }
+    })
+    and if end_after_last_samples(stays) { @misses(stays) }
+}
+
 fn find(recorded: History, policy: Policy) -> List<Vacancy> {
+  claim every vacancy in result {
+    every span in vacancy.spans { span.saw_closed(recorded, vacancy.slot) }
+  }
+
   horizon = Horizon.new(recorded)
   life_of = lives(recorded, horizon)
   var vacancies = List<Vacancy>()
