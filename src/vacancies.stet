@@ -104,15 +104,6 @@ spec fn Span.misses(self, stays: [Stay]) -> Bool {
   }
 }
 
-proof fn order_carries_on(slot: Slot, stays: [Stay]) {
-  require history.are_in_order(slot, stays)
-  claim every at in 0..stays.size {
-    every past in 0..at { stays[past].last.number < stays[at].first.number }
-  }
-
-  if stays.size > 1 { order_carries_on(slot, stays[..stays.size - 1]) }
-}
-
 // The parts of `life` in which the slot was a message slot, and had no occupant.
 fn closed_spans(policy: Policy, slot: Slot, stays: [Stay], life: Span) -> List<Span> {
   proved require history.are_in_order(slot, stays)
@@ -121,7 +112,6 @@ fn closed_spans(policy: Policy, slot: Slot, stays: [Stay], life: Span) -> List<S
     every span in result { span.misses(stays) }
   }
 
-  proof order_carries_on(slot, stays)
   var spans = List<Span>(), is_message_slot = policy.starts_with_messages(slot)
   var closed_since = some(life.first)
   for at, stay in stays {
