@@ -38,7 +38,7 @@
 - A watch with no `--name` ends when its last process has exited. SIGINT, SIGTERM and, except under nohup, SIGHUP end any watch after a whole sample, with exit code 0.
 - A descriptor that's closed or reopened during a sample is recorded as closed, or with an occupant that it really had, whole, and nothing is printed. It's unreadable only after 24 tries. A missing path that a change could explain is believed once 8 tries in a row agree. But a named pipe of mode 600 that's swapped with something unnamed, and back, may be recorded without its path.
 - Each sample briefly opens the board's regular files for reading, to learn their times of birth. Where the disk has no such times, a fresh file that gets its predecessor's inode looks like the same file.
-- A file that the board has a write lease on isn't opened, since that would send the board SIGIO. A lease that's being taken just as a sample or a look through the data opens its file can still be refused or broken, and a search always breaks one.
+- A file that the board has a write lease on isn't opened, since that would send the board SIGIO. A lease that's being taken just as a sample or a look through the data opens its file can still be refused or broken, and `search` or the search of a finding's file always breaks one.
 - A file that the watch doesn't open, for its permissions or its lease, has no time of birth. So if that changes while it's in a slot, it looks like a fresh file at the same path.
 - A history can be read while it's written, and after a kill. Its findings are then exact, but an occupant that's still in place may show an earlier last sample. It's synced only when the watch ends, and only its owner may read it.
 - Known texts are matched byte for byte, without their line ends or a leading byte-order mark, and blank lines are skipped. Offsets count from 0, overlapping matches are all given, and the whole file is searched as it is now, so a message that quotes an error matches too.
@@ -47,6 +47,6 @@
 - A sweep leaves out a declared log by its device, inode and time of birth. One with no time of birth is left out only while it's still at one of its sampled paths. A file whose search for a finding failed is swept.
 - A sweep lists the data first, and then searches whatever has each name when its turn comes. A name that has gone, and a link that's broken or loops, are skipped, and the file then goes by its next name.
 - A file that a sweep can't read is "Not seen" once, as in `Not seen: "messages/1.msg" couldn't be examined: access is denied`. So is a folder that it can't list, unless the report has already said so. A file that fails partway keeps the offsets that were printed and their exit code, but is in none of the counts.
-- A sweep reads the list of leases again as it goes, about every millisecond. The search of a finding's file still breaks a lease, even with `--sweep`.
+- A sweep reads the list of leases again as it goes, about every millisecond. With thousands of locks on the machine, it does so less often.
 - A sweep's counts have commas, as in `Swept 300,000 files`.
 - For a vacant slot, a process's latest name is the one in its latest stay or unreadable descriptor, by first sample. An unfinished history's latest sample is the latest that any entry mentions, and an occupant that's still in place there counts as open until its slot first couldn't be read. Counting also stops at a sample that took the process to have exited, should it turn up again.

@@ -28,12 +28,37 @@ In "/tmp/demo/messages/1.msg"
 ```
 A *suspect* is the first occupant that was seen in its slot. Here `sleep` inherited the file.
 
+## Sweep for what the samples missed
+This board leaves descriptor 2 closed, and has a message open for too short a time to be sampled. Run it a few seconds after the first.
+```sh
+sh -c 'exec 2>&-; sleep 1; echo "modem: no carrier" >>messages/2.msg; sleep 1' &
+fdtwo watch later --pid $!
+fdtwo report later texts --data messages --sweep
+```
+```text
+0 dangerous changes, 0 suspects, 0 rotations, 0 ordinary reuses
+VACANT: descriptor 2 of "sh" (pid 8111) was closed in 21 samples, first in sample 1 at 2027-01-08T14:05:01.488180Z
+VACANT: descriptor 2 of "sleep" (pid 8113) was closed in 10 samples, first in sample 1 at 2027-01-08T14:05:01.488180Z, and in 1 other process
+OLD DAMAGE: "messages/1.msg"
+  byte 9: "modem: no carrier"
+DAMAGED: "messages/2.msg"
+  byte 0: "modem: no carrier"
+Swept 2 files: 1 damaged, 1 with old damage
+```
+A *vacant* slot is a message slot that was closed, and so a trap for the next open. It's counted from the first to the last sample that shows any of its process's descriptors open, but only once it's a message slot, and only until it first couldn't be read. Processes of one name share a line, which shows the one with the most samples. Vacancy never changes the exit code.
+
+The sweep then searches each regular file among the data once, under the first of its names in byte order. It leaves out HISTORY, TEXTS, files that the history knows as declared logs, and those already searched for a finding. One that can't be read, or has a write lease, is "Not seen".
+
+Damage is *old* if the file's contents and its status both last changed more than two seconds before the first sample. **A file that has changed since counts as fresh, even if its text is older, or only quoted.** A rename or a `chmod` is such a change too. `DAMAGED` gives exit code 1, and old damage alone gives 0.
+
+A sweep of 300,000 cached files took 7 s and 52 MB here, or about a minute from the disk. A file of 30 GB took 13 s and 13 MB.
+
 ## Commands
 | Command | What it does |
 |-|-|
 | `watch HISTORY --pid PID --name NAME` | Samples those processes and their descendants into a new file of JSON lines. Give either option, as often as you like. It samples `--every 100ms`, until Ctrl-C or `--samples N`. |
 | `history HISTORY` | Shows what each slot has held, with a verdict on each change. |
-| `report HISTORY [TEXTS] --data PATH` | Shows the findings, and searches their files for each line of the file TEXTS. |
+| `report HISTORY [TEXTS] --data PATH` | Shows the findings, and searches their files for each line of the file TEXTS. With `--sweep`, which needs TEXTS, it also lists vacant slots and searches the rest of the data. |
 | `search TEXTS FILE...` | Does that search in any files, such as those damaged before the watch. |
 
 `history` and `report` take `--data PATH` and `--log PATH`, each a file or a folder, as often as needed. The message slots are 1, 2, any `--slot N`, and any slot in which the process has had a `--log` open for writing. **If a log is kept inside a data folder, name it with `--log`,** or it counts as data.
@@ -47,7 +72,7 @@ A `--log` that a process replaces by a fresh file at the same path is a rotation
 `report` and `search` exit with 1 if they found something, and otherwise 0. But `report` exits with 3 if it found nothing and couldn't see everything, as its "Not seen" lines explain. Those include a `--name` that matched no process, and data that couldn't be examined. Any command exits with 2 if it couldn't do its job or write its output, and quietly with 141 if its reader leaves, as `head` does.
 
 ## What a sample can miss
-A file that's opened and closed between two samples isn't seen, so use a shorter `--every` for a board that opens files briefly. A sample took about 2 ms here, plus 50 µs for each descriptor. Run it in the board's own container, if it has one, or the files' paths won't resolve.
+A file that's opened and closed between two samples isn't seen, so use `--sweep` or a shorter `--every` for a board that opens files briefly. A sample took about 2 ms here, plus 50 µs for each descriptor. Run it in the board's own container, if it has one, or the files' paths won't resolve.
 
 A draft that's moved among the data counts as data from the start, if any sample sees it there or it's there now. **One that no sample saw there, and that has since been removed or replaced by a copy, is missed.** So is one with no time of birth.
 
@@ -60,9 +85,10 @@ Watch a board that turns itself into a daemon by `--name`, since `--pid` loses o
 ## Other limits
 - A fresh log that's sampled among the data, say as messages/error.new, is data even after it's renamed over the declared log, and raises an alarm. Prepare it elsewhere, or name it with `--log` too.
 - A time of birth is read from an open file. So a file has none if the watch may not read it, the board has a write lease on it, or its disk keeps no such times. If its permissions or its lease change during a watch, it looks like a fresh file at the same path, which can count as a rotation.
-- A search breaks the board's write lease on a file, which sends the board SIGIO. A watch and a look through the data leave a lease alone, unless it's taken while they look.
+- `search`, and the search of a finding's file, break the board's write lease on it, which sends the board SIGIO. A watch and a look through the data leave a lease alone, unless it's taken while they look. So does a sweep, unless it's taken in the millisecond or so before that file is opened.
 - Only `report` lists what wasn't seen. In `history`, a process whose descriptors could never be read is just absent, and nothing is said of data that couldn't be examined.
-- A file that's moved while the data is being looked through can be missed. One whose path is over 4,095 bytes is found, but can't be searched.
+- A file that's moved while the data is being looked through or swept can be missed. One whose path is over 4,095 bytes is found, but can't be searched, and a sweep lists it as "Not seen".
+- A log with no time of birth that's moved among the data, where no sample saw it, is swept like a message.
 - Memory grows with the square of the number of names that one file has had. A file that's opened under 4,000 names takes a report 0.9 GB.
 
 ## What's proved
@@ -75,11 +101,13 @@ The proofs go from the samples to the history's entries, and from a loaded histo
 - **Message slots.** They're exactly 1, 2, each `--slot`, those that have had a log open for writing, and those passed down through the history's forks. Noticing a fork is only tested.
 - **Findings.** Every data file in a message slot, anywhere in the history, is a finding, and nothing else is. Each is paired with the stay just before it in that slot, if there's one. Every finding and "Not seen" line is passed on to be printed, but their wording, their order and the closing counts are only tested.
 - **Rotation.** A log that's replaced in its slot by a fresh file at its path is rotation, unless that file is data in a message slot. In a message slot, the log needn't be declared. A declared log that a process starts to write, at a path where it has written another, is rotation in any slot. Nothing else is. Which paths a file had by the time it left a slot is only tested.
-- **The exit code.** A `report` that can do its job exits with 1 exactly when there's a finding. Otherwise it exits with 3 if the history has no stays or is unfinished, a process or a message slot couldn't be read, or a file in a message slot never had a path or was a log with no time of birth that showed a data path. It also exits with 3 if the history lists a name that matched nothing, the look through the data lists something that it couldn't examine, or there's a log place and no `--slot` and no stay has a declared log open for writing. It exits with 0 if none of those is so. Which names matched is only tested. A command has done its job only if all that it printed was written.
+- **The exit code.** Without `--sweep`, a `report` that can do its job exits with 1 exactly when there's a finding. Otherwise it exits with 3 if the history has no stays or is unfinished, a process or a message slot couldn't be read, or a file in a message slot never had a path or was a log with no time of birth that showed a data path. It also exits with 3 if the history lists a name that matched nothing, the look through the data lists something that it couldn't examine, or there's a log place and no `--slot` and no stay has a declared log open for writing. It exits with 0 if none of those is so. Which names matched is only tested. A command has done its job only if all that it printed was written.
 - **Offsets.** Each text that a search prints is at that offset in the bytes that it was handed, however they came in pieces. That rests on a check at run time: the search library isn't proved, so each of its matches is compared with the bytes, and a false one would stop the program. That no match is missed or repeated, finding the affected files, handing over all of their bytes in order, and the exit code of `search` are only tested.
-- **No changes.** No command changes a file, except that `watch` adds to one that it has just created. That a watch and a look through the data leave the board's leases alone is only tested.
+- **Sweeps.** With `--sweep`, the exit code is 1 if it would have been or a file is called `DAMAGED`, else 3 if it would have been or the sweep prints a "Not seen" line, and else 0. Each name that the sweep lists is searched without a failure or is "Not seen", unless it's left out or has gone. Given a file's two times and a first sample from 1970 on, its damage is old exactly when both are over two seconds earlier. Listing the names, choosing which files to leave out, and the closing counts are only tested.
+- **Vacant slots.** No sample that's counted lies within a stay of that slot, or after one that never ended, provided that each ending in the history is later than its stay's last sample. Each comes before any that the history says couldn't read the slot or list the process, and before the latest of an unfinished history. That the process was in that sample, that no vacant sample is left out, and the lines themselves are only tested.
+- **No changes.** No command changes a file, except that `watch` adds to one that it has just created. That a watch, a look through the data and a sweep leave the board's leases alone is only tested.
 
 Finding the board's processes, reading /proc, even as a descriptor is reopened, and what `history` prints are only tested too.
 
 ## How it's tested
-`stet prove --thorough` checks the proofs, and `stet test --thorough --scripts` runs the tests. Drawn samples go through a saved history to the findings and the exit code, and are compared with a plain model. They have forks, unreadable descriptors and processes, files with no time of birth, and histories that are cut short. Rotation, searching and unmatched names have models too, and each call of a sample or a look through the data is made to fail in turn. The scripts in test/ watch real processes. One changes descriptors at random as they're read, and another moves and links real files at random and compares the findings with a model.
+`stet prove --thorough` checks the proofs, and `stet test --thorough --scripts` runs the tests. Drawn samples go through a saved history to the findings and the exit code, and are compared with a plain model. They have forks, unreadable descriptors and processes, files with no time of birth, and histories that are cut short. Rotation, searching, vacant slots and unmatched names have models too, and each call of a sample, a look through the data or a sweep is made to fail in turn. The scripts in test/ watch real processes. One changes descriptors at random as they're read, and another moves and links real files at random and compares the findings and a sweep with models. Others change files and take leases in the middle of a sweep, and sweep 300,000 files.
