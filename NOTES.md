@@ -1,7 +1,8 @@
 # Notes
 
 ## Open questions
-- Should a sweep leave out a log with no time of birth that was moved among the data after the watch? It's swept, and so may be `DAMAGED`, since nothing tells it from a message that was given the log's inode.
+- `--output` replaces FILE, but rule 5 says that the board's files are never altered. Rule 5 wins, so a file of the board's is refused. Should a report that was saved among the data or the logs be replaced all the same? Nothing tells it from a file of the board's, so such a name works once, and is then refused.
+- Should `--output` replace the report's own HISTORY or TEXTS? They're refused as a likely slip, since a history can't be made again.
 
 ## Rules that must always hold
 1. If a sample saw one of my data files in a message slot, the process's own or an inherited one, I'm told, whichever of the file's paths was seen first.
@@ -14,6 +15,8 @@
 8. If a sample saw a file with a time of birth in a message slot, and it's among my data now and was never a declared log, I'm told.
 9. If a file that a sweep covers has known text, I'm given its exact offsets, or told that it wasn't seen.
 10. A slot is never called closed in a sample that didn't see it closed.
+11. A saved report is byte for byte what would have been printed.
+12. The file that `--output` names never holds part of a report, even if the run is killed.
 
 ## Other rules
 - A message slot stays one for the rest of the process's life, even through exec. That errs toward a finding, and the search then shows whether any harm came of it.
@@ -50,3 +53,6 @@
 - A sweep reads the list of leases again as it goes, about every millisecond. With thousands of locks on the machine, it does so less often.
 - A sweep's counts have commas, as in `Swept 300,000 files`.
 - For a vacant slot, a process's latest name is the one in its latest stay or unreadable descriptor, by first sample. An unfinished history's latest sample is the latest that any entry mentions, and an occupant that's still in place there counts as open until its slot first couldn't be read. Counting also stops at a sample that took the process to have exited, should it turn up again.
+- For `--output`, a file is the board's if a `--data` or a `--log` covers its path or leads to it under another name, if a sample saw a regular file at its path, or if it's a sampled file by its device, inode and time of birth. If such a path is free, the report is saved there, unless something takes it first.
+- A saved report is a new file, which keeps nothing of the old one's owner or permissions. A link at FILE is itself replaced, and what it led to is left alone. A folder, a pipe or a device is refused, even through a link.
+- Once a report has taken FILE's name, the run doesn't exit with 2. If the disk then can't make that name durable, standard error says so.
