@@ -2,6 +2,6 @@ stet 55 sha384:26ddffcae810c9e652173bd82c143449b901fbec22662ef3d37be99e9c436ea6b
 
 // All that this program may access. If its code needs more, stet check says what to add.
 limits src/main.stet
-  // A descriptor in /proc may lead to any file. The only one that is written is the history.
+  // A descriptor in /proc may lead to any file. Only a history or a report is written.
   may read anything
-  may edit $1
+  may edit $1, $--output

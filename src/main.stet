@@ -6,13 +6,15 @@ import sockets
 import system
 import ./board { Board }
 import ./findings
-import ./history
+import ./history { History }
 import ./options { Command, Layout, Watch }
-import ./report { Printed }
+import ./report { Outcome, Printed }
+import ./saving
 import ./search { KnownTexts }
 import ./sweep { Scope }
 import ./timeline
 import ./vacancies
+import ./verdicts { Policy }
 import ./watch { Schedule }
 import ./wording
 
@@ -38,7 +40,15 @@ fn run_history(path: Path, layout: Layout) -> u8 {
   0
 }
 
-fn run_report(path: Path, texts: cli.File?, layout: Layout, is_sweep: Bool) -> u8 {
+fn print_report(recorded: History, policy: Policy, known: KnownTexts?, scope: Scope?) -> Outcome {
+  Printed { outcome, searched } = report.print(recorded, policy, known)
+  (some(whole), some(wanted)) = (scope, known) else return outcome
+  for line in vacancies.lines(recorded, policy) { Console.print(line) }
+  rest = Scope { ..whole, left_out: whole.left_out + searched }
+  report.worse(outcome, sweep.print(recorded, policy.places, rest, wanted))
+}
+
+fn run_report(path: Path, texts: cli.File?, layout: Layout, is_sweep: Bool, output: Path?) -> u8 {
   // The exit code is the one that's due for the history at this path.
   claim if succeeds and not layout.data_places.is_empty() and not (is_sweep and texts is none) {
     any history.load(from) returned sampled {
@@ -69,18 +79,15 @@ fn run_report(path: Path, texts: cli.File?, layout: Layout, is_sweep: Bool) -> u
   sampled = history.load(path)
   known = texts.map(file => KnownTexts.load(file.path()))
   (recorded, policy) = layout.apply(sampled)
-  Printed { outcome, searched } = report.print(recorded, policy, known)
-  if is_sweep and texts is some(file) and known is some(wanted) {
-    for line in vacancies.lines(recorded, policy) { Console.print(line) }
-    scope = Scope {
-      tops: layout.data_places.map(given => copy given.text()),
-      left_out: [path.display(), file.path().display()] + searched,
-    }
+  var inputs: List<Text> = [path.display()]
+  if texts is some(file) { inputs.push(file.path().display()) }
+  tops = layout.data_places.map(given => copy given.text())
+  scope = if is_sweep { some(Scope { tops, left_out: inputs }) } else { none }
 
-    return report.worse(outcome, sweep.print(recorded, policy.places, scope, wanted)).exit_code
-  }
-
-  outcome.exit_code
+  destination = output else return print_report(recorded, policy, known, scope).exit_code
+  saving.save(destination, :nothing, (edit draft) => {
+    with Console = edit draft { print_report(recorded, policy, known, scope).exit_code }
+  })
 }
 
 fn run_search(texts: Path, files: [cli.File]) -> u8 {
@@ -96,8 +103,8 @@ fn run_search(texts: Path, files: [cli.File]) -> u8 {
 }
 
 fn run(command: Command) -> u8 {
-  // Apart from recording a history, every command only reads.
-  claim never uses files except [files.read, watch.record]
+  // Apart from recording a history and saving a report, every command only reads.
+  claim never uses files except [files.read, watch.record, saving.save, saving.Draft.write]
 
   // A command has done its job only if all that it printed was written.
   claim if succeeds { Stdout.flush returned :done }
@@ -106,7 +113,9 @@ fn run(command: Command) -> u8 {
   code = match command {
     :watch(file, given) => run_watch(file.path(), given)
     :history(file, layout) => run_history(file.path(), layout)
-    :report(file, texts, layout, given) => run_report(file.path(), texts, layout, given.sweep)
+    :report(file, texts, layout, given) => {
+      run_report(file.path(), texts, layout, given.sweep, given.output?.path())
+    }
     :search(texts, files) => run_search(texts.path(), files)
   }
 

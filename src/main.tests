@@ -1,5 +1,5 @@
 // These run the real main on a simulated machine, with a history that's already recorded.
-import server/scenarios { CommandResult, run_command, write_file }
+import server/scenarios { CommandResult, read_file, run_command, write_file }
 import ./examples { board, born_at, closed, read_only, replaced, stamp, stay }
 import ./history { BlindSpot, Entry, Fork }
 import ./samples { ProcessId }
@@ -619,5 +619,51 @@ test "old damage alone gives exit code 0" with scenarios {
     watch = history.encode([Entry.started(stamp(1))] + healthy_board())
     write_file("seen", watch.replace("1970-", "2099-"))
     expect run_command(sweep_messages) == CommandResult { stdout: expected }
+  })
+}
+
+// The names in a folder, at any depth.
+fn files_below(folder: Str) -> List<Text> {
+  var names = List<Text>()
+  scenarios.main_host().edit_disk(disk => names = disk.files.keys())
+  names.filter(name => name.trim_prefix("/here/").starts_with(folder))
+}
+
+test "a saved report is what would have been printed, with the same exit code" with scenarios {
+  (entries, options, exit_code) = each(
+    (healthy_board(), "texts --data messages", 0),
+    (healthy_board(), "texts --data messages --sweep", 1),
+    (copy healthy_board()[..3], "--data messages", 3),
+    (mishap(), "texts --data /bbs --data messages --sweep", 1),
+  )
+
+  // The offsets in this file fill the buffer more than once.
+  files = [("messages/1.msg", "Welcome!\n"), ("messages/2.msg", "disk full\n".repeat(6000)[..])]
+  with_files(entries, files, () => {
+    printed = run_command("report seen {options}")
+    expect printed.exit_code == exit_code
+    expect run_command("report seen {options} --output report.txt")
+      == CommandResult { exit_code: printed.exit_code }
+    expect read_file("report.txt") == printed.stdout
+  })
+}
+
+test "a report that can't be saved names its file, and leaves nothing behind" with scenarios {
+  (output, free_bytes) = each(("reports/nightly.txt", 10), ("reports/nowhere/report.txt", 9999))
+  with_files(healthy_board(), [("messages/1.msg", "Welcome!\n"), ("reports/kept", "")], () => {
+    scenarios.main_host().edit_disk(disk => disk.free_bytes = free_bytes)
+    ran = run_command("report seen texts --data messages --output {output}")
+    expect ran.exit_code == 2 and ran.stdout == "" and ran.stderr.contains(output)
+    expect files_below("reports") == ["reports/kept"]
+    scenarios.main_host().edit_disk(disk => { expect not disk.is_folder("reports/nowhere") })
+  })
+}
+
+test "only a report can be saved" with scenarios {
+  command = each("history seen", "search texts /bbs/1.msg", "watch later --name bbs")
+  with_files(healthy_board(), [], () => {
+    ran = run_command("{command} --output report.txt")
+    expect ran.exit_code == 2 and ran.stdout == "" and ran.stderr.contains("--output")
+    expect read_file("report.txt") is none
   })
 }

@@ -50,7 +50,8 @@ pub Layout is cli.Cli {
 }
 
 pub data Report {
-  sweep: Bool,  // also list vacant message slots, and search all the data for TEXTS
+  sweep: Bool,        // also list vacant message slots, and search all the data for TEXTS
+  output: cli.File?,  // save the report in this file, in place of printing it
 }
 
 pub Report is cli.Cli

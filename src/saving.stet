@@ -1,0 +1,72 @@
+// Sends what's printed to a file, which gets its name only once it's whole.
+import file_changes { PendingFile, SaveOptions }
+import file_details
+import io
+import system
+
+pub data NotSaved { path: Text, reason: system.FsError }
+
+pub NotSaved is Shown {
+  fn text(self) -> LogLine { "the report can't be saved at {@path}: {@reason}" }
+}
+
+// Stands in for the console. A print can't fail, so the first write that does is kept for `finish`.
+pub type Draft {
+  file: system.FileId,
+  written: Size = 0,
+  unwritten: List<u8> = [],
+  failure: system.FsError? = none,
+}
+
+// A report can be larger than memory.
+const buffer_bytes = 1 << 16
+
+pub Draft is Console {
+  fn print(edit self, t: Str) { @add_line(t) }
+  fn line(edit self, l: LogLine) { @add_line(l) }
+}
+
+fn Draft.add_line(edit self, line: Str) {
+  if @failure is not none { return }
+  @unwritten.extend(line)
+  @unwritten.push('\n')
+  if @unwritten.size >= buffer_bytes {
+    @write() catch e { @failure = e }
+  }
+}
+
+fn Draft.write(edit self) {
+  @file.write_at(@written, @unwritten)
+  @written += @unwritten.size
+  @unwritten.clear()
+}
+
+fn Draft.finish(edit self) {
+  if @failure is some(reason) { fail reason }
+  @write()
+  @file.sync()
+}
+
+fn publish(edit draft: Draft, pending: PendingFile) {
+  draft.finish()
+  pending.commit_unsynced()
+
+  // The old file is gone by now, so it's too late to fail.
+  pending.commit() catch e {
+    Log.line("fdtwo: the report is saved, but may not outlast a power cut: {e}")
+  }
+}
+
+// If it fails, whatever was at `path` is still there.
+pub fn save<T: Owned>(path: Path, overwrite: system.Overwrite, fill: fn(edit Draft) -> T) -> T {
+  file_details.with_parent(path, (folder, name) => {
+    file_changes.with_uncommitted_file_in(folder, name, SaveOptions { overwrite }, pending => {
+      var draft = Draft { file: pending.file }
+      filled = fill(edit draft)
+      publish(edit draft, pending) catch system.FsError(reason) { fail io.error(path, reason) }
+      filled
+    })
+  }) catch e {
+    fail NotSaved { path: path.display(), reason: e.reason }
+  }
+}
