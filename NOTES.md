@@ -53,6 +53,6 @@
 - A sweep reads the list of leases again as it goes, about every millisecond. With thousands of locks on the machine, it does so less often.
 - A sweep's counts have commas, as in `Swept 300,000 files`.
 - For a vacant slot, a process's latest name is the one in its latest stay or unreadable descriptor, by first sample. An unfinished history's latest sample is the latest that any entry mentions, and an occupant that's still in place there counts as open until its slot first couldn't be read. Counting also stops at a sample that took the process to have exited, should it turn up again.
-- For `--output`, a file is the board's if a `--data` or a `--log` covers its path or leads to it under another name, if a sample saw a regular file at its path, or if it's a sampled file by its device, inode and time of birth. If such a path is free, the report is saved there, unless something takes it first.
+- For `--output`, a file is the board's if a `--data` or a `--log` covers its path or leads to it under another name, if a sample saw the board have its path open, or if it's a sampled file by its device, inode and time of birth. If such a path is free, the report is saved there, unless something takes it first.
 - A saved report is a new file, which keeps nothing of the old one's owner or permissions. A link at FILE is itself replaced, and what it led to is left alone. A folder, a pipe or a device is refused, even through a link.
 - Once a report has taken FILE's name, the run doesn't exit with 2. If the disk then can't make that name durable, standard error says so.

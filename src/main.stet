@@ -5,6 +5,7 @@ import io
 import sockets
 import system
 import ./board { Board }
+import ./destination
 import ./findings
 import ./history { History }
 import ./options { Command, Layout, Watch }
@@ -84,8 +85,9 @@ fn run_report(path: Path, texts: cli.File?, layout: Layout, is_sweep: Bool, outp
   tops = layout.data_places.map(given => copy given.text())
   scope = if is_sweep { some(Scope { tops, left_out: inputs }) } else { none }
 
-  destination = output else return print_report(recorded, policy, known, scope).exit_code
-  saving.save(destination, :nothing, (edit draft) => {
+  target = output else return print_report(recorded, policy, known, scope).exit_code
+  overwrite = destination.overwrite_for(target, recorded, policy.places, inputs)
+  saving.save(target, overwrite, (edit draft) => {
     with Console = edit draft { print_report(recorded, policy, known, scope).exit_code }
   })
 }

@@ -667,3 +667,75 @@ test "only a report can be saved" with scenarios {
     expect read_file("report.txt") is none
   })
 }
+
+test "a saved report replaces the last one, unless the run fails" with scenarios {
+  files = [
+    ("messages/1.msg", "Welcome!\n"),
+    ("messages/2.msg", "Goodbye!\nmodem: no carrier\n"),
+    (
+      "reports/nightly.txt",
+      "DAMAGED: \"messages/3.msg\"\n  byte 0: \"stale text\"\n".repeat(6)[..],
+    ),
+  ]
+
+  expected = """
+    {no_findings}DAMAGED: "messages/2.msg"
+      byte 9: "modem: no carrier"
+    Swept 2 files: 1 damaged, 0 with old damage
+
+    """
+  (mistyped, named) = each(
+    ("seen texts --data mesages", "mesages"),
+    ("sen texts --data messages", "sen"),
+    ("seen txts --data messages", "txts"),
+    ("seen --data messages", "TEXTS"),
+  )
+
+  with_files(healthy_board(), files, () => {
+    nightly = "--sweep --output reports/nightly.txt"
+    expect run_command("report seen texts --data messages {nightly}")
+      == CommandResult { exit_code: 1 }
+    expect read_file("reports/nightly.txt") == expected
+
+    ran = run_command("report {mistyped} {nightly}")
+    expect ran.exit_code == 2 and ran.stdout == "" and ran.stderr.contains(named)
+    expect read_file("reports/nightly.txt") == expected
+    expect files_below("reports") == ["reports/nightly.txt"]
+  })
+}
+
+test "a saved report never replaces a file of the board's, or its own input" with scenarios {
+  boards = "it's one of the board's files"
+  (output, why) = each(
+    ("messages/1.msg", boards),
+    ("logs/../messages/./1.msg", boards),
+    ("logs/calls", boards),
+    ("/bbs/err", boards),
+    ("./seen", "it's the history or the texts"),
+    ("texts", "it's the history or the texts"),
+  )
+
+  files = [("messages/1.msg", "Welcome!\n"), ("logs/calls", "Ring\n"), ("/bbs/err", "Oops\n")]
+  with_files(healthy_board(), files, () => {
+    before = read_file(output)
+    expect run_command("report seen texts --data messages --log logs --slot 2 --output {output}")
+      == CommandResult {
+        exit_code: 2,
+        stderr: "fdtwo: the report can't be saved at {output.replace("/./", "/")}: {why}\n",
+      }
+
+    expect before is not none and read_file(output) == before
+  })
+}
+
+test "a report replaces a file that's only named like the data" with scenarios {
+  output = each("messages.txt", "messages2/1.msg", "messages/../report.txt", "/bbs/err.txt")
+  with_files(healthy_board(), [("messages/1.msg", ""), ("messages/private/2.msg", "")], () => {
+    plain = output.trim_prefix("messages/../")  // write_file would take .. for a folder's name.
+    write_file(plain, "stale")
+    scenarios.main_host().edit_disk(disk => disk.denied = ["messages/private"])
+    command = "report seen --data messages"
+    expect run_command("{command} --output {output}") == CommandResult { exit_code: 3 }
+    expect read_file(plain) == run_command(command).stdout
+  })
+}

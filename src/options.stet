@@ -54,7 +54,7 @@ pub data Report {
   output: cli.File?,  // save the report in this file, in place of printing it
 }
 
-pub Report is cli.Cli
+pub Report is cli.Cli { output as "--output FILE" }
 
 // Adds to the history where its files are now, and returns it with the policy to judge it by.
 pub fn Layout.apply(self, take recorded: History) -> (History, Policy) {
@@ -98,7 +98,7 @@ fn is_in_history(place: Place, recorded: History) -> Bool {
 
 // The ways that a sample may have spelled a path, beginning with how one would now. Since the
 // watch, any part of it may have been removed, or replaced by a link.
-fn spellings(path: Str) -> List<Text> {
+pub fn spellings(path: Str) -> List<Text> {
   (folder, name) = match path.cut_last('/') {
     (whole, none) => (".", whole)
     ("", some(last)) => ("/", last)

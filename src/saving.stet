@@ -4,10 +4,10 @@ import file_details
 import io
 import system
 
-pub data NotSaved { path: Text, reason: system.FsError }
+pub data NotSaved { path: Text, why: LogLine }
 
 pub NotSaved is Shown {
-  fn text(self) -> LogLine { "the report can't be saved at {@path}: {@reason}" }
+  fn text(self) -> LogLine { "the report can't be saved at {@path}: {@why}" }
 }
 
 // Stands in for the console. A print can't fail, so the first write that does is kept for `finish`.
@@ -67,6 +67,6 @@ pub fn save<T: Owned>(path: Path, overwrite: system.Overwrite, fill: fn(edit Dra
       filled
     })
   }) catch e {
-    fail NotSaved { path: path.display(), reason: e.reason }
+    fail NotSaved { path: path.display(), why: "{e.reason}" }
   }
 }

@@ -18,6 +18,13 @@ type Surveyor {
   unexamined: Map<Text, system.FsError> = Map(),
 }
 
+fn Surveyor.new(files: [FileId]) -> Surveyor {
+  Surveyor {
+    inodes: Set.of(files.map(file => (file.device, file.inode))),
+    leased_inodes: procfs.write_leased_inodes(),
+  }
+}
+
 pub fn is_gone(reason: system.FsError) -> Bool { reason is :missing | :not_folder }
 
 fn Surveyor.note_failure(edit self, path: Str, reason: system.FsError) {
@@ -97,10 +104,7 @@ pub fn has_inode_at(file: FileId, path: Str) -> Bool {
 }
 
 pub fn of_data(recorded: History, places: [Place]) -> Survey {
-  var surveyor = Surveyor {
-    inodes: Set.of(recorded.paths.map((file, _) => (file.device, file.inode))),
-    leased_inodes: procfs.write_leased_inodes(),
-  }
+  var surveyor = Surveyor.new(recorded.paths.keys())
 
   // A place has several spellings, and its files are named as a sample would name them now.
   var walked = Set<Text>()
@@ -123,4 +127,27 @@ pub fn of_data(recorded: History, places: [Place]) -> Survey {
   }
 
   Survey { moved, unexamined: surveyor.unexamined }
+}
+
+// Whether the path leads to a file that a sample saw, going by its time of birth.
+pub fn is_sampled(path: Str, recorded: History) -> Bool {
+  var surveyor = Surveyor.new(recorded.paths.keys())
+  surveyor.follow(path)
+  surveyor.found.any((file, _) => recorded.paths.has(file))
+}
+
+// Whether a name in these places, data or log, leads to the file. What can't be examined is passed
+// over, so that a report that says so can still be saved.
+pub fn is_among(file: FileId, places: [Place]) -> Bool {
+  var is_found = false, walked = Set<Text>()
+  for place in places {
+    top = io.real_path(system.any_path(place.path)) catch _ { continue }
+    if has_inode_at(file, top) { return true }
+    if not walked.add(top) { continue }
+    walk_data(top, [Place { path: top, role: :data }], (path, _, entry) => {
+      if entry.event is :found(:file | :link) and has_inode_at(file, path) { is_found = true }
+    }) catch _ {}
+  }
+
+  is_found
 }

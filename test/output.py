@@ -1,0 +1,101 @@
+#!/usr/bin/env python3
+"""Saves reports on a real disk, beside a board whose files go by many names."""
+import os
+import stat
+from pathlib import Path
+
+from harness import HERE, append_to, run
+
+TEXT = "modem: no carrier\n"
+REPORT = ["report", "seen", "texts", "--data", "messages", "--log", "logs", "--slot", "2", "--sweep"]
+
+
+def enter_board(name):
+    """Its descriptor 2 has a log that no option declares."""
+    for folder in ["messages", "logs", "reports"]:
+        os.makedirs(f"{HERE}/{name}/{folder}")
+    os.chdir(f"{HERE}/{name}")
+    for path in ["texts", "messages/1.msg", "logs/calls"]:
+        Path(path).write_text(TEXT)
+    os.dup2(append_to("error.log"), 2)
+    run("watch", "seen", "--pid", str(os.getpid()), "--samples", "1")
+
+
+def files():
+    """Returns what would show a change to any file here."""
+    found = {path: path.lstat() for path in Path().rglob("*") if not path.is_dir()}
+    return {path: (it.st_ino, it.st_mode, it.st_size, it.st_ctime_ns) for path, it in found.items()}
+
+
+def check_refused(output, why=""):
+    before = files()
+    said = run(*REPORT, "--output", output, code=2)
+    assert output in said and why in said and files() == before, (output, said)
+
+
+def check_saved(output):
+    printed = run(*REPORT, code=1)
+    assert run(*REPORT, "--output", output, code=1) == ""
+    assert Path(output).read_text() == printed, output
+    assert os.lstat(output).st_mode == stat.S_IFREG | 0o600, output
+
+
+def a_report_is_private_whatever_it_replaces():
+    enter_board("private")
+    check_saved("report.txt")
+    for mode in [0o666, 0o444]:
+        os.chmod("report.txt", mode)
+        check_saved("report.txt")
+
+    check_saved("messages/../report.txt")
+    Path("other").write_text("kept")
+    os.symlink("other", "linked")
+    os.symlink("nowhere", "broken")
+    for output in ["linked", "broken"]:
+        check_saved(output)
+    assert Path("other").read_text() == "kept" and not os.path.exists("nowhere")
+
+
+def only_a_regular_file_is_replaced():
+    enter_board("special")
+    os.mkfifo("pipe")
+    os.symlink("pipe", "linked")
+    for output in ["pipe", "linked", "reports", "reports/", "nowhere/", "texts/x", "/dev/stdout"]:
+        check_refused(output)
+
+
+def the_boards_files_are_kept_under_any_name():
+    enter_board("named")
+    os.mkdir("elsewhere")
+    for name in ["message", "log", "2.msg"]:
+        Path(f"elsewhere/{name}").write_text(TEXT)
+    os.symlink("../elsewhere/message", "messages/3.msg")
+    os.symlink("../elsewhere/log", "logs/linked")
+    os.symlink("../elsewhere", "messages/sub")
+    os.symlink("messages", "folder")
+    os.symlink("messages/1.msg", "soft")
+    os.link("messages/1.msg", "hard")
+    os.rename("error.log", "error.log.1")
+    Path("error.log").write_text(TEXT)
+
+    linked_in = ["messages/3.msg", "elsewhere/message", "elsewhere/log", "messages/sub/2.msg"]
+    for output in [*linked_in, "folder/1.msg", "soft", "hard", "error.log", "error.log.1"]:
+        check_refused(output, "one of the board's files")
+
+
+def a_report_may_have_the_inode_of_a_removed_log():
+    enter_board("reused")
+    held = append_to("gone.log")
+    run("watch", "again", "--pid", str(os.getpid()), "--samples", "20", "--every", "1ms")
+    os.rename("again", "seen")
+    os.close(held)
+    os.remove("gone.log")
+    Path("report.txt").write_text("stale")
+    check_saved("report.txt")
+
+
+os.dup2(os.open("/dev/null", os.O_WRONLY), 1)
+a_report_is_private_whatever_it_replaces()
+only_a_regular_file_is_replaced()
+the_boards_files_are_kept_under_any_name()
+a_report_may_have_the_inode_of_a_removed_log()
