@@ -88,7 +88,8 @@ fn run_report(path: Path, texts: cli.File?, layout: Layout, is_sweep: Bool, outp
   target = output else return print_report(recorded, policy, known, scope).exit_code
   overwrite = destination.overwrite_for(target, recorded, policy.places, inputs)
   saving.save(target, overwrite, (edit draft) => {
-    with Console = edit draft { print_report(recorded, policy, known, scope).exit_code }
+    others = scope.map(whole => Scope { ..whole, draft: draft.details })
+    with Console = edit draft { print_report(recorded, policy, known, others).exit_code }
   })
 }
 

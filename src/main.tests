@@ -1,4 +1,5 @@
 // These run the real main on a simulated machine, with a history that's already recorded.
+import sim
 import server/scenarios { CommandResult, read_file, run_command, write_file }
 import ./examples { board, born_at, closed, read_only, replaced, stamp, stay }
 import ./history { BlindSpot, Entry, Fork }
@@ -737,5 +738,33 @@ test "a report replaces a file that's only named like the data" with scenarios {
     command = "report seen --data messages"
     expect run_command("{command} --output {output}") == CommandResult { exit_code: 3 }
     expect read_file(plain) == run_command(command).stdout
+  })
+}
+
+test "a report that's saved among the data doesn't sweep itself" with scenarios {
+  with_files(healthy_board(), [("messages/-.msg", "disk full\n".repeat(6000)[..])], () => {
+    printed = run_command(sweep_messages)
+    saving = "{sweep_messages} --output messages/report.txt"
+    expect run_command(saving) == CommandResult { exit_code: 1 }
+    expect read_file("messages/report.txt") == printed.stdout
+
+    // Nothing tells it from a message now.
+    expect run_command(saving).exit_code == 2
+  })
+}
+
+test "a message that takes a report's name at any time is kept" with scenarios {
+  with_files(healthy_board(), [("messages/1.msg", "Welcome!\n")], () => {
+    operation = each(1..=60)
+    (_, posted) = sim.pause_at_file_operation(
+      operation,
+      1m,
+      () => run_command("report seen --data messages --output messages/2.msg"),
+      _ => write_file("messages/2.msg", "Goodbye!\n"),
+    )
+
+    if operation == 60 { expect posted is none }  // So no operation was left out.
+    expect read_file("messages/2.msg") == if posted is none { no_findings } else { "Goodbye!\n" }
+    expect files_below("messages").sorted() == ["messages/1.msg", "messages/2.msg"]
   })
 }

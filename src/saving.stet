@@ -3,6 +3,7 @@ import file_changes { PendingFile, SaveOptions }
 import file_details
 import io
 import system
+import unix { FileInfo, Metadata }
 
 pub data NotSaved { path: Text, why: LogLine }
 
@@ -13,9 +14,17 @@ pub NotSaved is Shown {
 // Stands in for the console. A print can't fail, so the first write that does is kept for `finish`.
 pub type Draft {
   file: system.FileId,
+  pub readonly details: Metadata,
   written: Size = 0,
   unwritten: List<u8> = [],
   failure: system.FsError? = none,
+}
+
+fn Draft.new(file: system.FileId) -> Draft {
+  match FileInfo.stat_of(file) {
+    :ok(details) => Draft { file, details }
+    :failed(reason) => fail reason
+  }
 }
 
 // A report can be larger than memory.
@@ -61,7 +70,7 @@ fn publish(edit draft: Draft, pending: PendingFile) {
 pub fn save<T: Owned>(path: Path, overwrite: system.Overwrite, fill: fn(edit Draft) -> T) -> T {
   file_details.with_parent(path, (folder, name) => {
     file_changes.with_uncommitted_file_in(folder, name, SaveOptions { overwrite }, pending => {
-      var draft = Draft { file: pending.file }
+      var draft = Draft.new(pending.file) catch reason { fail io.error(path, reason) }
       filled = fill(edit draft)
       publish(edit draft, pending) catch system.FsError(reason) { fail io.error(path, reason) }
       filled
