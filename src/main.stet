@@ -110,7 +110,7 @@ fn run(command: Command) -> u8 {
   claim never uses files except [files.read, watch.record, saving.save, saving.Draft.write]
 
   // A command has done its job only if all that it printed was written.
-  claim if succeeds { Stdout.flush returned :done }
+  claim if succeeds and not command.is_saved() { Stdout.flush returned :done }
   claim before Console.print(_) { Stdout.flush never called }
 
   code = match command {
@@ -122,6 +122,8 @@ fn run(command: Command) -> u8 {
     :search(texts, files) => run_search(texts.path(), files)
   }
 
+  // A saved report printed nothing, and mustn't fail now that it has replaced the old one.
+  if command.is_saved() { return code }
   if Stdout.flush() is :failed(reason) { fail error.other("output was lost: {reason}") }
   code
 }
@@ -129,7 +131,7 @@ fn run(command: Command) -> u8 {
 fn main() -> u8 {
   // A report's exit code is the program's, unless its output was lost.
   claim every run_report returned code {
-    result == if Stdout.flush returned :done { code } else { 2 }
+    result == if Stdout.flush returned :failed(_) { 2 } else { code }
   }
 
   system.private_file_modes()  // A history has what /proc shows only to the board's user.

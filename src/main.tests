@@ -768,3 +768,37 @@ test "a message that takes a report's name at any time is kept" with scenarios {
     expect files_below("messages").sorted() == ["messages/1.msg", "messages/2.msg"]
   })
 }
+
+const save_nightly = "report seen texts --data messages --output reports/nightly.txt"
+
+fn with_last_report(scene: fn()) {
+  with_files(healthy_board(), [("messages/1.msg", "Hi"), ("reports/nightly.txt", "stale")], scene)
+}
+
+test "a kill, a power cut or a failing disk leaves the old report or the new" with scenarios {
+  with_last_report(() => {
+    (ran, now) = simulate(() => (run_command(save_nightly), read_file("reports/nightly.txt")))
+    gap = "Not seen: \"/here/messages\" couldn't be examined"
+    reasons = ["the system reported an error", "it's busy"]
+    shows_gap = reasons.any(reason => now == "{gap}: {reason}\n{no_findings}")
+    is_killed = ran.exit_code is 137 | 143  // by SIGKILL or a power cut, or by SIGTERM
+    match ran.exit_code {
+      0 => expect now == no_findings
+      2 => {
+        expect now == "stale"
+        expect files_below("reports").size == 1 or Disk.unlink returned :failed(_)
+      }
+      3 => expect shows_gap
+      else => expect is_killed and (now == "stale" or now == no_findings or shows_gap)
+    }
+
+    scenarios.power_loss()
+    later = read_file("reports/nightly.txt")
+    may_be_undone = is_killed or ran.stderr.contains("may not outlast a power cut")
+    expect later == now or (later == "stale" and may_be_undone)
+  })
+}
+
+test "two reports that are saved at once aren't mixed" with scenarios {
+  with_last_report(() => scenarios.check_concurrent(save_nightly, "{save_nightly} --sweep"))
+}

@@ -22,6 +22,10 @@ pub type Command =
 
 pub Command is cli.Cli
 
+pub fn Command.is_saved(self) -> Bool {
+  self is :report(_, _, _, given) and given.output is not none
+}
+
 pub type Files = List<cli.File> where it.size > 0
 
 pub data Watch {

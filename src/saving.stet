@@ -2,7 +2,7 @@
 import file_changes { PendingFile, SaveOptions }
 import file_details
 import io
-import system
+import system { Overwrite }
 import unix { FileInfo, Metadata }
 
 pub data NotSaved { path: Text, why: LogLine }
@@ -56,26 +56,42 @@ fn Draft.finish(edit self) {
   @file.sync()
 }
 
-fn publish(edit draft: Draft, pending: PendingFile) {
-  draft.finish()
-  pending.commit_unsynced()
+fn Draft.publish(edit self, pending: PendingFile, path: Path) {
+  @finish() catch reason { fail io.error(path, reason) }
 
-  // The old file is gone by now, so it's too late to fail.
-  pending.commit() catch e {
-    Log.line("fdtwo: the report is saved, but may not outlast a power cut: {e}")
+  // A rename can take effect and still fail, as on a network's disk.
+  pending.commit_unsynced() catch e {
+    there = file_details.metadata(path, false) else fail e
+    if not there.is_same_file(@details) { fail e }
   }
 }
 
-// If it fails, whatever was at `path` is still there.
-pub fn save<T: Owned>(path: Path, overwrite: system.Overwrite, fill: fn(edit Draft) -> T) -> T {
+fn with_pending(path: Path, overwrite: Overwrite, use: fn(PendingFile) fails io.Error) {
   file_details.with_parent(path, (folder, name) => {
-    file_changes.with_uncommitted_file_in(folder, name, SaveOptions { overwrite }, pending => {
-      var draft = Draft.new(pending.file) catch reason { fail io.error(path, reason) }
-      filled = fill(edit draft)
-      publish(edit draft, pending) catch system.FsError(reason) { fail io.error(path, reason) }
-      filled
-    })
+    file_changes.with_uncommitted_file_in(folder, name, SaveOptions { overwrite }, use) catch e {
+      // A draft that failed as it was being made or removed is only cleared away by the next.
+      clearing = SaveOptions { overwrite: :anything }
+      file_changes.with_uncommitted_file_in(folder, name, clearing, _ => {}) catch _ {}
+      fail e
+    }
+  })
+}
+
+// `print` returns the exit code. If this fails, whatever was at `path` is still there.
+pub fn save(path: Path, overwrite: Overwrite, print: fn(edit Draft) -> u8) -> u8 {
+  var saved: u8? = none
+  with_pending(path, overwrite, pending => {
+    var draft = Draft.new(pending.file) catch reason { fail io.error(path, reason) }
+    code = print(edit draft)
+    draft.publish(pending, path)
+    saved = code
+    pending.commit()
   }) catch e {
-    fail NotSaved { path: path.display(), why: "{e.reason}" }
+    if saved is none { fail NotSaved { path: path.display(), why: "{e.reason}" } }
+
+    // The old file is gone by now, so it's too late to fail.
+    Log.line("fdtwo: the report is saved, but may not outlast a power cut: {e}")
   }
+
+  saved else panic("a save neither failed nor finished")
 }

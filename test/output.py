@@ -1,10 +1,12 @@
 #!/usr/bin/env python3
 """Saves reports on a real disk, beside a board whose files go by many names."""
 import os
+import resource
 import stat
+import subprocess
 from pathlib import Path
 
-from harness import HERE, append_to, run
+from harness import HERE, PROGRAM, append_to, run, wait_until
 
 TEXT = "modem: no carrier\n"
 REPORT = ["report", "seen", "texts", "--data", "messages", "--log", "logs", "--slot", "2", "--sweep"]
@@ -94,8 +96,39 @@ def a_report_may_have_the_inode_of_a_removed_log():
     check_saved("report.txt")
 
 
+def a_long_report_is_whole_or_absent():
+    enter_board("long")
+    nightly = [PROGRAM, *REPORT, "--output", "reports/nightly.txt"]
+    check_saved(nightly[-1])
+    last = Path(nightly[-1]).read_text()
+    Path("messages/2.msg").write_text(TEXT * 1_000_000)
+
+    # A limit on the size of files stands in for a full disk.
+    def limit():
+        resource.setrlimit(resource.RLIMIT_FSIZE, (100_000, 100_000))
+
+    before = files()
+    full = subprocess.run(nightly, preexec_fn=limit, capture_output=True, text=True, timeout=60)
+    assert full.returncode == 2 and nightly[-1] in full.stderr and files() == before, full
+
+    # The sweep is kept busy by a huge file with nothing in it.
+    with open("messages/3.msg", "wb") as file:
+        file.truncate(1 << 38)
+    with subprocess.Popen(nightly) as killed:
+        try:
+            wait_until(lambda: any(it.stat().st_size > 100_000 for it in Path("reports").iterdir()))
+        finally:
+            killed.kill()
+    os.remove("messages/3.msg")
+    assert Path(nightly[-1]).read_text() == last
+
+    check_saved(nightly[-1])
+    assert os.listdir("reports") == ["nightly.txt"]
+
+
 os.dup2(os.open("/dev/null", os.O_WRONLY), 1)
 a_report_is_private_whatever_it_replaces()
 only_a_regular_file_is_replaced()
 the_boards_files_are_kept_under_any_name()
 a_report_may_have_the_inode_of_a_removed_log()
+a_long_report_is_whole_or_absent()
