@@ -69,6 +69,12 @@ fn run_report(path: Path, texts: cli.File?, layout: Layout, is_sweep: Bool, outp
     }
   }
 
+  claim before saving.save(saved, allowed) {
+    any destination.overwrite_for(checked) returned answer {
+      checked == saved and answer == allowed
+    }
+  }
+
   if is_sweep and texts is none {
     return cli.report(cli.invalid("fdtwo", "--sweep needs TEXTS, the file of texts to search for"))
   }
@@ -133,6 +139,9 @@ fn main() -> u8 {
   claim every run_report returned code {
     result == if Stdout.flush returned :failed(_) { 2 } else { code }
   }
+
+  // A run that exits with 2 has saved no report.
+  claim if result == 2 { saving.Draft.publish never returned _ }
 
   system.private_file_modes()  // A history has what /proc shows only to the board's user.
   command = cli.read<Command>("fdtwo") catch e { return cli.report(e) }

@@ -12,13 +12,18 @@ pub NotSaved is Shown {
 }
 
 // Stands in for the console. A print can't fail, so the first write that does is kept for `finish`.
+// `printed` has all that it has been given, of which the file has the first `written` bytes.
 pub type Draft {
   file: system.FileId,
   pub readonly details: Metadata,
   written: Size = 0,
   unwritten: List<u8> = [],
   failure: system.FsError? = none,
+  printed: ProofOnly<List<u8>> = proof_only([]),
 }
+  claim if @failure is none {
+    @written <= @printed.size and @unwritten == @printed[@written..]
+  }
 
 fn Draft.new(file: system.FileId) -> Draft {
   match FileInfo.stat_of(file) {
@@ -36,6 +41,9 @@ pub Draft is Console {
 }
 
 fn Draft.add_line(edit self, line: Str) {
+  claim @printed == old @printed + line.bytes + ['\n']
+
+  @printed = proof_only(@printed + line.bytes + ['\n'])
   if @failure is not none { return }
   @unwritten.extend(line)
   @unwritten.push('\n')
@@ -45,12 +53,27 @@ fn Draft.add_line(edit self, line: Str) {
 }
 
 fn Draft.write(edit self) {
+  proved require @failure is none
+
+  // Each byte goes to its own place in the file, and counts only once it's there.
+  claim never uses files except [system.OpenFile.write_at]
+  claim before system.OpenFile.write_at(_, at, bytes) {
+    at == old @written and bytes == (old @printed)[at..]
+  }
+
+  claim succeeds == system.OpenFile.write_at returned _
+  claim @written == if succeeds { @printed.size } else { old @written }
+
   @file.write_at(@written, @unwritten)
   @written += @unwritten.size
   @unwritten.clear()
 }
 
 fn Draft.finish(edit self) {
+  claim if succeeds {
+    @written == (old @printed).size and system.OpenFile.sync returned _
+  }
+
   if @failure is some(reason) { fail reason }
   @write()
   @file.sync()
@@ -79,6 +102,23 @@ fn with_pending(path: Path, overwrite: Overwrite, use: fn(PendingFile) fails io.
 
 // `print` returns the exit code. If this fails, whatever was at `path` is still there.
 pub fn save(path: Path, overwrite: Overwrite, print: fn(edit Draft) -> u8) -> u8 {
+  // It changes only a draft of its own, and the name that it was given.
+  claim never uses files except [
+    files.read,
+    file_details.with_parent,
+    file_changes.with_uncommitted_file_in,
+    Draft.write,
+    system.OpenFile.sync,
+    PendingFile.commit_unsynced,
+    PendingFile.commit,
+  ]
+  claim before file_details.with_parent(named, _) { named == path }
+
+  // The draft gets the name only once all of it is on the disk, and nothing fails after that.
+  claim before PendingFile.commit_unsynced(_) { Draft.finish returned _ }
+  claim before PendingFile.commit(_) { Draft.finish returned _ }
+  claim succeeds == Draft.publish returned _
+
   var saved: u8? = none
   with_pending(path, overwrite, pending => {
     var draft = Draft.new(pending.file) catch reason { fail io.error(path, reason) }
