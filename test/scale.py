@@ -20,8 +20,12 @@ damaged = sorted(names[::499])
 for name in damaged:
     Path(name).write_text("Hi!\nno carrier\n")
 
-report = run("report", "seen", "texts", "--data", "messages", "--sweep", code=1).splitlines()
+sweep = ["report", "seen", "texts", "--data", "messages", "--sweep"]
+report = run(*sweep, code=1).splitlines()
+Path("nightly.txt").write_text("stale")
+run(*sweep, "--output", "nightly.txt", code=1)
 shutil.rmtree("messages")
+assert Path("nightly.txt").read_text().splitlines() == report
 assert report[1:-1:2] == [f'DAMAGED: "{name}"' for name in damaged], report
 assert report[2:-1:2] == ['  byte 4: "no carrier"'] * len(damaged), report
 assert report[-1] == f"Swept 300,000 files: {len(damaged)} damaged, 0 with old damage", report[-1]
