@@ -53,12 +53,22 @@ Damage is *old* if the file's contents and its status both last changed more tha
 
 A sweep of 300,000 cached files took 7 s and 52 MB here, or about a minute from the disk. A file of 30 GB took 13 s and 13 MB.
 
+## Save a report
+```sh
+fdtwo report later texts --data messages --sweep --output nightly.txt
+```
+With `--output FILE`, a report goes to FILE in place of standard output, with the same exit code. It replaces FILE in one step, once it's whole, and only its owner may read it. A run that exits with 2 leaves FILE as it was, so a mistyped path or a full disk doesn't cost you the last good report. So does a run that's killed before that step, though it may leave a hidden draft beside FILE, which the next save removes.
+
+**Keep FILE outside the `--data` and `--log` places.** A file of the board's is never replaced, and a report that was saved there looks like one the next night. That covers any file in those places or linked into them, and any that a sample saw the board have open. HISTORY, TEXTS and anything but a regular file are refused too, all with exit code 2. If FILE is a link, the link itself is replaced.
+
+Saving a report of 920 MB took 3 s and under 35 MB of memory here.
+
 ## Commands
 | Command | What it does |
 |-|-|
 | `watch HISTORY --pid PID --name NAME` | Samples those processes and their descendants into a new file of JSON lines. Give either option, as often as you like. It samples `--every 100ms`, until Ctrl-C or `--samples N`. |
 | `history HISTORY` | Shows what each slot has held, with a verdict on each change. |
-| `report HISTORY [TEXTS] --data PATH` | Shows the findings, and searches their files for each line of the file TEXTS. With `--sweep`, which needs TEXTS, it also lists vacant slots and searches the rest of the data. |
+| `report HISTORY [TEXTS] --data PATH` | Shows the findings, and searches their files for each line of the file TEXTS. With `--sweep`, which needs TEXTS, it also lists vacant slots and searches the rest of the data. With `--output FILE`, it saves the report there. |
 | `search TEXTS FILE...` | Does that search in any files, such as those damaged before the watch. |
 
 `history` and `report` take `--data PATH` and `--log PATH`, each a file or a folder, as often as needed. The message slots are 1, 2, any `--slot N`, and any slot in which the process has had a `--log` open for writing. **If a log is kept inside a data folder, name it with `--log`,** or it counts as data.
@@ -89,6 +99,7 @@ Watch a board that turns itself into a daemon by `--name`, since `--pid` loses o
 - Only `report` lists what wasn't seen. In `history`, a process whose descriptors could never be read is just absent, and nothing is said of data that couldn't be examined.
 - A file that's moved while the data is being looked through or swept can be missed. One whose path is over 4,095 bytes is found, but can't be searched, and a sweep lists it as "Not seen".
 - A log with no time of birth that's moved among the data, where no sample saw it, is swept like a message.
+- `--output` can't tell that FILE is the board's if it's outside the places, and is only linked from a folder that can't be listed, or is a sampled file with no time of birth that has since been renamed. If the disk fails to remove a draft, that stays until the next save.
 - Memory grows with the square of the number of names that one file has had. A file that's opened under 4,000 names takes a report 0.9 GB.
 
 ## What's proved
@@ -101,13 +112,14 @@ The proofs go from the samples to the history's entries, and from a loaded histo
 - **Message slots.** They're exactly 1, 2, each `--slot`, those that have had a log open for writing, and those passed down through the history's forks. Noticing a fork is only tested.
 - **Findings.** Every data file in a message slot, anywhere in the history, is a finding, and nothing else is. Each is paired with the stay just before it in that slot, if there's one. Every finding and "Not seen" line is passed on to be printed, but their wording, their order and the closing counts are only tested.
 - **Rotation.** A log that's replaced in its slot by a fresh file at its path is rotation, unless that file is data in a message slot. In a message slot, the log needn't be declared. A declared log that a process starts to write, at a path where it has written another, is rotation in any slot. Nothing else is. Which paths a file had by the time it left a slot is only tested.
-- **The exit code.** Without `--sweep`, a `report` that can do its job exits with 1 exactly when there's a finding. Otherwise it exits with 3 if the history has no stays or is unfinished, a process or a message slot couldn't be read, or a file in a message slot never had a path or was a log with no time of birth that showed a data path. It also exits with 3 if the history lists a name that matched nothing, the look through the data lists something that it couldn't examine, or there's a log place and no `--slot` and no stay has a declared log open for writing. It exits with 0 if none of those is so. Which names matched is only tested. A command has done its job only if all that it printed was written.
+- **The exit code.** Without `--sweep`, a `report` that can do its job exits with 1 exactly when there's a finding. Otherwise it exits with 3 if the history has no stays or is unfinished, a process or a message slot couldn't be read, or a file in a message slot never had a path or was a log with no time of birth that showed a data path. It also exits with 3 if the history lists a name that matched nothing, the look through the data lists something that it couldn't examine, or there's a log place and no `--slot` and no stay has a declared log open for writing. It exits with 0 if none of those is so. Which names matched is only tested. A command has done its job only if all that it printed to standard output was written, where a report with `--output` is only tested to print nothing there.
 - **Offsets.** Each text that a search prints is at that offset in the bytes that it was handed, however they came in pieces. That rests on a check at run time: the search library isn't proved, so each of its matches is compared with the bytes, and a false one would stop the program. That no match is missed or repeated, finding the affected files, handing over all of their bytes in order, and the exit code of `search` are only tested.
 - **Sweeps.** With `--sweep`, the exit code is 1 if it would have been or a file is called `DAMAGED`, else 3 if it would have been or the sweep prints a "Not seen" line, and else 0. Each name that the sweep lists is searched without a failure or is "Not seen", unless it's left out or has gone. Given a file's two times and a first sample from 1970 on, its damage is old exactly when both are over two seconds earlier. Listing the names, choosing which files to leave out, and the closing counts are only tested.
 - **Vacant slots.** No sample that's counted lies within a stay of that slot, or after one that never ended, provided that each ending in the history is later than its stay's last sample. Each comes before any that the history says couldn't read the slot or list the process, and before the latest of an unfinished history. That the process was in that sample, that no vacant sample is left out, and the lines themselves are only tested.
-- **No changes.** No command changes a file, except that `watch` adds to one that it has just created. That a watch, a look through the data and a sweep leave the board's leases alone is only tested.
+- **Saved reports.** The exit code is the same with `--output`. Each line that a report's draft is given is written at its place, with its line end, and the draft is renamed only once all of it has been written and synced. A run that exits with 2 has had no rename succeed. That the lines are the ones that would have been printed, what a kill or a power cut leaves, removing the draft, and who may read FILE are only tested.
+- **No changes.** No command changes a file, except that `watch` adds to one that it has just created, and `report --output` makes a draft and gives it FILE's name. That rename is told to replace nothing if a place covers one of FILE's spellings, or the history has one as a path. Working out those spellings, knowing the board's files under other names, and refusing HISTORY and TEXTS are only tested. That a watch, a look through the data and a sweep leave the board's leases alone is only tested.
 
 Finding the board's processes, reading /proc, even as a descriptor is reopened, and what `history` prints are only tested too.
 
 ## How it's tested
-`stet prove --thorough` checks the proofs, and `stet test --thorough --scripts` runs the tests. Drawn samples go through a saved history to the findings and the exit code, and are compared with a plain model. They have forks, unreadable descriptors and processes, files with no time of birth, and histories that are cut short. Rotation, searching, vacant slots and unmatched names have models too, and each call of a sample, a look through the data or a sweep is made to fail in turn. The scripts in test/ watch real processes. One changes descriptors at random as they're read, and another moves and links real files at random and compares the findings and a sweep with models. Others change files and take leases in the middle of a sweep, and sweep 300,000 files.
+`stet prove --thorough` checks the proofs, and `stet test --thorough --scripts` runs the tests. Drawn samples go through a saved history to the findings and the exit code, and are compared with a plain model. They have forks, unreadable descriptors and processes, files with no time of birth, and histories that are cut short. Rotation, searching, vacant slots and unmatched names have models too, and each call of a sample, a look through the data, a sweep or a save is made to fail in turn. A save also meets simulated kills, power cuts and a second run. The scripts in test/ watch real processes. One changes descriptors at random as they're read, and another moves and links real files at random and compares the findings and a sweep with models. Others change files and take leases in the middle of a sweep, kill a report as it's saved, and sweep 300,000 files.
