@@ -117,7 +117,7 @@ The proofs go from the samples to the history's entries, and from a loaded histo
 - **Sweeps.** With `--sweep`, the exit code is 1 if it would have been or a file is called `DAMAGED`, else 3 if it would have been or the sweep prints a "Not seen" line, and else 0. Each name that the sweep lists is searched without a failure or is "Not seen", unless it's left out or has gone. Given a file's two times and a first sample from 1970 on, its damage is old exactly when both are over two seconds earlier. Listing the names, choosing which files to leave out, and the closing counts are only tested.
 - **Vacant slots.** No sample that's counted lies within a stay of that slot, or after one that never ended, provided that each ending in the history is later than its stay's last sample. Each comes before any that the history says couldn't read the slot or list the process, and before the latest of an unfinished history. That the process was in that sample, that no vacant sample is left out, and the lines themselves are only tested.
 - **Saved reports.** The exit code is the same with `--output`. Each line that a report's draft is given is written at its place, with its line end, and the draft is renamed only once all of it has been written and synced. A run that exits with 2 has had no rename succeed. That the lines are the ones that would have been printed, what a kill or a power cut leaves, removing the draft, and who may read FILE are only tested.
-- **No changes.** No command changes a file, except that `watch` adds to one that it has just created, and `report --output` makes a draft and gives it FILE's name. That rename is told to replace nothing if a place covers one of FILE's spellings, or the history has one as a path. Working out those spellings, knowing the board's files under other names, and refusing HISTORY and TEXTS are only tested. That a watch, a look through the data and a sweep leave the board's leases alone is only tested.
+- **No changes.** No command changes a file, except that `watch` adds to one that it has just created, and `report --output` makes a draft and gives it FILE's name. Each save follows a check of FILE, which allows no replacing if a place covers one of its spellings, or the history has one as a path. Working out those spellings, keeping to that answer, knowing the board's files under other names, and refusing HISTORY and TEXTS are only tested. That a watch, a look through the data and a sweep leave the board's leases alone is only tested.
 
 Finding the board's processes, reading /proc, even as a descriptor is reopened, and what `history` prints are only tested too.
 

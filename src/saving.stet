@@ -118,6 +118,9 @@ pub fn save(path: Path, overwrite: Overwrite, print: fn(edit Draft) -> u8) -> u8
   claim before PendingFile.commit_unsynced(_) { Draft.finish returned _ }
   claim before PendingFile.commit(_) { Draft.finish returned _ }
   claim succeeds == Draft.publish returned _
+  claim if fails {
+    PendingFile.commit_unsynced never returned _ and PendingFile.commit never called
+  }
 
   var saved: u8? = none
   with_pending(path, overwrite, pending => {
