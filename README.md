@@ -103,23 +103,31 @@ Watch a board that turns itself into a daemon by `--name`, since `--pid` loses o
 - Memory grows with the square of the number of names that one file has had. A file that's opened under 4,000 names takes a report 0.9 GB.
 
 ## What's proved
-The proofs go from the samples to the history's entries, and from a loaded history to the report's exit code. They're about runs that don't panic. A *stay* is one occupant's time in one slot.
+The proofs cover two stretches: from the samples to the history's entries, and from a loaded history to the report's exit code. They're about runs that don't panic. A *stay* is one occupant's time in one slot.
 
-- **Stays.** Over a whole watch, each entry has the first sample of its stay and the latest so far. Only a sample that could read the slot ends a stay. Each new occupant, path and ending gets an entry, and so does anything unreadable, the first time. Writing the entries in order and parsing them again are only tested.
-- **Loading.** Each entry that's parsed goes into the history, or else is refused. A slot's stays are in order, and only a later entry of the same stay replaces one.
+**What comes before, between and after is only tested.** That's acting on the command line, finding the board's processes, reading /proc, writing the history file and reading it back, and leaving the board's leases alone. It's also the wording, order and closing counts of a report, and all that `history` prints.
+
+- **Stays.** Each entry has the first sample of its stay, and the latest so far. Only a sample that could read the slot ends a stay. Each new occupant, path and ending gets an entry, and so does anything unreadable, the first time.
+- **Loading.** In a loaded history, each slot's stays are in order, and don't overlap. That loading loses no entry is proved for single steps, but only tested for the whole file.
 - **Roles.** The narrowest place that covers a path decides, and data wins a tie. A file gets the role of its first path that has one. If it has a time of birth, it has that role in all of its stays. Resolving `--data` and `--log` to places, and keeping a file's paths in the order seen, are only tested.
-- **Moved files.** A file that the look through the data says has moved gains that path after all its others, and nothing else in the history's stays changes. If that's a data path, the file was in a message slot, and none of its sampled paths is a declared log's, there's a finding. The look itself, which finds the files and chooses their paths, is only tested.
+- **Moved files.** If a file was sampled in a message slot and is then found among the data, there's a finding, unless a sample saw it as a declared log. The new path goes after the file's others, and nothing else in its stays changes. Finding the file is only tested.
 - **Message slots.** They're exactly 1, 2, each `--slot`, those that have had a log open for writing, and those passed down through the history's forks. Noticing a fork is only tested.
-- **Findings.** Every data file in a message slot, anywhere in the history, is a finding, and nothing else is. Each is paired with the stay just before it in that slot, if there's one. Every finding and "Not seen" line is passed on to be printed, but their wording, their order and the closing counts are only tested.
+- **Findings.** Every data file in a message slot, anywhere in the history, is a finding, and nothing else is. Each is paired with the stay just before it in that slot, if there's one, and is passed on to be printed.
 - **Rotation.** A log that's replaced in its slot by a fresh file at its path is rotation, unless that file is data in a message slot. In a message slot, the log needn't be declared. A declared log that a process starts to write, at a path where it has written another, is rotation in any slot. Nothing else is. Which paths a file had by the time it left a slot is only tested.
-- **The exit code.** Without `--sweep`, a `report` that can do its job exits with 1 exactly when there's a finding. Otherwise it exits with 3 if the history has no stays or is unfinished, a process or a message slot couldn't be read, or a file in a message slot never had a path or was a log with no time of birth that showed a data path. It also exits with 3 if the history lists a name that matched nothing, the look through the data lists something that it couldn't examine, or there's a log place and no `--slot` and no stay has a declared log open for writing. It exits with 0 if none of those is so. Which names matched is only tested. A command has done its job only if all that it printed to standard output was written, where a report with `--output` is only tested to print nothing there.
-- **Offsets.** Each text that a search prints is at that offset in the bytes that it was handed, however they came in pieces. That rests on a check at run time: the search library isn't proved, so each of its matches is compared with the bytes, and a false one would stop the program. That no match is missed or repeated, finding the affected files, handing over all of their bytes in order, and the exit code of `search` are only tested.
-- **Sweeps.** With `--sweep`, the exit code is 1 if it would have been or a file is called `DAMAGED`, else 3 if it would have been or the sweep prints a "Not seen" line, and else 0. Each name that the sweep lists is searched without a failure or is "Not seen", unless it's left out or has gone. Given a file's two times and a first sample from 1970 on, its damage is old exactly when both are over two seconds earlier. Listing the names, choosing which files to leave out, and the closing counts are only tested.
-- **Vacant slots.** No sample that's counted lies within a stay of that slot, or after one that never ended, provided that each ending in the history is later than its stay's last sample. Each comes before any that the history says couldn't read the slot or list the process, and before the latest of an unfinished history. That the process was in that sample, that no vacant sample is left out, and the lines themselves are only tested.
-- **Saved reports.** The exit code is the same with `--output`. Each line that a report's draft is given is written at its place, with its line end, and the draft is renamed only once all of it has been written and synced. A run that exits with 2 has had no rename succeed. That the lines are the ones that would have been printed, what a kill or a power cut leaves, removing the draft, and who may read FILE are only tested.
-- **No changes.** No command changes a file, except that `watch` adds to one that it has just created, and `report --output` makes a draft and gives it FILE's name. Each save follows a check of FILE, which allows no replacing if a place covers one of its spellings, or the history has one as a path. Working out those spellings, keeping to that answer, knowing the board's files under other names, and refusing HISTORY and TEXTS are only tested. That a watch, a look through the data and a sweep leave the board's leases alone is only tested.
-
-Finding the board's processes, reading /proc, even as a descriptor is reopened, and what `history` prints are only tested too.
+- **The exit code.** Without `--sweep`, a `report` that can do its job exits with 1 exactly when there's a finding. Otherwise it exits with 3 if any of these is so, and with 0 if none is. That each gets its own "Not seen" line is only tested.
+  - The history has no stays, or is unfinished.
+  - A process or a message slot couldn't be read.
+  - A file in a message slot never had a path, or was a log with no time of birth that showed a data path.
+  - The history says that a `--name` matched nothing. Which names matched is only tested.
+  - The look through the data says that it couldn't examine something.
+  - There's a `--log` and no `--slot`, and no stay has a declared log open for writing.
+- **Lost output.** A command fails if what it printed to standard output couldn't be written. That `report --output` prints nothing there is only tested.
+- **Offsets.** Each text that a search prints is at that offset in the bytes that were searched. That's checked on every match as the program runs, and a false one would stop it. Finding the affected files, searching all of their bytes in order, missing or repeating no match, and the exit code of `search` are only tested.
+- **Sweeps.** A file that's called `DAMAGED` makes the exit code 1. Otherwise a "Not seen" line from the sweep turns 0 into 3, and nothing else changes the code. Each name that the sweep lists is searched or is "Not seen", unless it's left out or has gone. Listing the names, choosing which to leave out, and **calling a file damaged when it has known text** are only tested.
+- **Old damage.** Damage is old exactly when both of the file's times are over two seconds before a given time, from 1970 on. That this is the time of the first sample is only tested.
+- **Vacant slots.** In a history that a watch could have written, a slot is never counted as vacant while it had an occupant. Nor is it counted from the first sample that couldn't read it, or from the latest of an unfinished history. That it was a message slot, that its process was there, and that no vacant sample is left out are only tested.
+- **Saved reports.** The exit code follows the same rules with `--output`. The draft takes FILE's name only once every line that it was given has been written. A run that exits with 2 hasn't replaced FILE, unless the disk carried out a rename and said that it had failed. **That the saved report is the one that would have been printed is only tested.** So are what a kill or a power cut leaves, removing drafts, and who may read FILE.
+- **No changes.** Only `watch` and `report --output` write to files, and `watch` writes only to one that it has just created. Before each save, FILE is checked, and the check never allows replacing a path that a place covers or that the history has. **That a save never replaces a file of the board's is only tested,** since nothing proves that it obeys the check, or knows the file under another name. So is refusing HISTORY and TEXTS.
 
 ## How it's tested
 `stet prove --thorough` checks the proofs, and `stet test --thorough --scripts` runs the tests. Drawn samples go through a saved history to the findings and the exit code, and are compared with a plain model. They have forks, unreadable descriptors and processes, files with no time of birth, and histories that are cut short. Rotation, searching, vacant slots and unmatched names have models too, and each call of a sample, a look through the data, a sweep or a save is made to fail in turn. A save also meets simulated kills, power cuts and a second run. The scripts in test/ watch real processes. One changes descriptors at random as they're read, and another moves and links real files at random and compares the findings and a sweep with models. Others change files and take leases in the middle of a sweep, kill a report as it's saved, and sweep 300,000 files.
