@@ -37,6 +37,23 @@ def watch_leased_file(name, access, lease, is_locked):
     assert report.splitlines()[3:-1] == [f'In "{path}"', '  byte 9: "modem: no carrier"'], report
 
 
+def watch_leased_file_that_has_a_path_descriptor():
+    """An O_PATH descriptor doesn't stand in the way of a write lease, and doesn't show it."""
+    Path("messages/1.msg").write_text("Welcome!\n")
+    handle = os.open("messages/1.msg", os.O_PATH)
+    held = os.open("messages/1.msg", os.O_RDWR)
+    fcntl.fcntl(held, fcntl.F_SETLEASE, fcntl.F_WRLCK)
+    with subprocess.Popen(["cat"], stdin=subprocess.PIPE, pass_fds=[handle]) as other:
+        for pid in [os.getpid(), other.pid]:
+            run("watch", f"seen-{pid}", "--pid", str(pid), "--samples", "2", "--every", "1ms")
+            seen = stays(f"seen-{pid}", handle, pid)
+            assert [stay["paths"] for stay in seen] == [[f"{HERE}/messages/1.msg"]], seen
+
+    assert fcntl.fcntl(held, fcntl.F_GETLEASE) == fcntl.F_WRLCK
+    os.close(held)
+    os.close(handle)
+
+
 def look_through_leased_data():
     """The file is sampled before it's leased, so it has a time of birth to compare."""
     held = os.open("draft", os.O_RDWR | os.O_CREAT, 0o644)
@@ -81,6 +98,7 @@ os.mkdir("messages")
 Path("texts").write_text("modem: no carrier\n")
 for number, ((access, lease), is_locked) in enumerate(itertools.product(LEASES, [False, True])):
     watch_leased_file(str(number), access, lease, is_locked)
+watch_leased_file_that_has_a_path_descriptor()
 look_through_leased_data()
 sweep_leased_data(False)
 sweep_leased_data(True)
