@@ -1,15 +1,20 @@
 #!/usr/bin/env python3
 """Checks that a watch, a look through the data and a sweep leave the board's leases alone."""
+import contextlib
 import fcntl
 import itertools
 import os
+import random
 import signal
 import subprocess
 from pathlib import Path
 
-from harness import HERE, PROGRAM, run, stays
+from harness import HERE, PROGRAM, append_to, run, stays
 
 LEASES = [(os.O_RDONLY, fcntl.F_RDLCK), (os.O_RDONLY, fcntl.F_WRLCK), (os.O_RDWR, fcntl.F_WRLCK)]
+
+# Access mode 3 allows neither reading nor writing.
+WAYS_TO_OPEN = [os.O_RDONLY, os.O_WRONLY, os.O_RDWR, 3, os.O_PATH, os.O_PATH | os.O_NOFOLLOW]
 
 
 def on_broken_lease(*_):
@@ -52,6 +57,50 @@ def watch_leased_file_that_has_a_path_descriptor():
     assert fcntl.fcntl(held, fcntl.F_GETLEASE) == fcntl.F_WRLCK
     os.close(held)
     os.close(handle)
+
+
+def watch_any_descriptor(flags, is_removed):
+    """Only a write lease keeps a watch from the file, and so from its time of birth."""
+    name = f"any-{flags}-{is_removed}"
+    Path(name).touch()
+    held = os.open(name, os.O_RDONLY)
+    other = os.open(name, flags)
+    if is_removed:
+        os.remove(name)
+
+    for lease in [fcntl.F_UNLCK, fcntl.F_RDLCK, fcntl.F_WRLCK]:
+        # Linux says which descriptors a lease can go along with.
+        with contextlib.suppress(BlockingIOError):
+            fcntl.fcntl(held, fcntl.F_SETLEASE, lease)
+        before = fcntl.fcntl(held, fcntl.F_GETLEASE)
+        run("watch", f"{name}-{lease}", "--pid", str(os.getpid()), "--samples", "1")
+        assert fcntl.fcntl(held, fcntl.F_GETLEASE) == before
+        [stay] = stays(f"{name}-{lease}", other)
+        assert stay["paths"] == ([] if is_removed else [f"{HERE}/{name}"]), stay
+        assert (stay["occupant"]["file"].get("born") is None) == (before == fcntl.F_WRLCK), stay
+
+    os.close(held)
+    os.close(other)
+
+
+def watch_changing_descriptors():
+    """A leased file comes and goes between any two of the calls that read a descriptor."""
+    held = os.open("coming", os.O_RDWR | os.O_CREAT, 0o644)
+    fcntl.fcntl(held, fcntl.F_SETLEASE, fcntl.F_WRLCK)
+    choices = [held, os.open("coming", os.O_PATH), append_to("going"), append_to("staying")]
+    slots = [os.dup(held) for _ in range(4)]
+    options = ["--pid", str(os.getpid()), "--every", "1us", "--samples", "500"]
+    with subprocess.Popen([PROGRAM, "watch", "changing", *options]) as watcher:
+        while watcher.poll() is None:
+            for slot in slots:
+                if random.random() < 0.2:
+                    os.close(slot)
+                os.dup2(random.choice(choices), slot)
+
+    assert watcher.returncode == 0 and all(stays("changing", slot) for slot in slots)
+    assert fcntl.fcntl(held, fcntl.F_GETLEASE) == fcntl.F_WRLCK
+    for descriptor in choices + slots:
+        os.close(descriptor)
 
 
 def look_through_leased_data():
@@ -99,6 +148,9 @@ Path("texts").write_text("modem: no carrier\n")
 for number, ((access, lease), is_locked) in enumerate(itertools.product(LEASES, [False, True])):
     watch_leased_file(str(number), access, lease, is_locked)
 watch_leased_file_that_has_a_path_descriptor()
+for flags, is_removed in itertools.product(WAYS_TO_OPEN, [False, True]):
+    watch_any_descriptor(flags, is_removed)
+watch_changing_descriptors()
 look_through_leased_data()
 sweep_leased_data(False)
 sweep_leased_data(True)
