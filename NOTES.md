@@ -1,6 +1,7 @@
 # Notes
 
 ## Open questions
+- Rule 13 has a gap of some microseconds, which README.md gives under "Other limits". Stet can only read a time of birth by opening the file, and the board can put a leased file in its place just before that. Is that acceptable? The only cure is to open no file while the board has a write lease, which would cost rules 7 and 8.
 - `--output` replaces FILE, but rule 5 says that the board's files are never altered. Rule 5 wins, so a file of the board's is refused. Should a report that was saved among the data or the logs be replaced all the same? Nothing tells it from a file of the board's, so such a name works once, and is then refused.
 - Should `--output` replace the report's own HISTORY or TEXTS? They're refused as a likely slip, since a history can't be made again.
 
@@ -17,6 +18,7 @@
 10. A slot is never called closed in a sample that didn't see it closed.
 11. A saved report is byte for byte what would have been printed.
 12. The file that `--output` names never holds part of a report, even if the run is killed.
+13. A watch never breaks a lease that was taken before the sample began.
 
 ## Other rules
 - A message slot stays one for the rest of the process's life, even through exec. That errs toward a finding, and the search then shows whether any harm came of it.
@@ -39,9 +41,9 @@
 - A process is followed until it exits, through exec and the loss of its parent or its first thread. One that's orphaned before any sample sees it is found only by `--name`, which compares the 15 bytes that Linux keeps.
 - `--pid` refuses the id of a thread other than a process's first.
 - A watch with no `--name` ends when its last process has exited. SIGINT, SIGTERM and, except under nohup, SIGHUP end any watch after a whole sample, with exit code 0.
-- A descriptor that's closed or reopened during a sample is recorded as closed, or with an occupant that it really had, whole, and nothing is printed. It's unreadable only after 24 tries. A missing path that a change could explain is believed once 8 tries in a row agree. But a named pipe of mode 600 that's swapped with something unnamed, and back, may be recorded without its path.
+- A descriptor that's closed or reopened during a sample is recorded as closed, or with an occupant that it really had, whole, and nothing is printed. It's unreadable only after 24 tries. A missing path that a change could explain is believed once 8 tries in a row agree, or 16 for a regular file. But a named pipe of mode 600 that's swapped with something unnamed, and back, may be recorded without its path.
 - Each sample briefly opens the board's regular files for reading, to learn their times of birth. Where the disk has no such times, a fresh file that gets its predecessor's inode looks like the same file.
-- A file that the board has a write lease on isn't opened, since that would send the board SIGIO. A lease that's being taken just as a sample or a look through the data opens its file can still be refused or broken, and `search` or the search of a finding's file always breaks one.
+- A file that has a write lease isn't opened, whoever holds it and however the board has it open, since that would send the holder SIGIO. A lease that's being taken just as a sample or a look through the data opens its file can still be refused or broken, and `search` or the search of a finding's file always breaks one.
 - A file that the watch doesn't open, for its permissions or its lease, has no time of birth. So if that changes while it's in a slot, it looks like a fresh file at the same path.
 - A history can be read while it's written, and after a kill. Its findings are then exact, but an occupant that's still in place may show an earlier last sample. It's synced only when the watch ends, and only its owner may read it.
 - Known texts are matched byte for byte, without their line ends or a leading byte-order mark, and blank lines are skipped. Offsets count from 0, overlapping matches are all given, and the whole file is searched as it is now, so a message that quotes an error matches too.

@@ -96,6 +96,7 @@ Watch a board that turns itself into a daemon by `--name`, since `--pid` loses o
 - A fresh log that's sampled among the data, say as messages/error.new, is data even after it's renamed over the declared log, and raises an alarm. Prepare it elsewhere, or name it with `--log` too.
 - A time of birth is read from an open file. So a file has none if the watch may not read it, the board has a write lease on it, or its disk keeps no such times. If its permissions or its lease change during a watch, it looks like a fresh file at the same path, which can count as a rotation.
 - `search`, and the search of a finding's file, break the board's write lease on it, which sends the board SIGIO. A watch and a look through the data leave a lease alone, unless it's taken while they look. So does a sweep, unless it's taken in the millisecond or so before that file is opened.
+- A watch can still break an older lease if the leased file is renamed over an open file, or takes the descriptor of one that has no path, in the microseconds before that file is opened. And for a descriptor that can neither read nor write, such as one with `O_PATH`, it knows only the leases that /proc/locks shows, which leaves out those held outside its container. Reading that list adds about 8 ms to a sample that has such a descriptor on a regular file, and to every sample before Linux 5.14.
 - Only `report` lists what wasn't seen. In `history`, a process whose descriptors could never be read is just absent, and nothing is said of data that couldn't be examined.
 - A file that's moved while the data is being looked through or swept can be missed. One whose path is over 4,095 bytes is found, but can't be searched, and a sweep lists it as "Not seen".
 - A log with no time of birth that's moved among the data, where no sample saw it, is swept like a message.

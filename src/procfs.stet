@@ -77,22 +77,26 @@ pub fn presence(pid: Size) -> Presence {
 // Returns none if they can't be listed, as for another user's process.
 pub fn descriptors(thread: Size) -> Map<Size, Reading>? {
   numbers = numbers_in("/proc/{thread}/fd") catch _ { return none }
-  Map.of(numbers, descriptor => (descriptor, read_descriptor(thread, descriptor)))
+  var leases = Leases.new()
+  Map.of(numbers, descriptor => (descriptor, read_descriptor(thread, descriptor, edit leases)))
 }
 
 // A `doubtful` reading lacks a path or a time of birth, or has flags that may be another file's.
 // That may be all there is to know, or the descriptor may have changed and changed back.
-type Attempt = certain(Reading) | doubtful(Reading) | spoiled
+// An `unnamed` file showed no path, though it wasn't removed. It can only be opened through the
+// descriptor, which may be switching to a leased file, so that waits until the descriptor is
+// steady.
+type Attempt = certain(Reading) | doubtful(Reading) | unnamed(FileId) | spoiled
 
 // A board would have to change a descriptor at the same step of this many attempts in a row.
 const repeats_to_believe = 8
 
 // Stet follows a link in /proc in several steps, and denies it if the descriptor comes or goes
 // between them. So no failure is final.
-fn read_descriptor(thread: Size, descriptor: Size) -> Reading {
-  var previous = Attempt.spoiled, repeats = 0
+fn read_descriptor(thread: Size, descriptor: Size, edit leases: Leases) -> Reading {
+  var previous = Attempt.spoiled, repeats = 0, steady: FileId? = none
   for _ in 0..max_attempts * repeats_to_believe {
-    attempt = try_descriptor(thread, descriptor) catch e {
+    attempt = try_descriptor(thread, descriptor, steady, edit leases) catch e {
       if e.reason is :missing { :certain(:closed) } else { :spoiled }
     }
 
@@ -100,7 +104,8 @@ fn read_descriptor(thread: Size, descriptor: Size) -> Reading {
     match attempt {
       :certain(reading) => return reading
       :doubtful(reading) if repeats == repeats_to_believe => return reading
-      :doubtful(_) | :spoiled => previous = attempt
+      :unnamed(file) if repeats == repeats_to_believe => steady = file
+      :doubtful(_) | :unnamed(_) | :spoiled => previous = attempt
     }
   }
 
@@ -109,18 +114,20 @@ fn read_descriptor(thread: Size, descriptor: Size) -> Reading {
 
 // Each fact takes a call of its own, so each is checked against the first, or one file's path could
 // be given to another. It fails with `missing` only if the descriptor is closed.
-fn try_descriptor(thread: Size, descriptor: Size) -> Attempt {
+fn try_descriptor(thread: Size, descriptor: Size, steady: FileId?, edit leases: Leases) -> Attempt {
   link = system.any_path("/proc/{thread}/fd/{descriptor}")
   info: Path = "/proc/{thread}/fdinfo/{descriptor}"
   target = file_details.metadata(link, true) else return :certain(:closed)
+  numbers = FileId { device: target.device, inode: target.inode }
   var (path, is_certain) = path_by_link(link, target)
   var fdinfo = io.read(info)
 
   // A regular file is opened, which gives its time of birth. But opening a modem or a pipe would
   // disturb the board, and opening a file that it has a write lease on would send it SIGIO.
   var opened: io.File? = none
-  if target.kind is :file and not fdinfo.split('\n').any(line => may_be_write_lease(line)) {
+  if target.kind is :file and not may_be_leased(target, fdinfo, edit leases) {
     if path is none and not leads_to(link, target) { return :spoiled }
+    if not is_certain and steady != numbers { return :unnamed(numbers) }
 
     // Only a denial of the file's own path is sure to be a matter of permission. This isn't
     // `open_regular_file`, which prints a warning if a link appears just as it looks.
@@ -135,7 +142,6 @@ fn try_descriptor(thread: Size, descriptor: Size) -> Attempt {
   }
 
   if not leads_to(link, target) { return :spoiled }
-  numbers = FileId { device: target.device, inode: target.inode }
   file = if opened is some(held) { id_of(held) } else { numbers }
   if (FileId { ..file, born: none }) != numbers { return :spoiled }
 
@@ -153,10 +159,23 @@ fn field_of(fdinfo: [u8], label: Str) -> [u8]? {
   line[label.size..].trim()
 }
 
-// The low two bits of the flags are O_RDONLY, O_WRONLY or O_RDWR.
-fn allows_writing(fdinfo: [u8]) -> Bool? {
-  flags = try (try field_of(fdinfo, "flags:")).parse_digits(8)
-  (flags & 3) is 1 | 2
+fn flags_of(fdinfo: [u8]) -> Int? { (try field_of(fdinfo, "flags:")).parse_digits(8) }
+
+// The low two bits of the flags are O_RDONLY, O_WRONLY or O_RDWR, or 3 for neither kind of access.
+fn allows_writing(fdinfo: [u8]) -> Bool? { (try flags_of(fdinfo) & 3) is 1 | 2 }
+
+// O_PATH, which gives no access either, whatever the low bits say.
+const path_only_flag = 0o10000000
+
+// A file with a write lease can be read or written only through the descriptor that took it and its
+// copies, which all show it. Any other descriptor says nothing about leases.
+fn may_be_leased(target: Metadata, fdinfo: [u8], edit leases: Leases) -> Bool {
+  if fdinfo.split('\n').any(line => may_be_write_lease(line)) { return true }
+
+  is_targets = field_of(fdinfo, "ino:")?.to_int() == target.inode
+  has_access =
+    flags_of(fdinfo) is some(flags) and (flags & 3) != 3 and (flags & path_only_flag) == 0
+  not (is_targets and has_access) and leases.has(target.inode)
 }
 
 // Linux gives the inode from 5.14 on. On a few kinds of disk, it's never the one that `stat` gives.
@@ -176,6 +195,26 @@ pub fn write_leased_inodes() -> Set<Int> {
   locks = io.read("/proc/locks") catch io.Error { reason: :missing | :denied, .. } { [] }
   leases = locks.split('\n').filter(line => may_be_write_lease(line))
   Set.of(leases.filter_map(line => line.cut_last(':').1?.cut(' ').0.to_int()))
+}
+
+// The files that have write leases, which the board may take at any time. They're read only when
+// they're asked for, since that can take longer than a whole sample.
+pub type Leases { inodes: Set<Int> = Set(), stale_at: MonotonicTime }
+
+pub fn Leases.new() -> Leases { Leases { stale_at: Clock.monotonic() } }
+
+const lease_interval = 1ms
+
+// Where there are thousands of locks, reading them is slow. It never takes over half of the time.
+pub fn Leases.has(edit self, inode: Int) -> Bool {
+  asked = Clock.monotonic()
+  if asked >= @stale_at {
+    @inodes = write_leased_inodes()
+    answered = Clock.monotonic()
+    @stale_at = answered + max(lease_interval, answered - asked)
+  }
+
+  @inodes.has(inode)
 }
 
 table kind_of(kind: system.FileKind) -> Kind {

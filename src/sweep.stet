@@ -4,7 +4,7 @@ import io
 import system
 import unix { Metadata }
 import ./history { History }
-import ./procfs
+import ./procfs { Leases }
 import ./report { Outcome }
 import ./roles { Place, role_of }
 import ./samples { FileId }
@@ -99,23 +99,6 @@ fn Tally.outcome(self) -> Outcome {
   if @has_fresh_damage { :alarming } else if @has_gap { :incomplete } else { :clean }
 }
 
-// The files that have write leases, which the board may take at any time during a long sweep.
-type Leases { inodes: Set<Int> = Set(), stale_at: MonotonicTime }
-
-const lease_interval = 1ms
-
-// Where there are thousands of locks, reading them is slow. It never takes over half of the time.
-fn Leases.has(edit self, inode: Int) -> Bool {
-  asked = Clock.monotonic()
-  if asked >= @stale_at {
-    @inodes = procfs.write_leased_inodes()
-    answered = Clock.monotonic()
-    @stale_at = answered + max(lease_interval, answered - asked)
-  }
-
-  @inodes.has(inode)
-}
-
 // `settled` has the device and inode of each file that needs no more searching, and a path to it.
 // `logs` has the declared logs that can be known by their times of birth.
 type Sweeper {
@@ -130,7 +113,7 @@ type Sweeper {
 fn Sweeper.new(recorded: History, places: [Place], scope: Scope) -> Sweeper {
   var sweeper = Sweeper {
     watch_began: recorded.started.time,
-    leases: Leases { stale_at: Clock.monotonic() },
+    leases: Leases.new(),
     draft: scope.draft,
   }
 

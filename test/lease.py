@@ -83,6 +83,17 @@ def watch_any_descriptor(flags, is_removed):
     os.close(other)
 
 
+def watch_file_that_lost_its_name():
+    """It has another name, so it could be taken for a descriptor that's changing."""
+    held = append_to("lost")
+    os.link("lost", "found")
+    os.remove("lost")
+    run("watch", "nameless", "--pid", str(os.getpid()), "--samples", "1")
+    [stay] = stays("nameless", held)
+    assert stay["paths"] == [] and stay["occupant"]["file"]["born"], stay
+    os.close(held)
+
+
 def watch_changing_descriptors():
     """A leased file comes and goes between any two of the calls that read a descriptor."""
     held = os.open("coming", os.O_RDWR | os.O_CREAT, 0o644)
@@ -150,6 +161,7 @@ for number, ((access, lease), is_locked) in enumerate(itertools.product(LEASES, 
 watch_leased_file_that_has_a_path_descriptor()
 for flags, is_removed in itertools.product(WAYS_TO_OPEN, [False, True]):
     watch_any_descriptor(flags, is_removed)
+watch_file_that_lost_its_name()
 watch_changing_descriptors()
 look_through_leased_data()
 sweep_leased_data(False)
