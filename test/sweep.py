@@ -79,6 +79,27 @@ def a_file_goes_by_its_first_name():
     assert swept(code=1) == expected
 
 
+def a_linked_folder_is_not_seen_until_it_is_named():
+    enter_board("disk2")
+    os.mkdir("disk2")
+    os.symlink("../disk2", "messages/general")
+    os.mkdir("messages/2027")
+    os.symlink("2027", "messages/latest")
+    Path("disk2/1.msg").write_text(TEXT)
+    watch_once()
+
+    link = f"{os.getcwd()}/messages/general"
+    gap = f'Not seen: "{link}" is a link to a folder that no --data or --log covers'
+    for command in [REPORT, REPORT[:-1]]:
+        report = run(*command, code=3)
+        assert [line for line in report.splitlines() if "Not seen" in line] == [gap], report
+
+    for place in ["disk2", "messages/general"]:
+        run(*REPORT[:-1], "--data", place)
+        report = run(*REPORT, "--data", place, code=1)
+        assert f'DAMAGED: "{place}/1.msg"\n{HIT}\n' in report and "Not seen" not in report, report
+
+
 def a_rotated_log_is_not_swept():
     enter_board("rotated")
     os.write(log, TEXT.encode())
@@ -145,6 +166,7 @@ os.dup2(quiet, 1)
 each_brief_mishap_is_shown_once()
 a_finding_is_not_swept_under_another_name()
 a_file_goes_by_its_first_name()
+a_linked_folder_is_not_seen_until_it_is_named()
 a_rotated_log_is_not_swept()
 backdating_hides_nothing()
 files_change_during_a_sweep()
