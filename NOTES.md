@@ -19,6 +19,7 @@
 11. A saved report is byte for byte what would have been printed.
 12. The file that `--output` names never holds part of a report, even if the run is killed.
 13. A watch never breaks a lease that was taken before the sample began.
+14. A sweep is never clean if a `--data` place has a link to a folder that no place covers.
 
 ## Other rules
 - A message slot stays one for the rest of the process's life, even through exec. That errs toward a finding, and the search then shows whether any harm came of it.
@@ -26,7 +27,7 @@
 - A child that was already running when the watch began inherits its parent's message slots as of the first sample that has it. In a history that was recorded without forks, no child inherits any.
 - A data file in a message slot is reported even if it's open read-only, and is marked so.
 - Where `--data` and `--log` both cover a path, the narrower decides, and data wins a tie.
-- A place is followed through links, and also stands for the path as it's written, in case a link is newer than the watch. Links inside it are followed only to files. A folder that's linked in from elsewhere needs its own `--data`.
+- A place is followed through links, and also stands for the path as it's written, in case a link is newer than the watch. Links inside it are followed only to files. A folder that's linked in from elsewhere needs its own `--data`. Until a place covers the whole of it, `report` gives the link's full path, after its other "Not seen" lines about the data, as in `Not seen: "/bbs/messages/general" is a link to a folder that no --data or --log covers`. A link that can't be followed, as for its permissions, is "Not seen" too.
 - A place that's neither on the disk nor in the history is refused, as a likely typo.
 - A file's role comes from all the paths that the history has for it, earlier or later, in any slot or process, and the first that gives a role decides. `report` and `history` list them all, in the order seen.
 - `report` and `history` look through the `--data` places at any depth, and use only the paths that count as data. A file there is a sampled one if its device, inode and time of birth all match. Unless it's still at one of its sampled data paths, it gains the first of those that were found, in byte order, as its last path. That's shown after `now`, it's searched there, and it makes no rotation. One that no sample named is shown as `unnamed file #12, now "…"`.

@@ -75,6 +75,8 @@ Saving a report of 920 MB took 3 s and under 35 MB of memory here.
 
 Both commands also look through the data, at any depth, for the files that the samples saw. They follow links to files, but not to folders, and know a file by its device, inode and time of birth. One that has been renamed or linked in is shown as in `file "/bbs/draft", now "/bbs/messages/3.msg"`, and is searched there. A log that's rotated in among the data stays a log.
 
+**Give a folder that's linked into the data its own `--data`.** `report` has a "Not seen" line for each link to a folder that no `--data` or `--log` covers.
+
 A forked child starts with all the message slots that its parent has as of the child's first sample, and passes them on in the same way. What either opens later doesn't affect the other. **A child inherits nothing if it's first seen under another name than its parent's, or if its parent isn't in that sample.** To cover such children, name the log's descriptor with `--slot`.
 
 A `--log` that a process replaces by a fresh file at the same path is a rotation, in whichever slot the fresh one lands. The old slot remains a message slot, since forgotten code may still use it. **So a healthy board that rotates into another slot gets findings** when a data file takes the old number. The search shows whether any known text got in.
@@ -97,7 +99,7 @@ Watch a board that turns itself into a daemon by `--name`, since `--pid` loses o
 - A time of birth is read from an open file. So a file has none if the watch may not read it, the board has a write lease on it, or its disk keeps no such times. If its permissions or its lease change during a watch, it looks like a fresh file at the same path, which can count as a rotation.
 - `search`, and the search of a finding's file, break the board's write lease on it, which sends the board SIGIO. A watch and a look through the data leave a lease alone, unless it's taken while they look. So does a sweep, unless it's taken in the millisecond or so before that file is opened.
 - A watch can still break an older lease if the leased file is renamed over an open file, or takes the descriptor of one that has no path, in the microseconds before that file is opened. And for a descriptor that can neither read nor write, such as one with `O_PATH`, it knows only the leases that /proc/locks shows, which leaves out those held outside its container. Reading that list adds about 8 ms to a sample that has such a descriptor on a regular file, and to every sample before Linux 5.14.
-- Only `report` lists what wasn't seen. In `history`, a process whose descriptors could never be read is just absent, and nothing is said of data that couldn't be examined.
+- Only `report` lists what wasn't seen. In `history`, a process whose descriptors could never be read is just absent, and nothing is said of data that couldn't be examined, or of links to folders.
 - A file that's moved while the data is being looked through or swept can be missed. One whose path is over 4,095 bytes is found, but can't be searched, and a sweep lists it as "Not seen".
 - A log with no time of birth that's moved among the data, where no sample saw it, is swept like a message.
 - `--output` can't tell that FILE is the board's if it's outside the places, and is only linked from a folder that can't be listed, or is a sampled file with no time of birth that has since been renamed. If the disk fails to remove a draft, that stays until the next save.
@@ -120,7 +122,7 @@ The proofs cover two stretches: from the samples to the history's entries, and f
   - A process or a message slot couldn't be read.
   - A file in a message slot never had a path, or was a log with no time of birth that showed a data path.
   - The history says that a `--name` matched nothing. Which names matched is only tested.
-  - The look through the data says that it couldn't examine something.
+  - The look through the data says that it couldn't examine something, or met a link to a folder that no place covers. Noticing those is only tested.
   - There's a `--log` and no `--slot`, and no stay has a declared log open for writing.
 - **Lost output.** A command fails if what it printed to standard output couldn't be written. That `report --output` prints nothing there is only tested.
 - **Offsets.** Each text that a search prints is at that offset in the bytes that were searched. That's checked on every match as the program runs, and a false one would stop it. Finding the affected files, searching all of their bytes in order, missing or repeating no match, and the exit code of `search` are only tested.

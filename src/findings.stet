@@ -65,6 +65,7 @@ spec fn is_watch_whole(recorded: History, policy: Policy) -> Bool {
     and is_log_slot_known(recorded, policy)
     and not recorded.slots.is_empty()
     and recorded.unexamined.is_empty()
+    and recorded.stray_links.is_empty()
     and every spot in recorded.blind_spots { not may_hide_messages(recorded, policy, spot) }
 }
 
@@ -236,6 +237,9 @@ fn gaps_in_watch(recorded: History, policy: Policy) -> List<Text> {
   }
 
   for path, reason in recorded.unexamined { gaps.push(wording.unexamined(path, reason)) }
+  for link in recorded.stray_links {
+    gaps.push("{wording.name(link)} is a link to a folder that no --data or --log covers")
+  }
 
   gaps
 }

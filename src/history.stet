@@ -31,8 +31,13 @@ pub Entry is Json {
 pub fn encode(entries: [Entry]) -> Text { entries.map(entry => "{json.encode(entry)}\n").join("") }
 
 // What a look through the data found. `moved` has a data path for each sampled file that's there,
-// but at none of its sampled data paths. `unexamined` has the paths that could hide another.
-pub data Survey { moved: Map<FileId, Text>, unexamined: Map<Text, system.FsError> }
+// but at none of its sampled data paths. `unexamined` has the paths that could hide another, and
+// so could `stray_links`, which lead to folders that no place covers.
+pub data Survey {
+  moved: Map<FileId, Text>,
+  unexamined: Map<Text, system.FsError>,
+  stray_links: List<Text> = [],
+}
 
 // `paths` has every path that a file with a time of birth was seen under, in any slot or by a
 // survey. `forks` are by child. `started` is the first sample and `stopped` the last, which is none
@@ -46,6 +51,7 @@ pub type History {
   pub readonly started: Stamp,
   pub readonly stopped: Stamp?,
   pub readonly unexamined: Map<Text, system.FsError> = Map(),
+  pub readonly stray_links: List<Text> = [],
 }
   claim every slot, stays in @slots { are_in_order(slot, stays) }
   claim every child, fork in @forks { fork.child == child }
@@ -296,6 +302,7 @@ pub spec fn History.combines(self, sampled: History, survey: Survey) -> Bool {
     and @started == sampled.started
     and @stopped == sampled.stopped
     and @unexamined == survey.unexamined
+    and @stray_links == survey.stray_links
     and (every slot, _ in @slots { sampled.slots.has(slot) })
     and every slot, had in sampled.slots {
       @slots.get(slot) is some(stays) and have_gained(stays, had, survey.moved)
@@ -346,6 +353,7 @@ pub fn History.add_survey(edit self, survey: Survey) {
   }
 
   @unexamined = survey.unexamined
+  @stray_links = survey.stray_links
 }
 
 // The oldest process comes first.

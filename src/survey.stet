@@ -16,6 +16,7 @@ type Surveyor {
   leased_inodes: Set<Int>,
   found: Map<FileId, Text> = Map(),
   unexamined: Map<Text, system.FsError> = Map(),
+  stray_links: Set<Text> = Set(),
 }
 
 fn Surveyor.new(files: [FileId]) -> Surveyor {
@@ -59,14 +60,19 @@ pub fn target_of(path: Str) -> Metadata? {
   }
 }
 
-fn Surveyor.follow(edit self, path: Str) {
-  @examine(path, target_of(path), () => file_details.open_regular_file(system.any_path(path)))
+fn Surveyor.follow(edit self, path: Str, places: [Place]) {
+  target = target_of(path)
+  if target?.kind != :folder {
+    @examine(path, target, () => file_details.open_regular_file(system.any_path(path)))
+  } else if role_of_path(places, io.real_path(system.any_path(path))) is none {
+    @stray_links.add(path)
+  }
 }
 
-fn Surveyor.visit(edit self, path: Str, entry: file_trees.WalkEntry) {
+fn Surveyor.visit(edit self, path: Str, entry: file_trees.WalkEntry, places: [Place]) {
   match entry.event {
     :failed(reason) => @note_failure(path, reason)
-    :found(:link) if not @inodes.is_empty() => @follow(path)
+    :found(:link) => @follow(path, places)
     :found(:file) if not @inodes.is_empty() => {
       @examine(path, file_trees.metadata_of(entry), () => file_trees.open_entry(entry))
     }
@@ -91,10 +97,10 @@ pub fn walk_data(top: Str, places: [Place], visit: fn(Str, Str, file_trees.WalkE
 }
 
 fn Surveyor.walk(edit self, top: Str, places: [Place]) {
-  if io.stat(system.any_path(top))?.kind != :folder { return @follow(top) }
+  if io.stat(system.any_path(top))?.kind != :folder { return @follow(top, places) }
 
   walk_data(top, places, (path, _, entry) => {
-    @visit(path, entry) catch e { @note_failure(path, e.reason) }
+    @visit(path, entry, places) catch e { @note_failure(path, e.reason) }
   })
 }
 
@@ -126,13 +132,13 @@ pub fn of_data(recorded: History, places: [Place]) -> Survey {
     if not data_paths.any(path => path == now or has_inode_at(file, path)) { moved[file] = now }
   }
 
-  Survey { moved, unexamined: surveyor.unexamined }
+  Survey { moved, unexamined: surveyor.unexamined, stray_links: surveyor.stray_links.keys() }
 }
 
 // Whether the path leads to a file that a sample saw, going by its time of birth.
 pub fn is_sampled(path: Str, recorded: History) -> Bool {
   var surveyor = Surveyor.new(recorded.paths.keys())
-  surveyor.follow(path)
+  surveyor.follow(path, [])
   surveyor.found.any((file, _) => recorded.paths.has(file))
 }
 

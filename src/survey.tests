@@ -72,6 +72,24 @@ test "a folder that can't be listed matters only if it's among the data" {
   expect surveyed(recorded).unexamined.keys() == if is_data { [copy folder] } else { [] }
 }
 
+test "a call that fails never hides a linked folder in silence" {
+  // With no time of birth, there's no file to look for.
+  recorded = history_of(sampled_as(["/draft"], "/disk2/3.msg", each(some(100), none)))
+  io.make_folders("/bbs")
+  file_details.make_symlink("/disk2", "/bbs/general")
+
+  passing = each(0..=30)
+  Fs.failing_calls = [passing]
+  survey = surveyed(recorded) catch e {
+    expect e.path == "/proc/locks"
+    return
+  }
+
+  is_named = survey.stray_links == ["/bbs/general"]
+  expect is_named or survey.unexamined.any((path, _) => "/bbs/general".starts_with(path))
+  if passing == 30 { expect is_named and not Fs.failing_calls.is_empty() }  // No call was left out.
+}
+
 test "a call that fails never hides a file in silence" {
   is_linked = each(false, true)
   held = sampled_as(["/draft"], if is_linked { "/draft" } else { "/bbs/sub/3.msg" })

@@ -62,6 +62,10 @@ def add_clutter():
     return listener
 
 
+def stray_link():
+    return f"Not seen: {quoted(b'data/folder')} is a link to a folder that no --data or --log covers"
+
+
 def check_sweep(logs):
     """No data was in a message slot, so every file among the data is swept but the logs."""
     names = [b"%s/%s" % (folder, name) for folder in DATA for name in os.listdir(folder)]
@@ -86,7 +90,8 @@ def check_sweep(logs):
     listener = libc.inotify_init1(os.O_NONBLOCK)
     assert libc.inotify_add_watch(listener, b"data/pipe", IN_OPEN) > 0
     report = run("report", "seen", "texts", *PLACES, "--slot", "2", "--sweep", code=1)
-    assert report.splitlines()[1:] == expected, (report, expected)
+    gap, _, *lines = report.splitlines()
+    assert gap == stray_link() and lines == expected, (report, expected)
     assert not select.select([listener], [], [], 0)[0], "a named pipe was opened"
     os.close(listener)
 
@@ -116,7 +121,7 @@ def check_board():
     report = run("report", "seen", *PLACES, *slots, code=1)
     found = re.findall(r"in descriptor (\d+) .*\n.*\n  new: (.*), first in", report)
     assert {int(descriptor): file for descriptor, file in found} == expected, (report, expected)
-    assert "Not seen" not in report, report
+    assert re.findall("Not seen.*", report) == [stray_link()], report
     assert not select.select([listener], [], [], 0)[0], "a file that no sample saw was opened"
     os.close(listener)
     check_sweep(logs)

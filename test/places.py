@@ -5,12 +5,21 @@ import os
 
 from harness import HERE, append_to, run
 
+IS_STRAY = "is a link to a folder that no --data or --log covers"
+
+
+def stray_links(place):
+    if os.path.realpath(place) == f"{HERE}/other":
+        return ["other/up"]
+    return ["bbs/messages/1.msg"] if os.path.isdir(f"{place}/1.msg") else []
+
 
 def check_every_spelling():
     tops = ["bbs", "./bbs/", f"{HERE}/bbs", "other/../bbs", "other/up/bbs"]
     for top, data in itertools.product(tops, ["messages", "messages/", "messages/./1.msg"]):
         places = ["--data", f"{top}/{data}", "--log", f"{top}/messages/error.log"]
-        assert run("report", "seen", *places, code=1) == expected, places
+        gaps = [f'Not seen: "{HERE}/{link}" {IS_STRAY}\n' for link in stray_links(f"bbs/{data}")]
+        assert run("report", "seen", *places, code=1) == "".join([*finding, *gaps, counts]), places
 
 
 os.makedirs("bbs/messages")
@@ -21,6 +30,7 @@ os.dup2(append_to("bbs/messages/1.msg"), 2)
 run("watch", "seen", "--pid", str(os.getpid()), "--samples", "1")
 expected = run("report", "seen", "--data", "bbs", "--log", "bbs/messages/error.log", code=1)
 assert "0 dangerous changes, 1 suspect," in expected, expected
+*finding, counts = expected.splitlines(keepends=True)
 
 # Each part of the paths is moved away, and then has a link in its place that leads somewhere or not.
 for part in ["bbs", "bbs/messages", "bbs/messages/1.msg", "bbs/messages/error.log"]:
