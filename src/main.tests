@@ -729,6 +729,18 @@ test "a saved report never replaces a file of the board's, or its own input" wit
   })
 }
 
+test "a report isn't saved at a free name among the board's files" with scenarios {
+  output = each("messages/mon.txt", "logs/nightly.txt", "/bbs/err")
+  files = [("messages/1.msg", "Welcome!\nmodem: no carrier\n"), ("logs/error.log", "disk full\n")]
+  with_files(healthy_board(), files, () => {
+    sweep = "report seen texts --data messages --log logs --slot 2 --sweep"
+    ran = run_command("{sweep} --output {output}")
+    expect ran.exit_code == 2 and ran.stdout == "" and ran.stderr.contains(output)
+    expect read_file(output) is none
+    expect run_command(sweep).stdout.ends_with("Swept 1 file: 1 damaged, 0 with old damage\n")
+  })
+}
+
 test "a report replaces a file that's only named like the data" with scenarios {
   output = each("messages.txt", "messages2/1.msg", "messages/../report.txt", "/bbs/err.txt")
   with_files(healthy_board(), [("messages/1.msg", ""), ("messages/private/2.msg", "")], () => {

@@ -85,6 +85,40 @@ def the_boards_files_are_kept_under_any_name():
         check_refused(output, "one of the board's files")
 
 
+def a_linked_folder_is_the_boards():
+    enter_board("disk2")
+    for top in ["messages", "logs"]:
+        os.makedirs(f"{top}2/sub")
+        os.symlink(f"../{top}2", f"{top}/general")
+        Path(f"{top}2/1.msg").write_text("precious")
+        for name in ["1.msg", "new.txt", "sub/2.msg"]:
+            check_refused(f"{top}2/{name}")
+
+
+def a_free_name_of_the_boards_is_refused():
+    enter_board("free")
+    os.rename("error.log", "error.log.1")
+    os.symlink("../reports/n.txt", "messages/2.msg")
+    for output in ["error.log", "messages/mon.txt", "logs/nightly.txt", "reports/n.txt"]:
+        check_refused(output)
+
+
+def a_link_is_never_replaced():
+    enter_board("link")
+    check_saved("report.txt")
+    for number, target in enumerate(["report.txt", "nowhere", "/proc/self/fd/1"]):
+        link = f"link{number}"
+        os.symlink(target, link)
+        with open("printed", "w") as printed:
+            before = files()
+            command = [PROGRAM, *REPORT, "--output", link]
+            ran = subprocess.run(command, stdout=printed, stderr=subprocess.PIPE, text=True)
+        assert ran.returncode == 2 and link in ran.stderr and files() == before, ran
+
+    os.symlink("reports", "folder")
+    check_saved("folder/report.txt")
+
+
 def a_report_may_have_the_inode_of_a_removed_log():
     enter_board("reused")
     held = append_to("gone.log")
@@ -130,5 +164,8 @@ os.dup2(os.open("/dev/null", os.O_WRONLY), 1)
 a_report_is_private_whatever_it_replaces()
 only_a_regular_file_is_replaced()
 the_boards_files_are_kept_under_any_name()
+a_linked_folder_is_the_boards()
+a_free_name_of_the_boards_is_refused()
+a_link_is_never_replaced()
 a_report_may_have_the_inode_of_a_removed_log()
 a_long_report_is_whole_or_absent()
