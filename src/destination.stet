@@ -20,8 +20,8 @@ fn refuse(path: Path, why: LogLine) -> never { fail NotSaved { path: path.displa
 
 // `inputs` has the paths of the history and the texts.
 pub fn overwrite_for(path: Path, recorded: History, places: [Place], inputs: [Text]) -> Overwrite {
-  // Nothing is replaced at a path that's among the data or the logs, or that the board had open.
-  claim if succeeds and result is not :nothing {
+  // Nothing is saved at a path that's among the data or the logs, or that the board had open.
+  claim if succeeds {
     any options.spellings(given) returned names {
       given == path.display() and every name in names {
         (every place in places { not place.covers(name) }) and every _, stays in recorded.slots {

@@ -1,4 +1,5 @@
 // These run the real main on a simulated machine, with a history that's already recorded.
+import file_details
 import sim
 import server/scenarios { CommandResult, read_file, run_command, write_file }
 import ./examples { board, born_at, closed, read_only, replaced, stamp, stay }
@@ -785,6 +786,46 @@ const save_nightly = "report seen texts --data messages --output reports/nightly
 
 fn with_last_report(scene: fn()) {
   with_files(healthy_board(), [("messages/1.msg", "Hi"), ("reports/nightly.txt", "stale")], scene)
+}
+
+// Returns false if the name is taken.
+fn link_to_message(path: Path) -> Bool {
+  var is_linked = true
+  scenarios.main_host().edit_disk(disk => with Fs, Disk, FileInfo, FileControl = edit disk {
+    file_details.make_symlink("../messages/1.msg", path) catch _ { is_linked = false }
+  })
+
+  is_linked
+}
+
+test "a link that takes a report's name at any time before the rename is kept" with scenarios {
+  with_last_report(() => {
+    var replaced_at = List<Int>()
+    for operation in 1..99 {
+      (ran, is_linked) = sim.pause_at_file_operation(
+        operation,
+        1m,
+        () => run_command("report seen --data messages --output reports/{operation}.txt"),
+        _ => link_to_message("reports/{operation}.txt"),
+      )
+
+      // The report has its name by now, so the operation before this one was the rename.
+      if is_linked != true {
+        expect replaced_at.all(earlier => earlier == operation - 1)
+        return
+      }
+
+      expect read_file("messages/1.msg") == "Hi"
+      if files_below("reports").any(name => name.ends_with("/{operation}.txt")) {
+        replaced_at.push(operation)
+      } else {
+        expect ran.exit_code == 2 and ran.stderr.contains("reports/{operation}.txt")
+        expect files_below("reports") == ["reports/nightly.txt"]
+      }
+    }
+
+    panic("a save makes more calls than this tries")
+  })
 }
 
 test "a kill, a power cut or a failing disk leaves the old report or the new" with scenarios {

@@ -1,11 +1,12 @@
 #!/usr/bin/env python3
-"""Draws trees full of links, and places in them, and checks reports against what Linux follows."""
+"""Draws trees full of links, and places in them, and checks reports and saves against a model."""
 import os
 import random
 import re
+import subprocess
 from pathlib import Path
 
-from harness import HERE, run
+from harness import HERE, PROGRAM, run
 
 FOLDERS = ["a", "a/b", "a/b/c", "ab", "d", "d/e", "f", "f/g"]
 TEXT = "no carrier"
@@ -33,7 +34,8 @@ def draw_places(links):
 
 def role_of(path, places):
     """The narrowest place decides, and data wins a tie."""
-    spelled = [(to(place), role) for role, place in places for to in [os.path.abspath, os.path.realpath]]
+    spellings = [os.path.abspath, os.path.realpath]
+    spelled = [(spell(place), role) for role, place in places for spell in spellings]
     covering = [(-len(place), role) for place, role in spelled if Path(path).is_relative_to(place)]
     return min(covering)[1] if covering else None
 
@@ -63,6 +65,36 @@ def check_unseen(links, places):
         assert role_of(folder, places) != "--data" or f"{folder}/file" in damaged, (places, swept)
 
 
+def reached(places):
+    """Returns the real path of each place, and of what each link inside one leads to."""
+    tops = [place for _, place in places]
+    inside = [path for top in tops for path in Path(top).resolve().rglob("link*")]
+    return [os.path.realpath(path) for path in tops + inside]
+
+
+def check_output(output, places):
+    """Whether a name is refused is settled by putting a file there, and seeing what leads to it."""
+    is_free = not os.path.lexists(output)
+    if is_free:
+        Path(output).touch()
+    real = Path(output).resolve()
+    is_refused = os.path.islink(output) or any(map(real.is_relative_to, reached(places)))
+    if is_free:
+        os.remove(output)
+
+    before = os.lstat(os.path.dirname(output)).st_ctime_ns, sorted(Path().rglob("*"))
+    named = [word for place in places for word in place]
+    command = [PROGRAM, "report", f"{HERE}/seen", *named, "--slot", "2", "--output", output]
+    ran = subprocess.run(command, capture_output=True, text=True, timeout=60)
+    if is_refused:
+        assert ran.returncode == 2 and output in ran.stderr, ran
+        assert (os.lstat(os.path.dirname(output)).st_ctime_ns, sorted(Path().rglob("*"))) == before
+    else:
+        assert Path(output).read_text() == report(places, code=ran.returncode), ran
+        if is_free:
+            os.remove(output)
+
+
 for descriptor in [1, 2]:
     os.dup2(os.open("/dev/null", os.O_WRONLY), descriptor)
 Path("texts").write_text(f"{TEXT}\n")
@@ -72,4 +104,12 @@ for seed in range(60):
     os.mkdir(f"{HERE}/{seed}")
     os.chdir(f"{HERE}/{seed}")
     links = draw_tree()
-    check_unseen(links, draw_places(links))
+    places = draw_places(links)
+    check_unseen(links, places)
+
+    # A place may be a broken link too.
+    broken = [link for link in links if os.path.realpath(link).endswith("free")]
+    if broken and random.random() < 0.5:
+        places.append((random.choice(["--data", "--log"]), random.choice(broken)))
+    for output in links + [f"{folder}/{name}" for folder in FOLDERS for name in ["file", "free"]]:
+        check_output(output, places)
