@@ -2,8 +2,6 @@
 
 ## Open questions
 - Rule 13 has a gap of some microseconds, which README.md gives under "Other limits". Stet can only read a time of birth by opening the file, and the board can put a leased file in its place just before that. Is that acceptable? The only cure is to open no file while the board has a write lease, which would cost rules 7 and 8.
-- `--output` replaces FILE, but rule 5 says that the board's files are never altered. Rule 5 wins, so a file of the board's is refused. Should a report that was saved among the data or the logs be replaced all the same? Nothing tells it from a file of the board's, so such a name works once, and is then refused.
-- Should `--output` replace the report's own HISTORY or TEXTS? They're refused as a likely slip, since a history can't be made again.
 
 ## Rules that must always hold
 1. If a sample saw one of my data files in a message slot, the process's own or an inherited one, I'm told, whichever of the file's paths was seen first.
@@ -20,6 +18,7 @@
 12. The file that `--output` names never holds part of a report, even if the run is killed.
 13. A watch never breaks a lease that was taken before the sample began.
 14. A sweep is never clean if a `--data` place has a link to a folder that no place covers.
+15. A save never replaces a link, or puts a report in a `--data` or `--log` place.
 
 ## Other rules
 - A message slot stays one for the rest of the process's life, even through exec. That errs toward a finding, and the search then shows whether any harm came of it.
@@ -56,6 +55,6 @@
 - A sweep reads the list of leases again as it goes, about every millisecond. With thousands of locks on the machine, it does so less often.
 - A sweep's counts have commas, as in `Swept 300,000 files`.
 - For a vacant slot, a process's latest name is the one in its latest stay or unreadable descriptor, by first sample. An unfinished history's latest sample is the latest that any entry mentions, and an occupant that's still in place there counts as open until its slot first couldn't be read. Counting also stops at a sample that took the process to have exited, should it turn up again.
-- For `--output`, a file is the board's if a `--data` or a `--log` covers its path or leads to it under another name, if a sample saw the board have its path open, or if it's a sampled file by its device, inode and time of birth. If such a path is free, the report is saved there, unless something takes it first.
-- A saved report is a new file, which keeps nothing of the old one's owner or permissions. A link at FILE is itself replaced, and what it led to is left alone. A folder, a pipe or a device is refused, even through a link.
+- `--output` refuses a path as the board's, whether or not it's free, if a `--data` or a `--log` covers it, if one of those or a name inside one leads to it or to a folder above it, or if a sample saw the board have that path open. It also refuses a sampled file, by its device, inode and time of birth.
+- A saved report is a new file, which keeps nothing of the old one's owner or permissions. A link, a folder, a pipe or a device at FILE is refused, and a link is looked for again just before the rename.
 - Once a report has taken FILE's name, the run doesn't exit with 2. If the disk then can't make that name durable, standard error says so.

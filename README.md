@@ -59,7 +59,7 @@ fdtwo report later texts --data messages --sweep --output nightly.txt
 ```
 With `--output FILE`, a report goes to FILE in place of standard output, with the same exit code. It replaces FILE in one step, once it's whole, and only its owner may read it. A run that exits with 2 leaves FILE as it was, so a mistyped path or a full disk doesn't cost you the last good report. So does a run that's killed before that step, though it may leave a hidden draft beside FILE, which the next save removes.
 
-**Keep FILE outside the `--data` and `--log` places.** A file of the board's is never replaced, and a report that was saved there looks like one the next night. That covers any file in those places or linked into them, and any that a sample saw the board have open. HISTORY, TEXTS and anything but a regular file are refused too, all with exit code 2. If FILE is a link, the link itself is replaced.
+**Keep FILE outside the `--data` and `--log` places.** A path of the board's is refused, even if it's free. That covers any path in those places, any that a link in them leads to, any at any depth in a folder that's linked into them, and any that a sample saw the board have open. **Further links inside such a linked folder aren't followed,** so give it its own `--data` or `--log` to protect what they lead to. HISTORY, TEXTS, anything but a regular file, and a FILE that's itself a link, such as /dev/stdout, are refused too. A refusal exits with 2 and changes nothing.
 
 Saving a report of 920 MB took 3 s and under 35 MB of memory here.
 
@@ -102,7 +102,7 @@ Watch a board that turns itself into a daemon by `--name`, since `--pid` loses o
 - Only `report` lists what wasn't seen. In `history`, a process whose descriptors could never be read is just absent, and nothing is said of data that couldn't be examined, or of links to folders.
 - A file that's moved while the data is being looked through or swept can be missed. One whose path is over 4,095 bytes is found, but can't be searched, and a sweep lists it as "Not seen".
 - A log with no time of birth that's moved among the data, where no sample saw it, is swept like a message.
-- `--output` can't tell that FILE is the board's if it's outside the places, and is only linked from a folder that can't be listed, or is a sampled file with no time of birth that has since been renamed. If the disk fails to remove a draft, that stays until the next save.
+- `--output` can't tell that FILE is the board's if it's outside the places, and is only linked from a folder that can't be listed or a path of over 4,095 bytes, or is a sampled file with no time of birth that has since been renamed. It checks before the report is written, so it misses a link that's made among the data meanwhile, and one that's made at FILE in the microseconds before the rename. If the disk fails to remove a draft, that stays until the next save.
 - Memory grows with the square of the number of names that one file has had. A file that's opened under 4,000 names takes a report 0.9 GB.
 
 ## What's proved
@@ -130,7 +130,7 @@ The proofs cover two stretches: from the samples to the history's entries, and f
 - **Old damage.** Damage is old exactly when both of the file's times are over two seconds before a given time, from 1970 on. That this is the time of the first sample is only tested.
 - **Vacant slots.** In a history that a watch could have written, a slot is never counted as vacant while it had an occupant. Nor is it counted from the first sample that couldn't read it, or from the latest of an unfinished history. That it was a message slot, that its process was there, and that no vacant sample is left out are only tested.
 - **Saved reports.** The exit code follows the same rules with `--output`. The draft takes FILE's name only once every line that it was given has been written. A run that exits with 2 hasn't replaced FILE, unless the disk carried out a rename and said that it had failed. **That the saved report is the one that would have been printed is only tested.** So are what a kill or a power cut leaves, removing drafts, and who may read FILE.
-- **No changes.** Only `watch` and `report --output` write to files, and `watch` writes only to one that it has just created. Before each save, FILE is checked, and the check never allows replacing a path that a place covers or that the history has. **That a save never replaces a file of the board's is only tested,** since nothing proves that it obeys the check, or knows the file under another name. So is refusing HISTORY and TEXTS.
+- **No changes.** Only `watch` and `report --output` write to files, and `watch` writes only to one that it has just created. Before each save, FILE is checked, and nothing is saved at a path that a place covers or that the history has, free or not. The draft is renamed only after a look at FILE has found no link. **That a save never replaces or adds to the board's files is only tested,** since nothing proves that it works out FILE's full path, or knows it by another name, as through a link. So is refusing HISTORY and TEXTS.
 
 ## How it's tested
 `stet prove --thorough` checks the proofs, and `stet test --thorough --scripts` runs the tests. Drawn samples go through a saved history to the findings and the exit code, and are compared with a plain model. They have forks, unreadable descriptors and processes, files with no time of birth, and histories that are cut short. Rotation, searching, vacant slots and unmatched names have models too, and each call of a sample, a look through the data, a sweep or a save is made to fail in turn. A save also meets simulated kills, power cuts and a second run. The scripts in test/ watch real processes. One changes descriptors at random as they're read, and another moves and links real files at random and compares the findings and a sweep with models. Others change files and take leases in the middle of a sweep, kill a report as it's saved, and sweep 300,000 files.

@@ -1,6 +1,8 @@
-// Decides what a saved report may replace, since the board's files are never altered.
+// Decides where a report may be saved, since the board's files are never altered or added to.
+import file_details
 import io
-import system { Overwrite }
+import system
+import unix { Metadata }
 import ./history { History }
 import ./options
 import ./roles { Place }
@@ -10,16 +12,73 @@ import ./survey
 
 // The path is among the data or the logs, or a sample saw one of the board's files there.
 fn is_boards_path(path: Str, recorded: History, places: [Place]) -> Bool {
-  options.spellings(path).any(spelled => {
-    places.any(place => place.covers(spelled))
-      or recorded.slots.any((_, stays) => stays.any(stay => stay.paths.has(spelled)))
-  })
+  places.any(place => place.covers(path))
+    or recorded.slots.any((_, stays) => stays.any(stay => stay.paths.has(path)))
+}
+
+// Where a report would go. `path` has no links in it, and `folders` are all those above it.
+type Spot { path: Text, file: Metadata?, folders: List<Metadata> }
+
+fn Spot.new(spellings: [Text], file: Metadata?) -> Spot {
+  var folders = List<Metadata>()
+  for spelled in spellings {
+    for at, byte in spelled.bytes {
+      if byte == '/' and survey.target_of(spelled[..=at]) is some(folder) { folders.push(folder) }
+    }
+  }
+
+  Spot { path: spellings[0], file, folders }
+}
+
+// Linux's MAXSYMLINKS. A longer chain of links leads nowhere.
+const max_links = 40
+
+// Follows the links at an absolute path as far as they go, which `io.real_path` won't do for one
+// that's broken.
+fn end_of_links(path: Str) -> Text {
+  var end = copy path
+  for _ in 0..max_links {
+    if file_details.metadata(system.any_path(end), false)?.kind != :link { break }
+    folder = io.real_path(system.any_path("{end.cut_last('/').0}/"))
+    target = system.decode_file_name(file_details.link_target(system.any_path(end)))
+    end = if target.starts_with("/") { target } else { survey.joined(folder, target) }
+  }
+
+  options.spellings(end)[0]
+}
+
+fn Spot.is_reached_by(self, path: Str) -> Bool {
+  {
+    there = survey.target_of(path) else return end_of_links(path) == @path
+    (@file is some(file) and file.is_same_file(there))
+      or @folders.any(folder => folder.is_same_file(there))
+  } catch _ {
+    false
+  }
+}
+
+// Whether a name in these places, data or log, leads to the spot or to a folder above it. What
+// can't be examined is passed over, so that a report that says so can still be saved.
+fn Spot.is_among(self, places: [Place]) -> Bool {
+  var is_found = false, walked = Set<Text>()
+  for place in places {
+    if @is_reached_by(place.path) { return true }
+    top = io.real_path(system.any_path(place.path)) catch _ { continue }
+    if not walked.add(top) { continue }
+    survey.walk_data(top, [Place { path: top, role: :data }], (path, _, entry) => {
+      may_reach = entry.event is :found(:link | :folder)
+        or (entry.event is :found(:file) and @file is not none)
+      if may_reach and @is_reached_by(path) { is_found = true }
+    }) catch _ {}
+  }
+
+  is_found
 }
 
 fn refuse(path: Path, why: LogLine) -> never { fail NotSaved { path: path.display(), why } }
 
-// `inputs` has the paths of the history and the texts.
-pub fn overwrite_for(path: Path, recorded: History, places: [Place], inputs: [Text]) -> Overwrite {
+// Fails if a report mustn't be saved at the path. `inputs` has those of the history and the texts.
+pub fn check(path: Path, recorded: History, places: [Place], inputs: [Text]) {
   // Nothing is saved at a path that's among the data or the logs, or that the board had open.
   claim if succeeds {
     any options.spellings(given) returned names {
@@ -32,22 +91,23 @@ pub fn overwrite_for(path: Path, recorded: History, places: [Place], inputs: [Te
   }
 
   {
-    is_boards = is_boards_path(path.display(), recorded, places)
-
-    // The board may take a free path of its own while the report is being written.
-    there = survey.target_of(path.display())
-      else return if is_boards { :nothing } else { :anything }
-    file = FileId { device: there.device, inode: there.inode }
-    if there.kind is not :file { refuse(path, "it isn't a regular file") }
-    if inputs.any(input => survey.has_inode_at(file, input)) {
-      refuse(path, "it's the history or the texts")
+    there = file_details.metadata(path, false)
+    if there is some(details) {
+      file = FileId { device: details.device, inode: details.inode }
+      if details.kind is :link { refuse(path, "it's a link") }
+      if details.kind is not :file { refuse(path, "it isn't a regular file") }
+      if inputs.any(input => survey.has_inode_at(file, input)) {
+        refuse(path, "it's the history or the texts")
+      }
     }
 
-    if is_boards or survey.is_sampled(path.display(), recorded) or survey.is_among(file, places) {
+    spellings = options.spellings(path.display())
+    if spellings.any(spelled => is_boards_path(spelled, recorded, places))
+        or survey.is_sampled(path.display(), recorded)
+        or Spot.new(spellings, there).is_among(places) {
+      if there is none { refuse(path, "it would be among the board's files") }
       refuse(path, "it's one of the board's files")
     }
-
-    :anything
   } catch io.Error(e) {
     refuse(path, "{e.reason}")
   }

@@ -69,11 +69,7 @@ fn run_report(path: Path, texts: cli.File?, layout: Layout, is_sweep: Bool, outp
     }
   }
 
-  claim before saving.save(saved, allowed) {
-    any destination.overwrite_for(checked) returned answer {
-      checked == saved and answer == allowed
-    }
-  }
+  claim before saving.save(saved) { destination.check(saved) returned _ }
 
   if is_sweep and texts is none {
     return cli.report(cli.invalid("fdtwo", "--sweep needs TEXTS, the file of texts to search for"))
@@ -92,10 +88,9 @@ fn run_report(path: Path, texts: cli.File?, layout: Layout, is_sweep: Bool, outp
   scope = if is_sweep { some(Scope { tops, left_out: inputs }) } else { none }
 
   target = output else return print_report(recorded, policy, known, scope).exit_code
-  overwrite = destination.overwrite_for(target, recorded, policy.places, inputs)
-  saving.save(target, overwrite, (edit draft) => {
-    others = scope.map(whole => Scope { ..whole, draft: draft.details })
-    with Console = edit draft { print_report(recorded, policy, known, others).exit_code }
+  destination.check(target, recorded, policy.places, inputs)
+  saving.save(target, (edit draft) => {
+    with Console = edit draft { print_report(recorded, policy, known, scope).exit_code }
   })
 }
 

@@ -754,22 +754,10 @@ test "a report replaces a file that's only named like the data" with scenarios {
   })
 }
 
-test "a report that's saved among the data doesn't sweep itself" with scenarios {
-  with_files(healthy_board(), [("messages/-.msg", "disk full\n".repeat(6000)[..])], () => {
-    printed = run_command(sweep_messages)
-    saving = "{sweep_messages} --output messages/report.txt"
-    expect run_command(saving) == CommandResult { exit_code: 1 }
-    expect read_file("messages/report.txt") == printed.stdout
-
-    // Nothing tells it from a message now.
-    expect run_command(saving).exit_code == 2
-  })
-}
-
 test "a message that takes a report's name at any time is kept" with scenarios {
   with_files(healthy_board(), [("messages/1.msg", "Welcome!\n")], () => {
     operation = each(1..=60)
-    (_, posted) = sim.pause_at_file_operation(
+    (ran, posted) = sim.pause_at_file_operation(
       operation,
       1m,
       () => run_command("report seen --data messages --output messages/2.msg"),
@@ -777,8 +765,9 @@ test "a message that takes a report's name at any time is kept" with scenarios {
     )
 
     if operation == 60 { expect posted is none }  // So no operation was left out.
-    expect read_file("messages/2.msg") == if posted is none { no_findings } else { "Goodbye!\n" }
-    expect files_below("messages").sorted() == ["messages/1.msg", "messages/2.msg"]
+    expect ran.exit_code == 2
+    expect read_file("messages/2.msg") == posted.map(_ => "Goodbye!\n")
+    expect files_below("messages").size == if posted is none { 1 } else { 2 }
   })
 }
 
@@ -809,9 +798,10 @@ test "a link that takes a report's name at any time before the rename is kept" w
         _ => link_to_message("reports/{operation}.txt"),
       )
 
-      // The report has its name by now, so the operation before this one was the rename.
+      // The report has its name by now. The rename takes two operations, and can't be made to
+      // spare a link.
       if is_linked != true {
-        expect replaced_at.all(earlier => earlier == operation - 1)
+        expect replaced_at.all(earlier => earlier >= operation - 2)
         return
       }
 

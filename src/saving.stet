@@ -2,7 +2,7 @@
 import file_changes { PendingFile, SaveOptions }
 import file_details
 import io
-import system { Overwrite }
+import system
 import unix { FileInfo, Metadata }
 
 pub data NotSaved { path: Text, why: LogLine }
@@ -15,7 +15,7 @@ pub NotSaved is Shown {
 // `printed` has all that it has been given, of which the file has the first `written` bytes.
 pub type Draft {
   file: system.FileId,
-  pub readonly details: Metadata,
+  details: Metadata,
   written: Size = 0,
   unwritten: List<u8> = [],
   failure: system.FsError? = none,
@@ -80,7 +80,17 @@ fn Draft.finish(edit self) {
 }
 
 fn Draft.publish(edit self, pending: PendingFile, path: Path) {
+  // It's renamed only after a look at the name has found no link.
+  claim before PendingFile.commit_unsynced(_) {
+    any file_details.metadata(named, follows) returned there {
+      named == path and not follows and there?.kind != :link
+    }
+  }
+
   @finish() catch reason { fail io.error(path, reason) }
+
+  // A rename would replace a link that has been made since the save began.
+  if file_details.metadata(path, false)?.kind == :link { fail io.error(path, :link) }
 
   // A rename can take effect and still fail, as on a network's disk.
   pending.commit_unsynced() catch e {
@@ -89,9 +99,10 @@ fn Draft.publish(edit self, pending: PendingFile, path: Path) {
   }
 }
 
-fn with_pending(path: Path, overwrite: Overwrite, use: fn(PendingFile) fails io.Error) {
+fn with_pending(path: Path, use: fn(PendingFile) fails io.Error) {
+  options = SaveOptions { overwrite: :any_file }
   file_details.with_parent(path, (folder, name) => {
-    file_changes.with_uncommitted_file_in(folder, name, SaveOptions { overwrite }, use) catch e {
+    file_changes.with_uncommitted_file_in(folder, name, options, use) catch e {
       // A draft that failed as it was being made or removed is only cleared away by the next.
       clearing = SaveOptions { overwrite: :anything }
       file_changes.with_uncommitted_file_in(folder, name, clearing, _ => {}) catch _ {}
@@ -101,7 +112,7 @@ fn with_pending(path: Path, overwrite: Overwrite, use: fn(PendingFile) fails io.
 }
 
 // `print` returns the exit code. If this fails, whatever was at `path` is still there.
-pub fn save(path: Path, overwrite: Overwrite, print: fn(edit Draft) -> u8) -> u8 {
+pub fn save(path: Path, print: fn(edit Draft) -> u8) -> u8 {
   // It changes only a draft of its own, and the name that it was given.
   claim never uses files except [
     files.read,
@@ -123,7 +134,7 @@ pub fn save(path: Path, overwrite: Overwrite, print: fn(edit Draft) -> u8) -> u8
   }
 
   var saved: u8? = none
-  with_pending(path, overwrite, pending => {
+  with_pending(path, pending => {
     var draft = Draft.new(pending.file) catch reason { fail io.error(path, reason) }
     code = print(edit draft)
     draft.publish(pending, path)

@@ -3,7 +3,7 @@ import system { Disk, FakeDisk, FakeLog }
 with Fs, Disk, FileInfo, FileControl = FakeDisk.new(), Log = FakeLog.new()
 
 fn save_lines(lines: [Text]) {
-  _ = save("out/report", :anything, (edit draft) => {
+  _ = save("out/report", (edit draft) => {
     with Console = edit draft {
       for line in lines { Console.print(line) }
     }

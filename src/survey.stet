@@ -141,19 +141,3 @@ pub fn is_sampled(path: Str, recorded: History) -> Bool {
   surveyor.follow(path, [])
   surveyor.found.any((file, _) => recorded.paths.has(file))
 }
-
-// Whether a name in these places, data or log, leads to the file. What can't be examined is passed
-// over, so that a report that says so can still be saved.
-pub fn is_among(file: FileId, places: [Place]) -> Bool {
-  var is_found = false, walked = Set<Text>()
-  for place in places {
-    top = io.real_path(system.any_path(place.path)) catch _ { continue }
-    if has_inode_at(file, top) { return true }
-    if not walked.add(top) { continue }
-    walk_data(top, [Place { path: top, role: :data }], (path, _, entry) => {
-      if entry.event is :found(:file | :link) and has_inode_at(file, path) { is_found = true }
-    }) catch _ {}
-  }
-
-  is_found
-}

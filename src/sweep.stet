@@ -12,9 +12,8 @@ import ./search { KnownTexts }
 import ./survey
 import ./wording
 
-// `tops` has each --data as it was given, and `left_out` the paths of files not to sweep. `draft`
-// is the file that the report is being saved in, which may be among the data.
-pub data Scope { tops: List<Text>, left_out: List<Text>, draft: Metadata? = none }
+// `tops` has each --data as it was given, and `left_out` the paths of files not to sweep.
+pub data Scope { tops: List<Text>, left_out: List<Text> }
 
 // A path among the data, as it's spelled from its --data. One with a `failure` couldn't be listed.
 data Name { bytes: List<u8>, failure: system.FsError? = none }
@@ -104,18 +103,13 @@ fn Tally.outcome(self) -> Outcome {
 type Sweeper {
   watch_began: Moment,
   leases: Leases,
-  draft: Metadata?,
   settled: Map<(Int, Int), Text> = Map(),
   logs: Set<FileId> = Set(),
   tally: Tally = Tally {},
 }
 
 fn Sweeper.new(recorded: History, places: [Place], scope: Scope) -> Sweeper {
-  var sweeper = Sweeper {
-    watch_began: recorded.started.time,
-    leases: Leases.new(),
-    draft: scope.draft,
-  }
+  var sweeper = Sweeper { watch_began: recorded.started.time, leases: Leases.new() }
 
   for path in scope.left_out {
     details = (survey.target_of(path) catch _ { none }) else continue
@@ -143,7 +137,6 @@ fn Sweeper.leave_out_log(edit self, log: FileId, paths: [Text]) {
 // A board that rewrites its messages during a sweep gives one message's inode to the next. So an
 // inode stands for the same file only while it's still at the same path.
 fn Sweeper.is_settled(self, details: Metadata) -> Bool {
-  if @draft is some(draft) and draft.is_same_file(details) { return true }
   path = @settled.get((details.device, details.inode)) else return false
   survey.has_inode_at(FileId { device: details.device, inode: details.inode }, path)
 }

@@ -77,7 +77,7 @@ def check_output(output, places):
     is_free = not os.path.lexists(output)
     if is_free:
         Path(output).touch()
-    real = Path(output).resolve()
+    real = Path(os.path.realpath(output))
     is_refused = os.path.islink(output) or any(map(real.is_relative_to, reached(places)))
     if is_free:
         os.remove(output)

@@ -50,12 +50,6 @@ def a_report_is_private_whatever_it_replaces():
         check_saved("report.txt")
 
     check_saved("messages/../report.txt")
-    Path("other").write_text("kept")
-    os.symlink("other", "linked")
-    os.symlink("nowhere", "broken")
-    for output in ["linked", "broken"]:
-        check_saved(output)
-    assert Path("other").read_text() == "kept" and not os.path.exists("nowhere")
 
 
 def only_a_regular_file_is_replaced():
@@ -68,21 +62,23 @@ def only_a_regular_file_is_replaced():
 
 def the_boards_files_are_kept_under_any_name():
     enter_board("named")
-    os.mkdir("elsewhere")
-    for name in ["message", "log", "2.msg"]:
+    os.makedirs("elsewhere/sub")
+    for name in ["message", "log", "sub/2.msg"]:
         Path(f"elsewhere/{name}").write_text(TEXT)
     os.symlink("../elsewhere/message", "messages/3.msg")
     os.symlink("../elsewhere/log", "logs/linked")
-    os.symlink("../elsewhere", "messages/sub")
+    os.symlink("../elsewhere/sub", "messages/sub")
     os.symlink("messages", "folder")
     os.symlink("messages/1.msg", "soft")
     os.link("messages/1.msg", "hard")
     os.rename("error.log", "error.log.1")
     Path("error.log").write_text(TEXT)
 
-    linked_in = ["messages/3.msg", "elsewhere/message", "elsewhere/log", "messages/sub/2.msg"]
-    for output in [*linked_in, "folder/1.msg", "soft", "hard", "error.log", "error.log.1"]:
+    linked_in = ["elsewhere/message", "elsewhere/log", "messages/sub/2.msg"]
+    for output in [*linked_in, "folder/1.msg", "hard", "error.log", "error.log.1"]:
         check_refused(output, "one of the board's files")
+    for output in ["messages/3.msg", "soft"]:
+        check_refused(output, "it's a link")
 
 
 def a_linked_folder_is_the_boards():
@@ -114,6 +110,8 @@ def a_link_is_never_replaced():
             command = [PROGRAM, *REPORT, "--output", link]
             ran = subprocess.run(command, stdout=printed, stderr=subprocess.PIPE, text=True)
         assert ran.returncode == 2 and link in ran.stderr and files() == before, ran
+        for ending in ["/", "/."]:
+            check_refused(link + ending)
 
     os.symlink("reports", "folder")
     check_saved("folder/report.txt")
