@@ -537,6 +537,8 @@ test "a swept file is named from its --data as that was given" with scenarios {
     ("./messages/.", "./messages/./1.msg"),
     ("messages/../messages//", "messages/../messages//1.msg"),
     ("messages//1.msg", "messages//1.msg"),
+    ("messages/1.msg/", "messages/1.msg"),
+    ("messages/1.msg//", "messages/1.msg"),
     ("messages --data /here/messages --data messages", "/here/messages/1.msg"),
   )
 
@@ -544,6 +546,41 @@ test "a swept file is named from its --data as that was given" with scenarios {
     expect run_command("report seen texts --sweep --data {given}").stdout
       == no_findings
         + "DAMAGED: \"{name}\"\n  byte 0: \"disk full\"\nSwept 1 file: 1 damaged, 0 with old damage\n"
+  })
+}
+
+const none_swept = "Swept 0 files: 0 damaged, 0 with old damage\n"
+const lost_messages = `Not seen: "/bbs/messages" couldn't be examined: no such file or folder`
+
+fn board_with_message() -> List<Entry> {
+  [Entry.stay(stay(913, ["/bbs/messages/1.msg"], 1, 9, 5))] + healthy_board()
+}
+
+test "a place that has gone isn't called clean by a sweep, and only by a sweep" with scenarios {
+  with_files(board_with_message(), [], () => {
+    command = "report seen texts --data /bbs/messages"
+    expect run_command(command) == CommandResult { stdout: no_findings }
+    expect run_command("{command} --sweep")
+      == CommandResult { exit_code: 3, stdout: "{no_findings}{lost_messages}\n{none_swept}" }
+  })
+}
+
+test "a place that has gone is listed once, in its turn, and the sweep goes on" with scenarios {
+  expected = """
+    {no_findings}DAMAGED: "/bbs/1.msg"
+      byte 4: "modem: no carrier"
+    {lost_messages}
+    DAMAGED: "mail/1.msg"
+      byte 9: "modem: no carrier"
+    Swept 3 files: 2 damaged, 0 with old damage
+
+    """
+  files = [("mail/1.msg", "Welcome!\nmodem: no carrier\n"), ("mail/2.msg", "Hello\n")]
+  first = each("/bbs/messages", "/bbs/messages/", "/bbs/messages/.")
+  with_files(board_with_message(), files, () => {
+    places = "--data mail --data {first} --data /bbs/messages --data /bbs/1.msg"
+    expect run_command("report seen texts {places} --sweep")
+      == CommandResult { exit_code: 1, stdout: expected }
   })
 }
 
@@ -605,7 +642,7 @@ test "a file that's searched for a finding isn't swept, unless that search faile
     scenarios.main_host().edit_disk(disk => disk.denied = [denied])
     ran = run_command("report seen texts --data /bbs --sweep")
     expect ran.exit_code == 1 and ran.stdout.count(ending) == 1
-    expect ran.stdout.ends_with("Swept 0 files: 0 damaged, 0 with old damage\n")
+    expect ran.stdout.ends_with(none_swept)
   })
 }
 

@@ -100,6 +100,18 @@ def a_linked_folder_is_not_seen_until_it_is_named():
         assert f'DAMAGED: "{place}/1.msg"\n{HIT}\n' in report and "Not seen" not in report, report
 
 
+def a_broken_link_is_not_seen_if_it_is_a_place():
+    enter_board("unmounted")
+    watch_once()
+    for link in ["gone", "messages/broken"]:
+        os.symlink("nowhere", link)
+    assert run(*REPORT, "--data", "gone", code=3).splitlines()[-2:] == [
+        'Not seen: "gone" couldn\'t be examined: no such file or folder',
+        "Swept 0 files: 0 damaged, 0 with old damage",
+    ]
+    run(*REPORT[:-1], "--data", "gone")
+
+
 def a_rotated_log_is_not_swept():
     enter_board("rotated")
     os.write(log, TEXT.encode())
@@ -167,6 +179,7 @@ each_brief_mishap_is_shown_once()
 a_finding_is_not_swept_under_another_name()
 a_file_goes_by_its_first_name()
 a_linked_folder_is_not_seen_until_it_is_named()
+a_broken_link_is_not_seen_if_it_is_a_place()
 a_rotated_log_is_not_swept()
 backdating_hides_nothing()
 files_change_during_a_sweep()
