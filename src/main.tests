@@ -584,6 +584,29 @@ test "a place that has gone is listed once, in its turn, and the sweep goes on" 
   })
 }
 
+test "damage in a place that goes at any time is found, or isn't seen" with scenarios {
+  place = each("/bbs/messages", "/bbs/messages/", "/bbs/messages/1.msg", "/bbs/messages/1.msg/")
+  with_files(board_with_message(), [("/bbs/messages/1.msg", "disk full")], () => {
+    operation = each(1..=60)
+    (ran, removed) = sim.pause_at_file_operation(
+      operation,
+      1m,
+      () => run_command("report seen texts --data {place} --sweep"),
+      _ => scenarios.main_host().edit_disk(disk => {
+        disk.files.retain((path, _) => not path.starts_with("/bbs/messages"))
+        disk.folders.retain((path, _) => not path.starts_with("/bbs/messages"))
+      }),
+    )
+
+    if operation == 60 { expect removed is none }  // So no operation was left out.
+    if ran.stdout.contains(`byte 0: "disk full"`) {
+      expect ran.exit_code == 1
+    } else {
+      expect ran.exit_code == 3 and ran.stdout.count("Not seen: \"{place}\" ") == 1
+    }
+  })
+}
+
 test "a file that a sweep can't read is listed in its turn, and a folder only once" with scenarios {
   names = ["messages/1.msg", "messages/2.msg", "messages/3.msg", "messages/private/4.msg"]
   expected = """
