@@ -17,7 +17,7 @@
 11. A saved report is byte for byte what would have been printed.
 12. The file that `--output` names never holds part of a report, even if the run is killed.
 13. A watch never breaks a lease that was taken before the sample began.
-14. A sweep is never clean if a `--data` place has a link to a folder that no place covers.
+14. A sweep is never clean if a `--data` place is missing, or has a link to a folder that no place covers.
 15. A save never replaces a link, or puts a report in a `--data` or `--log` place.
 
 ## Other rules
@@ -50,7 +50,8 @@
 - If an affected file is at none of its known paths, the report says so, and searches whatever is at those paths now.
 - `search` stops with exit code 2 at the first file that it can't read. `report` says so, and goes on.
 - A sweep leaves out a declared log by its device, inode and time of birth. One with no time of birth is left out only while it's still at one of its sampled paths. A file whose search for a finding failed is swept.
-- A sweep lists the data first, and then searches whatever has each name when its turn comes. A name that has gone, and a link that's broken or loops, are skipped, and the file then goes by its next name.
+- A sweep lists the data first, and then searches whatever has each name when its turn comes. Inside a place, a name that has gone, and a link that's broken or loops, are skipped, and the file then goes by its next name.
+- A missing `--data` is "Not seen" once, under the first of its spellings in byte order. One that goes during the sweep is listed after the last file, even if all of it had been searched by then.
 - A file that a sweep can't read is "Not seen" once, as in `Not seen: "messages/1.msg" couldn't be examined: access is denied`. So is a folder that it can't list, unless the report has already said so. A file that fails partway keeps the offsets that were printed and their exit code, but is in none of the counts.
 - A sweep reads the list of leases again as it goes, about every millisecond. With thousands of locks on the machine, it does so less often.
 - A sweep's counts have commas, as in `Swept 300,000 files`.

@@ -47,7 +47,7 @@ Swept 2 files: 1 damaged, 1 with old damage
 ```
 A *vacant* slot is a message slot that was closed, and so a trap for the next open. It's counted from the first to the last sample that shows any of its process's descriptors open, but only once it's a message slot, and only until it first couldn't be read. Processes of one name share a line, which shows the one with the most samples. Vacancy never changes the exit code.
 
-The sweep then searches each regular file among the data once, under the first of its names in byte order. It leaves out HISTORY, TEXTS, files that the history knows as declared logs, and those already searched for a finding. One that can't be read, or has a write lease, is "Not seen".
+The sweep then searches each regular file among the data once, under the first of its names in byte order. It leaves out HISTORY, TEXTS, files that the history knows as declared logs, and those already searched for a finding. One that can't be read, or has a write lease, is "Not seen". So is a `--data` that has gone or is a broken link, as to a disk that isn't mounted. Slashes after a file's name are ignored.
 
 Damage is *old* if the file's contents and its status both last changed more than two seconds before the first sample. **A file that has changed since counts as fresh, even if its text is older, or only quoted.** A rename or a `chmod` is such a change too. `DAMAGED` gives exit code 1, and old damage alone gives 0.
 
@@ -126,7 +126,7 @@ The proofs cover two stretches: from the samples to the history's entries, and f
   - There's a `--log` and no `--slot`, and no stay has a declared log open for writing.
 - **Lost output.** A command fails if what it printed to standard output couldn't be written. That `report --output` prints nothing there is only tested.
 - **Offsets.** Each text that a search prints is at that offset in the bytes that were searched. That's checked on every match as the program runs, and a false one would stop it. Finding the affected files, searching all of their bytes in order, missing or repeating no match, and the exit code of `search` are only tested.
-- **Sweeps.** A file that's called `DAMAGED` makes the exit code 1. Otherwise a "Not seen" line from the sweep turns 0 into 3, and nothing else changes the code. Each name that the sweep lists is searched or is "Not seen", unless it's left out or has gone. Listing the names, choosing which to leave out, and **calling a file damaged when it has known text** are only tested.
+- **Sweeps.** A file that's called `DAMAGED` makes the exit code 1. Otherwise a "Not seen" line from the sweep turns 0 into 3, and nothing else changes the code. Each name that the sweep lists is searched or is "Not seen", unless it's left out or has gone. Listing the names, noticing a missing place, choosing which to leave out, and **calling a file damaged when it has known text** are only tested.
 - **Old damage.** Damage is old exactly when both of the file's times are over two seconds before a given time, from 1970 on. That this is the time of the first sample is only tested.
 - **Vacant slots.** In a history that a watch could have written, a slot is never counted as vacant while it had an occupant. Nor is it counted from the first sample that couldn't read it, or from the latest of an unfinished history. That it was a message slot, that its process was there, and that no vacant sample is left out are only tested.
 - **Saved reports.** The exit code follows the same rules with `--output`. The draft takes FILE's name only once every line that it was given has been written. A run that exits with 2 hasn't replaced FILE, unless the disk carried out a rename and said that it had failed. **That the saved report is the one that would have been printed is only tested.** So are what a kill or a power cut leaves, removing drafts, and who may read FILE.

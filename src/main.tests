@@ -602,7 +602,8 @@ test "damage in a place that goes at any time is found, or isn't seen" with scen
     if ran.stdout.contains(`byte 0: "disk full"`) {
       expect ran.exit_code == 1
     } else {
-      expect ran.exit_code == 3 and ran.stdout.count("Not seen: \"{place}\" ") == 1
+      gap = "Not seen: \"{place}\" couldn't be examined: no such file or folder\n"
+      expect ran.exit_code == 3 and ran.stdout.count(gap) == 1
     }
   })
 }

@@ -4,6 +4,7 @@ import io
 import system
 import unix { Metadata }
 import ./history { History }
+import ./options
 import ./procfs { Leases }
 import ./report { Outcome }
 import ./roles { Place, role_of }
@@ -18,8 +19,9 @@ pub data Scope { tops: List<Text>, left_out: List<Text> }
 // A path among the data, as it's spelled from its --data. One with a `failure` couldn't be listed.
 data Name { bytes: List<u8>, failure: system.FsError? = none }
 
-// `unlisted` has the real paths of the folders that are already known to have failed.
-type Listing { names: List<Name> = [], unlisted: Set<Text> }
+// `unlisted` has the real paths of the folders that are already known to have failed, and `missing`
+// those of the places that have gone.
+type Listing { names: List<Name> = [], unlisted: Set<Text>, missing: Set<Text> = Set() }
 
 fn Listing.add(edit self, name: Str) { @names.push(Name { bytes: system.raw_name_bytes(name) }) }
 
@@ -28,8 +30,22 @@ fn Listing.add_failure(edit self, name: Str, real_path: Str, reason: system.FsEr
   @names.push(Name { bytes: system.raw_name_bytes(name), failure: reason })
 }
 
+// A place that has gone is listed once, however it's spelled.
+fn Listing.add_missing(edit self, given: Str) {
+  path = options.spellings(given)[0] catch _ { copy given }
+  if not @missing.add(path) { return }
+  @names.push(Name { bytes: system.raw_name_bytes(given), failure: :missing })
+}
+
+// Linux takes a name with a slash after it to be a folder's.
+fn without_slashes(given: Str) -> Str {
+  var name = given
+  while name.size > 1 and name.ends_with("/") { name = name.trim_suffix("/") }
+  name
+}
+
 fn Listing.add_place(edit self, given: Str, top: Str, places: [Place]) {
-  if io.stat(system.any_path(top))?.kind != :folder { return @add(given) }
+  if io.stat(system.any_path(top))?.kind != :folder { return @add(without_slashes(given)) }
 
   survey.walk_data(top, places, (path, below, entry) => match entry.event {
     :failed(reason) => @add_failure(survey.joined(given, below), path, reason)
@@ -38,21 +54,34 @@ fn Listing.add_place(edit self, given: Str, top: Str, places: [Place]) {
   })
 }
 
-fn list_names(recorded: History, places: [Place], tops: [Text]) -> List<Name> {
-  var listing = Listing { unlisted: Set.of(recorded.unexamined.keys()) }
+fn Listing.list_names(edit self, places: [Place], tops: [Text]) -> List<Name> {
   for given in tops {
-    var top = copy given
+    var top = copy without_slashes(given)
     {
       top = io.real_path(system.any_path(top))
-      listing.add_place(given, top, places)
+      @add_place(given, top, places)
     } catch e {
-      listing.add_failure(given, top, e.reason)
+      if survey.is_gone(e.reason) {
+        @add_missing(given)
+      } else {
+        @add_failure(given, top, e.reason)
+      }
     }
   }
 
-  listing.names.sort_by(name => name.bytes[..])
-  listing.names.dedup()
-  listing.names
+  @names.sort_by(name => name.bytes[..])
+  @names.dedup()
+  replace(edit @names, [])
+}
+
+// A place that goes during a sweep takes with it the names that were still to come.
+fn Listing.list_lost_places(edit self, tops: [Text]) -> List<Name> {
+  for given in tops {
+    there = survey.target_of(without_slashes(given)) catch _ { continue }
+    if there is none { @add_missing(given) }
+  }
+
+  replace(edit @names, [])
 }
 
 table Age | label: Str {
@@ -204,7 +233,11 @@ fn Sweeper.visit(edit self, name: Name, texts: KnownTexts) {
 }
 
 pub fn print(recorded: History, places: [Place], scope: Scope, texts: KnownTexts) -> Outcome {
-  claim after list_names returned names {
+  claim after Listing.list_names returned names {
+    every name in names { Sweeper.visit(_, name) called }
+  }
+
+  claim after Listing.list_lost_places returned names {
     every name in names { Sweeper.visit(_, name) called }
   }
 
@@ -213,7 +246,10 @@ pub fn print(recorded: History, places: [Place], scope: Scope, texts: KnownTexts
     == if print_heading(:fresh) called { 1 } else if report.print_gap called { 3 } else { 0 }
 
   var sweeper = Sweeper.new(recorded, places, scope)
-  for name in list_names(recorded, places, scope.tops) { sweeper.visit(name, texts) }
+  var listing = Listing { unlisted: Set.of(recorded.unexamined.keys()) }
+  tops = scope.tops.sorted_by(given => system.raw_name_bytes(given))
+  for name in listing.list_names(places, tops) { sweeper.visit(name, texts) }
+  for name in listing.list_lost_places(tops) { sweeper.visit(name, texts) }
   Console.print(sweeper.tally.summary())
   sweeper.tally.outcome()
 }
