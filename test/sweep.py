@@ -142,6 +142,26 @@ def backdating_hides_nothing():
     assert swept(code=0) == [*old, "Swept 1 file: 0 damaged, 1 with old damage"]
 
 
+def text_that_is_written_ahead_of_the_search_is_fresh():
+    enter_board("ahead")
+    Path("messages/base").write_text(TEXT * 20_000)
+    os.truncate("messages/base", 100_000_000)
+    time.sleep(2.1)
+    watch_once()
+    with subprocess.Popen([PROGRAM, *REPORT], stdout=subprocess.PIPE, text=True) as report:
+        # The old offsets fill the pipe, so the sweep waits there.
+        assert 'OLD DAMAGE: "messages/base"\n' in report.stdout
+        with open("messages/base", "r+") as file:
+            file.seek(99_000_000)
+            file.write(TEXT)
+        rest = report.stdout.read().splitlines()
+
+    count = "Swept 1 file: 1 damaged, 0 with old damage"
+    assert [line for line in rest if TEXT not in line] == ['DAMAGED: "messages/base"', count], rest[-2:]
+    assert rest[0] == HIT and rest[-2] == f'  byte 99000000: "{TEXT}"' and len(rest) == 20_003
+    assert report.returncode == 1
+
+
 def files_change_during_a_sweep():
     enter_board("busy")
     watch_once()
@@ -182,5 +202,6 @@ a_linked_folder_is_not_seen_until_it_is_named()
 a_broken_link_is_not_seen_if_it_is_a_place()
 a_rotated_log_is_not_swept()
 backdating_hides_nothing()
+text_that_is_written_ahead_of_the_search_is_fresh()
 files_change_during_a_sweep()
 the_texts_may_be_a_pipe()
