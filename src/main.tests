@@ -4,7 +4,7 @@ import sim
 import server/scenarios { CommandResult, read_file, run_command, write_file }
 import ./examples { board, born_at, closed, read_only, replaced, stamp, stay }
 import ./history { BlindSpot, Entry, Fork }
-import ./samples { ProcessId }
+import ./samples { ProcessId, Stamp }
 import ./stays { Stay }
 
 fn with_entries(entries: [Entry], scene: fn()) {
@@ -682,6 +682,39 @@ test "old damage alone gives exit code 0" with scenarios {
     watch = history.encode([Entry.started(stamp(1))] + healthy_board())
     write_file("seen", watch.replace("1970-", "2099-"))
     expect run_command(sweep_messages) == CommandResult { stdout: expected }
+  })
+}
+
+test "text that's written at any time during a sweep is never called old" with scenarios {
+  // The file is read in several pieces, and the new text is in any one of them, or ends the last.
+  was = each("disk full", "Welcome!\n") + " ".repeat(299_991)
+  offset = each(100, 150_000, 299_991)
+  now = "{was[..offset]}disk full{was[offset + 9..]}"
+  with_files([], [("messages/1.msg", was[..])], () => {
+    scenarios.wait(10s)
+    started = Entry.started(Stamp { number: 1, time: Clock.now() })
+    write_file("seen", history.encode([started] + healthy_board()))
+    operation = each(1..=60)
+    (ran, written) = sim.pause_at_file_operation(
+      operation,
+      1m,
+      () => run_command(sweep_messages),
+      _ => write_file("messages/1.msg", now),
+    )
+
+    if operation == 60 { expect written is none }  // So no operation was left out.
+    (earlier, fresh) = ran.stdout.cut_text("DAMAGED: \"messages/1.msg\"\n")
+    expect not earlier.contains("byte {offset}:")
+    if fresh is some(lines) {
+      expect written is not none and ran.exit_code == 1
+      expect lines.starts_with("  byte ") and not lines.contains("DAMAGE")
+      expect lines.ends_with("Swept 1 file: 1 damaged, 0 with old damage\n")
+    } else {
+      expect ran.exit_code == 0
+      expect earlier.ends_with(
+        "Swept 1 file: 0 damaged, {was.count("disk full")} with old damage\n"
+      )
+    }
   })
 }
 

@@ -142,12 +142,16 @@ def backdating_hides_nothing():
     assert swept(code=0) == [*old, "Swept 1 file: 0 damaged, 1 with old damage"]
 
 
-def text_that_is_written_ahead_of_the_search_is_fresh():
-    enter_board("ahead")
+def text_that_is_written_ahead_of_the_search_is_fresh(is_clock_wrong):
+    enter_board(f"ahead-{is_clock_wrong}")
     Path("messages/base").write_text(TEXT * 20_000)
     os.truncate("messages/base", 100_000_000)
-    time.sleep(2.1)
+    time.sleep(0.02 if is_clock_wrong else 2.1)
     watch_once()
+    if is_clock_wrong:
+        # Even the new text is then from before the first sample, going by the times.
+        Path("seen").write_text(re.sub(r'"time":"\d+', '"time":"2999', Path("seen").read_text()))
+
     with subprocess.Popen([PROGRAM, *REPORT], stdout=subprocess.PIPE, text=True) as report:
         # The old offsets fill the pipe, so the sweep waits there.
         assert 'OLD DAMAGE: "messages/base"\n' in report.stdout
@@ -157,7 +161,7 @@ def text_that_is_written_ahead_of_the_search_is_fresh():
         rest = report.stdout.read().splitlines()
 
     count = "Swept 1 file: 1 damaged, 0 with old damage"
-    assert [line for line in rest if TEXT not in line] == ['DAMAGED: "messages/base"', count], rest[-2:]
+    assert [line for line in rest if TEXT not in line] == ['DAMAGED: "messages/base"', count]
     assert rest[0] == HIT and rest[-2] == f'  byte 99000000: "{TEXT}"' and len(rest) == 20_003
     assert report.returncode == 1
 
@@ -202,6 +206,7 @@ a_linked_folder_is_not_seen_until_it_is_named()
 a_broken_link_is_not_seen_if_it_is_a_place()
 a_rotated_log_is_not_swept()
 backdating_hides_nothing()
-text_that_is_written_ahead_of_the_search_is_fresh()
+text_that_is_written_ahead_of_the_search_is_fresh(is_clock_wrong=False)
+text_that_is_written_ahead_of_the_search_is_fresh(is_clock_wrong=True)
 files_change_during_a_sweep()
 the_texts_may_be_a_pipe()
