@@ -53,6 +53,7 @@
 - A sweep lists the data first, and then searches whatever has each name when its turn comes. Inside a place, a name that has gone, and a link that's broken or loops, are skipped, and the file then goes by its next name.
 - A missing `--data` is "Not seen" once, under the first of its spellings in byte order. One that goes during the sweep is listed after the last file, even if all of it had been searched by then.
 - A file that a sweep can't read is "Not seen" once, as in `Not seen: "messages/1.msg" couldn't be examined: access is denied`. So is a folder that it can't list, unless the report has already said so. A file that fails partway keeps the offsets that were printed and their exit code, but is in none of the counts.
+- A file that changes while it's swept can get `DAMAGED` after `OLD DAMAGE`, but never the other way round. A change is looked for after each piece that has known text, so text that was read just before it may count as fresh too. A change with no known text after it makes no difference.
 - A sweep reads the list of leases again as it goes, about every millisecond. With thousands of locks on the machine, it does so less often.
 - A sweep's counts have commas, as in `Swept 300,000 files`.
 - For a vacant slot, a process's latest name is the one in its latest stay or unreadable descriptor, by first sample. An unfinished history's latest sample is the latest that any entry mentions, and an occupant that's still in place there counts as open until its slot first couldn't be read. Counting also stops at a sample that took the process to have exited, should it turn up again.

@@ -49,7 +49,7 @@ A *vacant* slot is a message slot that was closed, and so a trap for the next op
 
 The sweep then searches each regular file among the data once, under the first of its names in byte order. It leaves out HISTORY, TEXTS, files that the history knows as declared logs, and those already searched for a finding. One that can't be read, or has a write lease, is "Not seen". So is a `--data` that has gone or is a broken link, as to a disk that isn't mounted. Slashes after a file's name are ignored.
 
-Damage is *old* if the file's contents and its status both last changed more than two seconds before the first sample. **A file that has changed since counts as fresh, even if its text is older, or only quoted.** A rename or a `chmod` is such a change too. `DAMAGED` gives exit code 1, and old damage alone gives 0.
+Damage is *old* if the file's contents and its status both last changed more than two seconds before the first sample. **A file that has changed since counts as fresh, even if its text is older, or only quoted.** A rename or a `chmod` is such a change too. If a file changes while it's being swept, the text that's read after that goes under `DAMAGED`, even if it already has an `OLD DAMAGE` heading, and the file counts once, as damaged. `DAMAGED` gives exit code 1, and old damage alone gives 0.
 
 A sweep of 300,000 cached files took 7 s and 52 MB here, or about a minute from the disk. A file of 30 GB took 13 s and 13 MB.
 
@@ -101,6 +101,7 @@ Watch a board that turns itself into a daemon by `--name`, since `--pid` loses o
 - A watch can still break an older lease if the leased file is renamed over an open file, or takes the descriptor of one that has no path, in the microseconds before that file is opened. And for a descriptor that can neither read nor write, such as one with `O_PATH`, it knows only the leases that /proc/locks shows, which leaves out those held outside its container. Reading that list adds about 8 ms to a sample that has such a descriptor on a regular file, and to every sample before Linux 5.14.
 - Only `report` lists what wasn't seen. In `history`, a process whose descriptors could never be read is just absent, and nothing is said of data that couldn't be examined, or of links to folders.
 - A file that's moved while the data is being looked through or swept can be missed. One whose path is over 4,095 bytes is found, but can't be searched, and a sweep lists it as "Not seen".
+- A sweep reads each file once, as far as the size that it had when its turn came. Text that's written behind the search, or added to the end, waits for the next sweep. A write through a memory mapping may not change the file's times at once, so its text can be called old.
 - A log with no time of birth that's moved among the data, where no sample saw it, is swept like a message.
 - `--output` can't tell that FILE is the board's if it's outside the places, and is only linked from a folder that can't be listed or a path of over 4,095 bytes, or is a sampled file with no time of birth that has since been renamed. It checks before the report is written, so it misses a link that's made among the data meanwhile, and one that's made at FILE in the microseconds before the rename. If the disk fails to remove a draft, that stays until the next save.
 - Memory grows with the square of the number of names that one file has had. A file that's opened under 4,000 names takes a report 0.9 GB.
@@ -127,7 +128,7 @@ The proofs cover two stretches: from the samples to the history's entries, and f
 - **Lost output.** A command fails if what it printed to standard output couldn't be written. That `report --output` prints nothing there is only tested.
 - **Offsets.** Each text that a search prints is at that offset in the bytes that were searched. That's checked on every match as the program runs, and a false one would stop it. Finding the affected files, searching all of their bytes in order, missing or repeating no match, and the exit code of `search` are only tested.
 - **Sweeps.** A file that's called `DAMAGED` makes the exit code 1. Otherwise a "Not seen" line from the sweep turns 0 into 3, and nothing else changes the code. Each name that the sweep lists is searched or is "Not seen", unless it's left out or has gone. Listing the names, noticing a missing place, choosing which to leave out, and **calling a file damaged when it has known text** are only tested.
-- **Old damage.** Damage is old exactly when both of the file's times are over two seconds before a given time, from 1970 on. That this is the time of the first sample is only tested.
+- **Old damage.** A file's times count as old exactly when both are over two seconds before a given time, from 1970 on. That this is the time of the first sample, and that text that's read after a change is fresh, are only tested.
 - **Vacant slots.** In a history that a watch could have written, a slot is never counted as vacant while it had an occupant. Nor is it counted from the first sample that couldn't read it, or from the latest of an unfinished history. That it was a message slot, that its process was there, and that no vacant sample is left out are only tested.
 - **Saved reports.** The exit code follows the same rules with `--output`. The draft takes FILE's name only once every line that it was given has been written. A run that exits with 2 hasn't replaced FILE, unless the disk carried out a rename and said that it had failed. **That the saved report is the one that would have been printed is only tested.** So are what a kill or a power cut leaves, removing drafts, and who may read FILE.
 - **No changes.** Only `watch` and `report --output` write to files, and `watch` writes only to one that it has just created. Before each save, FILE is checked, and nothing is saved at a path that a place covers or that the history has, free or not. The draft is renamed only after a look at FILE has found no link. **That a save never replaces or adds to the board's files is only tested,** since nothing proves that it works out FILE's full path, or knows it by another name, as through a link. So is refusing HISTORY and TEXTS.

@@ -98,18 +98,18 @@ fn KnownTexts.print(self, hits: [Hit], contents: ProofOnly<List<u8>>) -> Int {
   hits.size
 }
 
-// Prints every occurrence in order of offset, and returns how many there were. The heading is
-// printed only if there's one to go under it.
-pub fn KnownTexts.print_any_hits(self, file: io.File, print_heading: fn()) -> Int {
+// Prints every occurrence in order of offset, and returns how many there were. They come in
+// batches, and `before_batch` is called after each has been read, and before it's printed.
+pub fn KnownTexts.print_any_hits(self, file: io.File, before_batch: fn() fails io.Error) -> Int {
   var scan = Scan {}, count = 0
   file.read_with(piece => {
     hits = scan.add(self, piece)
-    if count == 0 and not hits.is_empty() { print_heading() }
+    if not hits.is_empty() { before_batch() }
     count += @print(hits, scan.contents)
   })
 
   last_hits = scan.finish(self)
-  if count == 0 and not last_hits.is_empty() { print_heading() }
+  if not last_hits.is_empty() { before_batch() }
   count + @print(last_hits, scan.contents)
 }
 

@@ -196,17 +196,25 @@ fn Sweeper.search(edit self, path: Str, file: io.File, texts: KnownTexts) {
   claim @tally.has_gap == old @tally.has_gap
   claim if succeeds { KnownTexts.print_any_hits returned _ }
 
-  age = age_of(file_details.metadata_of(file), @watch_began)
-  hits = texts.print_any_hits(file, () => {
-    print_heading(age, path)
+  opened = file_details.metadata_of(file)
+  var heading: Age? = none
+  _ = texts.print_any_hits(file, () => {
+    if heading == :fresh { return }
+
+    // Linux sets a file's times before it writes, so these show any change to what has been read.
+    now = file_details.metadata_of(file)
+    has_changed = (now.modified, now.changed) != (opened.modified, opened.changed)
+    age = if has_changed { :fresh } else { age_of(opened, @watch_began) }
+    if heading != age { print_heading(age, path) }
+    heading = age
     if age is :fresh { @tally.has_fresh_damage = true }
   })
 
   @tally.swept += 1
-  if hits == 0 { return }
-  match age {
-    :fresh => @tally.fresh += 1
-    :earlier => @tally.earlier += 1
+  match heading {
+    some(:fresh) => @tally.fresh += 1
+    some(:earlier) => @tally.earlier += 1
+    none => {}
   }
 }
 
