@@ -209,6 +209,18 @@ fn may_have_missed_log(recorded: History, policy: Policy) -> Bool {
     and not recorded.slots.any((_, stays) => stays.any(stay => writes_log(policy.places, stay)))
 }
 
+fn gaps_in_data(recorded: History) -> List<Text> {
+  claim result.is_empty() == (recorded.unexamined.is_empty() and recorded.stray_links.is_empty())
+
+  var gaps = List<Text>()
+  for path, reason in recorded.unexamined { gaps.push(wording.unexamined(path, reason)) }
+  for link in recorded.stray_links {
+    gaps.push("{wording.name(link)} is a link to a folder that no --data or --log covers")
+  }
+
+  gaps
+}
+
 fn gaps_in_watch(recorded: History, policy: Policy) -> List<Text> {
   claim result.is_empty() == is_watch_whole(recorded, policy)
 
@@ -236,12 +248,7 @@ fn gaps_in_watch(recorded: History, policy: Policy) -> List<Text> {
     gaps.push("{what} of {process} couldn't be read, first in {wording.sample(spot.stamp)}")
   }
 
-  for path, reason in recorded.unexamined { gaps.push(wording.unexamined(path, reason)) }
-  for link in recorded.stray_links {
-    gaps.push("{wording.name(link)} is a link to a folder that no --data or --log covers")
-  }
-
-  gaps
+  gaps + gaps_in_data(recorded)
 }
 
 pub fn review(recorded: History, policy: Policy) -> Review {

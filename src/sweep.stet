@@ -240,14 +240,17 @@ fn Sweeper.visit(edit self, name: Name, texts: KnownTexts) {
   @search(path, file, texts) catch e { @print_gap(path, e.reason) }
 }
 
-pub fn print(recorded: History, places: [Place], scope: Scope, texts: KnownTexts) -> Outcome {
-  claim after Listing.list_names returned names {
-    every name in names { Sweeper.visit(_, name) called }
-  }
+fn Sweeper.visit_all(edit self, names: [Name], texts: KnownTexts) {
+  claim every name in names { Sweeper.visit(_, name) called }
+  claim @tally.has_fresh_damage == (old @tally.has_fresh_damage or print_heading(:fresh) called)
+  claim @tally.has_gap == (old @tally.has_gap or report.print_gap called)
 
-  claim after Listing.list_lost_places returned names {
-    every name in names { Sweeper.visit(_, name) called }
-  }
+  for name in names { @visit(name, texts) }
+}
+
+pub fn print(recorded: History, places: [Place], scope: Scope, texts: KnownTexts) -> Outcome {
+  claim after Listing.list_names returned names { Sweeper.visit_all(_, names) called }
+  claim after Listing.list_lost_places returned names { Sweeper.visit_all(_, names) called }
 
   // Old damage has no say in the exit code.
   claim result.exit_code
@@ -256,8 +259,8 @@ pub fn print(recorded: History, places: [Place], scope: Scope, texts: KnownTexts
   var sweeper = Sweeper.new(recorded, places, scope)
   var listing = Listing { unlisted: Set.of(recorded.unexamined.keys()) }
   tops = scope.tops.sorted_by(given => system.raw_name_bytes(given))
-  for name in listing.list_names(places, tops) { sweeper.visit(name, texts) }
-  for name in listing.list_lost_places(tops) { sweeper.visit(name, texts) }
+  sweeper.visit_all(listing.list_names(places, tops), texts)
+  sweeper.visit_all(listing.list_lost_places(tops), texts)
   Console.print(sweeper.tally.summary())
   sweeper.tally.outcome()
 }
