@@ -57,7 +57,7 @@ A sweep of 300,000 cached files took 7 s and 52 MB here, or about a minute from 
 ```sh
 fdtwo report later texts --data messages --sweep --output nightly.txt
 ```
-With `--output FILE`, a report goes to FILE in place of standard output, with the same exit code. It replaces FILE in one step, once it's whole, and only its owner may read it. A run that exits with 2 leaves FILE as it was, so a mistyped path or a full disk doesn't cost you the last good report. So does a run that's killed before that step, though it may leave a hidden draft beside FILE, which the next save removes.
+With `--output FILE`, a report goes to FILE in place of standard output, with the same exit code. It replaces FILE in one step, once it's whole, and only its owner may read it. A run that exits with 2 leaves FILE as it was, so a mistyped path or a full disk doesn't cost you the last good report. So does a run that's killed before that step, though it may leave a hidden draft beside FILE, whose name ends in `.saving~`. The next save to the same FILE usually removes that. But one that was begun while another save was running stays, and so does one for a FILE that's never used again, so remove those by hand.
 
 **Keep FILE outside the `--data` and `--log` places.** A path of the board's is refused, even if it's free. That covers any path in those places, any that a link in them leads to, any at any depth in a folder that's linked into them, and any that a sample saw the board have open. **Further links inside such a linked folder aren't followed,** so give it its own `--data` or `--log` to protect what they lead to. HISTORY, TEXTS, anything but a regular file, and a FILE that's itself a link, such as /dev/stdout, are refused too. A refusal exits with 2 and changes nothing.
 
@@ -94,7 +94,17 @@ A log that was renamed or removed before the watch isn't known by its old path, 
 
 Watch a board that turns itself into a daemon by `--name`, since `--pid` loses one that's orphaned between two samples. A process whose status can never be read, as where /proc has `hidepid`, isn't watched either. Neither is listed as "Not seen", unless that leaves a `--name` with no match. A `--name` whose program just never ran is listed too.
 
+A thread that has descriptors of its own, from `unshare(CLONE_FILES)`, isn't sampled, and isn't listed as "Not seen". Only a sweep finds its damage.
+
+A sample's time is when it began. With thousands of descriptors, it can take a good part of a second, so a change may have come after both of its finding's times.
+
 ## Other limits
+- **A file that's known as a log is neither a finding nor swept, even among the data,** and nothing says so. That hides the damage to a draft that starts in a `--log` folder and is then renamed to a message, so keep drafts out of those. It also hides a message that a `--log` has become a link to.
+- A `--log` that's a link is known only by where it leads now. If it's rotated by pointing it at a new file, name the earlier ones with `--log` too, or their folder. Otherwise their slots aren't known as message slots, and any that are among the data raise an alarm.
+- TEXTS is matched as bytes, and its lines end in LF or CR LF. If it's in UTF-16, or has CR alone, its texts are missed without a warning.
+- TEXTS takes about 200 times its size in memory, so don't give it a whole error log. One of 10 MB took 2 GB, and one of 31 MB was refused with exit code 2.
+- A sweep or a search reads the messages, and so may update their times of access. That matters if the board uses those to tell read mail from new.
+- A sweep that's sent into the data with `>` finds its own output, and calls it `DAMAGED`. Use `--output`, which refuses such a path.
 - A fresh log that's sampled among the data, say as messages/error.new, is data even after it's renamed over the declared log, and raises an alarm. Prepare it elsewhere, or name it with `--log` too.
 - A time of birth is read from an open file. So a file has none if the watch may not read it, the board has a write lease on it, or its disk keeps no such times. If its permissions or its lease change during a watch, it looks like a fresh file at the same path, which can count as a rotation.
 - `search`, and the search of a finding's file, break the board's write lease on it, which sends the board SIGIO. A watch and a look through the data leave a lease alone, unless it's taken while they look. So does a sweep, unless it's taken in the millisecond or so before that file is opened.
@@ -103,7 +113,7 @@ Watch a board that turns itself into a daemon by `--name`, since `--pid` loses o
 - A file that's moved while the data is being looked through or swept can be missed. One whose path is over 4,095 bytes is found, but can't be searched, and a sweep lists it as "Not seen".
 - A sweep reads each file once, as far as the size that it had when its turn came. Text that's written behind the search, or added to the end, waits for the next sweep. A write through a memory mapping may not change the file's times at once, so its text can be called old.
 - A log with no time of birth that's moved among the data, where no sample saw it, is swept like a message.
-- `--output` can't tell that FILE is the board's if it's outside the places, and is only linked from a folder that can't be listed or a path of over 4,095 bytes, or is a sampled file with no time of birth that has since been renamed. It checks before the report is written, so it misses a link that's made among the data meanwhile, and one that's made at FILE in the microseconds before the rename. If the disk fails to remove a draft, that stays until the next save.
+- `--output` can't tell that FILE is the board's if it's outside the places, and is only linked from a folder that can't be listed or a path of over 4,095 bytes, or is a sampled file with no time of birth that has since been renamed. It checks before the report is written, so it misses a link that's made among the data meanwhile, and one that's made at FILE in the microseconds before the rename. A draft also stays if the disk fails to remove it.
 - Memory grows with the square of the number of names that one file has had. A file that's opened under 4,000 names takes a report 0.9 GB.
 
 ## What's proved
@@ -131,7 +141,7 @@ The proofs cover two stretches: from the samples to the history's entries, and f
 - **Old damage.** A file's times count as old exactly when both are over two seconds before a given time, from 1970 on. That this is the time of the first sample, and that text that's read after a change is fresh, are only tested.
 - **Vacant slots.** In a history that a watch could have written, a slot is never counted as vacant while it had an occupant. Nor is it counted from the first sample that couldn't read it, or from the latest of an unfinished history. That it was a message slot, that its process was there, and that no vacant sample is left out are only tested.
 - **Saved reports.** The exit code follows the same rules with `--output`. The draft takes FILE's name only once every line that it was given has been written. A run that exits with 2 hasn't replaced FILE, unless the disk carried out a rename and said that it had failed. **That the saved report is the one that would have been printed is only tested.** So are what a kill or a power cut leaves, removing drafts, and who may read FILE.
-- **No changes.** Only `watch` and `report --output` write to files, and `watch` writes only to one that it has just created. Before each save, FILE is checked, and nothing is saved at a path that a place covers or that the history has, free or not. The draft is renamed only after a look at FILE has found no link. **That a save never replaces or adds to the board's files is only tested,** since nothing proves that it works out FILE's full path, or knows it by another name, as through a link. So is refusing HISTORY and TEXTS.
+- **No changes.** Only `watch` and `report --output` write to files, and `watch` writes only to one that it has just created. Before each save, FILE is checked, and the check never allows a path that a place covers or that the history has, free or not. The draft is renamed only after a look at FILE has found no link. **That a save never replaces or adds to the board's files is only tested,** since nothing proves that it works out FILE's full path, or knows it by another name, as through a link. So is refusing HISTORY and TEXTS.
 
 ## How it's tested
-`stet prove --thorough` checks the proofs, and `stet test --thorough --scripts` runs the tests. Drawn samples go through a saved history to the findings and the exit code, and are compared with a plain model. They have forks, unreadable descriptors and processes, files with no time of birth, and histories that are cut short. Rotation, searching, vacant slots and unmatched names have models too, and each call of a sample, a look through the data, a sweep or a save is made to fail in turn. A save also meets simulated kills, power cuts and a second run. The scripts in test/ watch real processes. One changes descriptors at random as they're read, and another moves and links real files at random and compares the findings and a sweep with models. Others change files and take leases in the middle of a sweep, kill a report as it's saved, and sweep 300,000 files.
+`stet prove --thorough` checks the proofs, and `stet test --thorough --scripts` runs the tests. Drawn samples go through a saved history to the findings and the exit code, and are compared with a plain model. They have forks, unreadable descriptors and processes, files with no time of birth, and histories that are cut short. Rotation, searching, vacant slots and unmatched names have models too, and each call of a sample, a look through the data, a sweep or a save is made to fail in turn. A save also meets simulated kills, power cuts and a second run. Before each call in turn, a place is removed, a swept file is written to, or FILE is made a link. The scripts in test/ watch real processes. One changes descriptors at random as they're read, and another moves and links real files at random and compares the findings and a sweep with models. A third draws trees of links, and compares what isn't seen and what `--output` refuses with models. Others hold a leased file through each kind of descriptor, change files and take leases in the middle of a sweep, kill a report as it's saved, and sweep 300,000 files.
