@@ -1,24 +1,15 @@
 # Notes
 
-## Open questions
-- Rule 13 has a gap of some microseconds, which README.md gives under "Other limits". Stet can only read a time of birth by opening the file, and the board can put a leased file in its place just before that. Is that acceptable? The only cure is to open no file while the board has a write lease, which would cost rules 7 and 8.
-
 ## Rules that must always hold
-1. If a sample saw one of my data files in a message slot, the process's own or an inherited one, I'm told, whichever of the file's paths was seen first.
+1. If a sample saw one of my data files in a message slot, the process's own or an inherited one, I'm told, whichever of the file's paths was seen first. That includes any file with a time of birth that's among my data now, and was never a declared log.
 2. Log rotation and ordinary reuse never raise an alarm. A log replaced in its slot by a fresh file at the same path is rotation, and so is a declared log that a process replaces that way, in whichever slot the fresh one lands. But a file that's first sampled among the data is data, even if it then replaces a log.
 3. Every finding gives the last sample with the old occupant and the first with the new.
-4. Known text is reported wherever it is in an affected file, at its exact byte offset, and nowhere else.
-5. The board's files are never altered.
-6. What couldn't be seen is never passed off as closed, or as clean.
+4. Known text is reported wherever it is in an affected file or in one that a sweep covers, at its exact byte offset, and nowhere else. If such a file couldn't be searched, I'm told.
+5. The board's files are never altered. A save never replaces a link, or puts a report in a `--data` or `--log` place.
+6. What couldn't be seen is never passed off as closed, or as clean. So a slot is never called closed in a sample that didn't see it closed, and a sweep is never clean if a `--data` place is missing, or has a link to a folder that no place covers.
 7. A file that's only closed and reopened is never called a different file.
-8. If a sample saw a file with a time of birth in a message slot, and it's among my data now and was never a declared log, I'm told.
-9. If a file that a sweep covers has known text, I'm given its exact offsets, or told that it wasn't seen.
-10. A slot is never called closed in a sample that didn't see it closed.
-11. A saved report is byte for byte what would have been printed.
-12. The file that `--output` names never holds part of a report, even if the run is killed.
-13. A watch never breaks a lease that was taken before the sample began.
-14. A sweep is never clean if a `--data` place is missing, or has a link to a folder that no place covers.
-15. A save never replaces a link, or puts a report in a `--data` or `--log` place.
+8. A saved report is byte for byte what would have been printed. The file that `--output` names never holds part of one, even if the run is killed.
+9. A watch never breaks a lease that was taken before the sample began. I accept the gap of microseconds that README.md gives as a limit.
 
 ## Other rules
 - A message slot stays one for the rest of the process's life, even through exec. That errs toward a finding, and the search then shows whether any harm came of it.
