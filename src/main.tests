@@ -5,7 +5,7 @@ import server/scenarios { CommandResult, read_file, run_command, write_file }
 import ./examples { board, born_at, closed, read_only, replaced, stamp, stay }
 import ./history { BlindSpot, Entry, Fork }
 import ./samples { ProcessId, Stamp }
-import ./stays { Stay }
+import ./stays { Ending, Stay }
 
 fn with_entries(entries: [Entry], scene: fn()) {
   scenarios.run(main, autostart: false, files: [("/bbs/1.msg", "Hi!\nmodem: no carrier\n")], () => {
@@ -938,4 +938,169 @@ test "a kill, a power cut or a failing disk leaves the old report or the new" wi
 
 test "two reports that are saved at once aren't mixed" with scenarios {
   with_last_report(() => scenarios.check_concurrent(save_nightly, "{save_nightly} --sweep"))
+}
+
+fn exited(held: Stay) -> Stay {
+  Stay { ..held, ending: Ending { cause: :exited, noticed: stamp(held.last.number + 1) } }
+}
+
+fn held_by(pid: Size, program: Str, take held: Stay) -> Stay {
+  held.slot.process.pid = pid
+  Stay { ..held, program }
+}
+
+test "history takes the oldest process first, and says how each stay ended" with scenarios {
+  var pipe = read_only(stay(5, [], 1, 9, 0))
+  pipe.occupant.kind = :pipe
+  var doors = born_at(13000, exited(read_only(stay(13, ["/bbs/messages/1.msg"], 5, 6, 1))))
+  doors.slot.process = ProcessId { pid: 7, started: 200 }
+  stays = [
+    born_at(11000, replaced(stay(11, ["/bbs/error.log", "/bbs/error.log.1"], 1, 2))),
+    pipe,
+    born_at(12000, closed(stay(12, ["/bbs/error.log"], 3, 4))),
+    Stay { ..doors, program: "door" },
+    born_at(13000, replaced(stay(13, ["/bbs/messages/1.msg"], 7, 7))),
+    born_at(14000, stay(14, ["/bbs/motd"], 8, 9)),
+  ]
+
+  expected = """
+    descriptor 0 of "bbs" (pid 40)
+      1970-01-01T00:00:01.000Z  samples 1-9          first seen  unnamed pipe #5 (read-only)
+    descriptor 2 of "bbs" (pid 40)
+      1970-01-01T00:00:01.000Z  samples 1-2          first seen  file "/bbs/error.log", later "/bbs/error.log.1"
+      1970-01-01T00:00:03.000Z  samples 3-4          rotation    file "/bbs/error.log", closed by sample 5
+      1970-01-01T00:00:07.000Z  samples 7-7          DANGEROUS   file "/bbs/messages/1.msg"
+      1970-01-01T00:00:08.000Z  samples 8-9          reuse       file "/bbs/motd"
+    descriptor 1 of "door" (pid 7)
+      1970-01-01T00:00:05.000Z  samples 5-6          SUSPECT     file "/bbs/messages/1.msg" (read-only), exited by sample 7
+
+    """
+  with_entries(finished(stays), () => {
+    expect run_command("history seen --data /bbs/messages") == CommandResult { stdout: expected }
+  })
+}
+
+test "search gives overlapping matches, and escapes what isn't ASCII" with scenarios {
+  expected = """
+    In "1.msg"
+      byte 3: "no carrier"
+      byte 6: "carrier"
+      byte 14: "abab"
+      byte 16: "abab"
+      byte 21: "caf\\xc3\\xa9"
+    In "\\xc3\\xa9.msg"
+      no known text
+
+    """
+  with_entries([], () => {
+    write_file("texts", "\u{feff}no carrier\r\n\r\ncarrier\r\nno carrier\r\nabab\r\ncafé\r\n")
+    write_file("1.msg", "Hi\nno carrier\nababab café\n")
+    write_file("é.msg", "No Carrier\n")
+    expect run_command("search texts 1.msg é.msg")
+      == CommandResult { exit_code: 1, stdout: expected }
+  })
+}
+
+test "search stops at the first file that it can't read" with scenarios {
+  with_entries([], () => {
+    for path in ["texts", "1.msg", "2.msg"] { write_file(path, "disk full\n") }
+    ran = run_command("search texts 1.msg gone.msg 2.msg")
+    expect ran.exit_code == 2 and ran.stderr.contains("gone.msg")
+    expect ran.stdout == "In \"1.msg\"\n  byte 0: \"disk full\"\n"
+  })
+}
+
+fn forked(child: Size, parent: Size, number: Size) -> Entry {
+  :fork(Fork {
+    child: ProcessId { ..board, pid: child },
+    parent: ProcessId { ..board, pid: parent },
+    noticed: stamp(number),
+  })
+}
+
+test "only a child that's forked after the log is opened inherits its slot" with scenarios {
+  entries: List<Entry> = [
+    forked(41, 40, 1),
+    :stay(held_by(41, "bbs", born_at(61000, exited(stay(61, ["/bbs/messages/41.msg"], 1, 2, 3))))),
+    :stay(born_at(11000, stay(11, ["/bbs/error.log"], 3, 9, 3))),
+    forked(42, 40, 4),
+    :stay(held_by(42, "bbs", born_at(15000, exited(read_only(stay(15, ["/bbs/motd"], 4, 6, 0)))))),
+    forked(43, 42, 5),
+    :stay(held_by(43, "bbs", born_at(63000, exited(stay(63, ["/bbs/messages/43.msg"], 5, 6, 3))))),
+    :stay(held_by(44, "door", born_at(64000, exited(stay(64, ["/bbs/messages/44.msg"], 7, 8, 3))))),
+    :stopped(stamp(9)),
+  ]
+
+  expected = """
+    SUSPECT: a data file is in descriptor 3 of "bbs" (pid 43)
+      old: in no sample
+      new: file "/bbs/messages/43.msg", first in sample 5 at 1970-01-01T00:00:05.000Z
+    0 dangerous changes, 1 suspect, 0 rotations, 0 ordinary reuses
+
+    """
+  with_entries(entries, () => {
+    expect run_command("report seen --data /bbs/messages --log /bbs/error.log")
+      == CommandResult { exit_code: 1, stdout: expected }
+  })
+}
+
+test "an affected file that's at none of its paths is tried at each" with scenarios {
+  stays = [
+    born_at(11000, replaced(stay(11, ["/bbs/error.log"], 1, 2))),
+    born_at(12000, stay(12, ["/bbs/messages/1.tmp", "/bbs/messages/1.msg"], 3, 9)),
+  ]
+
+  expected = """
+    DANGEROUS: a data file took descriptor 2 of "bbs" (pid 40)
+      old: file "/bbs/error.log", last in sample 2 at 1970-01-01T00:00:02.000Z
+      new: file "/bbs/messages/1.tmp", later "/bbs/messages/1.msg", first in sample 3 at 1970-01-01T00:00:03.000Z
+    Not seen: the affected file can't be found at "/bbs/messages/1.tmp" or "/bbs/messages/1.msg"; trying what's there now
+    In "/bbs/messages/1.tmp"
+      couldn't be searched: no such file or folder
+    In "/bbs/messages/1.msg"
+      couldn't be searched: no such file or folder
+    1 dangerous change, 0 suspects, 0 rotations, 0 ordinary reuses
+
+    """
+  with_entries(finished(stays), () => {
+    write_file("texts", "disk full\n")
+    expect run_command("report seen texts --data /bbs/messages")
+      == CommandResult { exit_code: 1, stdout: expected }
+  })
+}
+
+test "a process that couldn't be read is listed before a file of unknown role" with scenarios {
+  child = ProcessId { ..board, pid: 41 }
+  unlisted = Entry.blind_spot(BlindSpot { process: child, program: "bbs", stamp: stamp(4) })
+  merged = stay(11, ["/bbs/error.log", "/bbs/messages/1.msg"], 1, 9)
+  expected = """
+    Not seen: the descriptors of "bbs" (pid 41) couldn't be read, first in sample 4 at 1970-01-01T00:00:04.000Z
+    Not seen: whether the log in descriptor 2 of "bbs" (pid 40) was moved, or a data file got its inode: file "/bbs/error.log", later "/bbs/messages/1.msg", from sample 1 at 1970-01-01T00:00:01.000Z
+    {no_findings}
+    """
+  with_entries(blind_spot(5) + [unlisted] + finished([merged]), () => {
+    expect run_command("report seen --data /bbs/messages --log /bbs/error.log")
+      == CommandResult { exit_code: 3, stdout: expected }
+  })
+}
+
+test "a history whose stays overlap is refused" with scenarios {
+  stays = [
+    born_at(11000, replaced(stay(11, ["/bbs/error.log"], 1, 4))),
+    born_at(12000, stay(12, ["/bbs/messages/1.msg"], 3, 9)),
+  ]
+
+  with_entries(finished(stays), () => {
+    ran = run_command("report seen --data /bbs/messages")
+    expect ran.exit_code == 2 and ran.stdout == "" and ran.stderr.contains("line 3")
+  })
+}
+
+test "a watch never writes its history over a message" with scenarios {
+  with_entries([], () => {
+    write_file("messages/1.msg", "Welcome!\n")
+    ran = run_command("watch messages/1.msg --name no-such-board --samples 1")
+    expect ran.exit_code == 2 and ran.stdout == "" and ran.stderr.contains("messages/1.msg")
+    expect read_file("messages/1.msg") == "Welcome!\n"
+  })
 }
