@@ -1,16 +1,12 @@
 // Finds the files that the findings are about, which may have moved since, and searches them.
-import file_details
-import io
-import system
 import ./findings { Finding }
+import ./pathnames
 import ./procfs
 import ./samples { FileId }
 import ./search { KnownTexts }
 import ./stays { Stay }
 import ./survey
 import ./wording
-
-fn open(path: Str) -> io.File { file_details.open_regular_file(system.any_path(path)) }
 
 fn paths_of(stay: Stay) -> List<Text> {
   if stay.current_path() is some(now) { [now] } else { stay.paths }
@@ -21,7 +17,7 @@ fn paths_of(stay: Stay) -> List<Text> {
 fn paths_to_search(file: FileId, paths: [Text]) -> List<Text> {
   for path in paths {
     if not survey.has_inode_at(file, path) { continue }
-    there = procfs.id_of(open(path)) catch _ { continue }
+    there = procfs.id_of(pathnames.open_regular_file(path)) catch _ { continue }
 
     // The watch may not have learned the time of birth that can be read now.
     if file == there or file == (FileId { ..there, born: none }) { return [path] }
@@ -41,7 +37,7 @@ pub fn print_hits(findings: [Finding], texts: KnownTexts) -> List<Text> {
   var searched = List<Text>()
   for path in chosen {
     Console.print("In {wording.name(path)}")
-    _ = texts.print_hits(open(path)) catch e {
+    _ = texts.print_hits(pathnames.open_regular_file(path)) catch e {
       Console.print("  couldn't be searched: {e.reason}")
       continue
     }

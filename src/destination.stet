@@ -1,14 +1,14 @@
 // Decides where a report may be saved, since the board's files are never altered or added to.
 import file_details
 import io
-import system
 import unix { Metadata }
 import ./history { History }
-import ./options
+import ./pathnames
 import ./roles { Place }
 import ./samples { FileId }
 import ./saving { NotSaved }
 import ./survey
+import ./walks
 
 // The path is among the data or the logs, or a sample saw one of the board's files there.
 fn is_boards_path(path: Str, recorded: History, places: [Place]) -> Bool {
@@ -23,33 +23,18 @@ fn Spot.new(spellings: [Text], file: Metadata?) -> Spot {
   var folders = List<Metadata>()
   for spelled in spellings {
     for at, byte in spelled.bytes {
-      if byte == '/' and survey.target_of(spelled[..=at]) is some(folder) { folders.push(folder) }
+      if byte == '/' and pathnames.target_of(spelled[..=at]) is some(folder) {
+        folders.push(folder)
+      }
     }
   }
 
   Spot { path: spellings[0], file, folders }
 }
 
-// Linux's MAXSYMLINKS. A longer chain of links leads nowhere.
-const max_links = 40
-
-// Follows the links at an absolute path as far as they go, which `io.real_path` won't do for one
-// that's broken.
-fn end_of_links(path: Str) -> Text {
-  var end = copy path
-  for _ in 0..max_links {
-    if file_details.metadata(system.any_path(end), false)?.kind != :link { break }
-    folder = io.real_path(system.any_path("{end.cut_last('/').0}/"))
-    target = system.decode_file_name(file_details.link_target(system.any_path(end)))
-    end = if target.starts_with("/") { target } else { survey.joined(folder, target) }
-  }
-
-  options.spellings(end)[0]
-}
-
 fn Spot.is_reached_by(self, path: Str) -> Bool {
   {
-    there = survey.target_of(path) else return end_of_links(path) == @path
+    there = pathnames.target_of(path) else return pathnames.end_of_links(path) == @path
     (@file is some(file) and file.is_same_file(there))
       or @folders.any(folder => folder.is_same_file(there))
   } catch _ {
@@ -63,9 +48,9 @@ fn Spot.is_among(self, places: [Place]) -> Bool {
   var is_found = false, walked = Set<Text>()
   for place in places {
     if @is_reached_by(place.path) { return true }
-    top = io.real_path(system.any_path(place.path)) catch _ { continue }
+    top = pathnames.real_path(place.path) catch _ { continue }
     if not walked.add(top) { continue }
-    survey.walk_data(top, [Place { path: top, role: :data }], (path, _, entry) => {
+    walks.through_all(top, (path, _, entry) => {
       may_reach = entry.event is :found(:link | :folder)
         or (entry.event is :found(:file) and @file is not none)
       if may_reach and @is_reached_by(path) { is_found = true }
@@ -81,7 +66,7 @@ fn refuse(path: Path, why: LogLine) -> never { fail NotSaved { path: path.displa
 pub fn check(path: Path, recorded: History, places: [Place], inputs: [Text]) {
   // Nothing is saved at a path that's among the data or the logs, or that the board had open.
   claim if succeeds {
-    any options.spellings(given) returned names {
+    any pathnames.spellings(given) returned names {
       given == path.display() and every name in names {
         (every place in places { not place.covers(name) }) and every _, stays in recorded.slots {
           every stay in stays { not stay.paths.has(name) }
@@ -101,7 +86,7 @@ pub fn check(path: Path, recorded: History, places: [Place], inputs: [Text]) {
       }
     }
 
-    spellings = options.spellings(path.display())
+    spellings = pathnames.spellings(path.display())
     if spellings.any(spelled => is_boards_path(spelled, recorded, places))
         or survey.is_sampled(path.display(), recorded)
         or Spot.new(spellings, there).is_among(places) {

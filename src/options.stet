@@ -2,8 +2,8 @@
 import cli
 import error
 import io
-import system
 import ./history { History }
+import ./pathnames
 import ./roles { Place, Role }
 import ./survey
 import ./verdicts { Policy }
@@ -87,7 +87,7 @@ pub fn Layout.apply(self, take recorded: History) -> (History, Policy) {
 
 // A mistyped place would match nothing, and so make a damaged board look clean.
 fn places_for(given: cli.File, role: Role, recorded: History) -> List<Place> {
-  named = spellings(given.path().display()).map(path => Place { path, role })
+  named = pathnames.spellings(given.path().display()).map(path => Place { path, role })
   is_known = io.exists(given.path()) or named.any(place => is_in_history(place, recorded))
   if not is_known {
     fail error.other("{named[0].path} is neither on the disk nor in the history")
@@ -99,23 +99,3 @@ fn places_for(given: cli.File, role: Role, recorded: History) -> List<Place> {
 fn is_in_history(place: Place, recorded: History) -> Bool {
   recorded.slots.any((_, stays) => stays.any(stay => stay.paths.any(path => place.covers(path))))
 }
-
-// The ways that a sample may have spelled a path, beginning with how one would now. Since the
-// watch, any part of it may have been removed, or replaced by a link.
-pub fn spellings(path: Str) -> List<Text> {
-  (folder, name) = match path.cut_last('/') {
-    (whole, none) => (".", whole)
-    ("", some(last)) => ("/", last)
-    (above, some(last)) => (above, last)
-  }
-
-  if folder == path or name == ".." { return [real_path(path)] }
-  if name is "" | "." { return spellings(folder) }
-
-  var found = List<Text>()
-  found.push(real_path(path)) catch io.Error { reason: :missing, .. } {}
-  for above in spellings(folder) { found.push_unique("{above.trim_suffix("/")}/{name}") }
-  found
-}
-
-fn real_path(path: Str) -> Text { io.real_path(system.any_path(path)) }

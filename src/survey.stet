@@ -5,9 +5,11 @@ import io
 import system
 import unix { Metadata }
 import ./history { History, Survey }
+import ./pathnames
 import ./procfs
 import ./roles { Place, role_of_path }
 import ./samples { FileId }
+import ./walks
 
 // `inodes` has the device and inode of each sampled file with a time of birth, and `found` the
 // first data path so far of each file that has one of those.
@@ -26,10 +28,8 @@ fn Surveyor.new(files: [FileId]) -> Surveyor {
   }
 }
 
-pub fn is_gone(reason: system.FsError) -> Bool { reason is :missing | :not_folder }
-
 fn Surveyor.note_failure(edit self, path: Str, reason: system.FsError) {
-  if not is_gone(reason) { @unexamined[path] = reason }
+  if not pathnames.means_absent(reason) { @unexamined[path] = reason }
 }
 
 fn Surveyor.examine(
@@ -49,22 +49,11 @@ fn Surveyor.examine(
   if system.raw_name_bytes(path) < system.raw_name_bytes(first) { first = path }
 }
 
-// Linux's PATH_MAX. A longer path is invalid, as is a link that leads round in a loop.
-const max_path_bytes = 4096
-
-// Returns none if the path leads nowhere.
-pub fn target_of(path: Str) -> Metadata? {
-  file_details.metadata(system.any_path(path), true) catch e {
-    if e.reason is not :invalid or system.raw_name_bytes(path).size >= max_path_bytes { fail e }
-    none
-  }
-}
-
 fn Surveyor.follow(edit self, path: Str, places: [Place]) {
-  target = target_of(path)
+  target = pathnames.target_of(path)
   if target?.kind != :folder {
-    @examine(path, target, () => file_details.open_regular_file(system.any_path(path)))
-  } else if role_of_path(places, io.real_path(system.any_path(path))) is none {
+    @examine(path, target, () => pathnames.open_regular_file(path))
+  } else if role_of_path(places, pathnames.real_path(path)) is none {
     @stray_links.add(path)
   }
 }
@@ -80,26 +69,10 @@ fn Surveyor.visit(edit self, path: Str, entry: file_trees.WalkEntry, places: [Pl
   }
 }
 
-pub fn joined(top: Str, below: Str) -> Text {
-  if below.is_empty() { copy top } else { "{top.trim_suffix("/")}/{below}" }
-}
-
-// Visits each entry that counts as data, with its real path and the part of that below `top`. A
-// --data place inside a --log place has a walk of its own.
-pub fn walk_data(top: Str, places: [Place], visit: fn(Str, Str, file_trees.WalkEntry)) {
-  file_trees.walk(system.any_path(top), entry => {
-    below = system.decode_file_name(entry.relative_path)
-    path = joined(top, below)
-    if role_of_path(places, path) != :data { return :skip }
-    visit(path, below, entry)
-    :enter
-  })
-}
-
 fn Surveyor.walk(edit self, top: Str, places: [Place]) {
-  if io.stat(system.any_path(top))?.kind != :folder { return @follow(top, places) }
+  if not pathnames.is_folder(top) { return @follow(top, places) }
 
-  walk_data(top, places, (path, _, entry) => {
+  walks.through_data(top, places, (path, _, entry) => {
     @visit(path, entry, places) catch e { @note_failure(path, e.reason) }
   })
 }
@@ -117,7 +90,7 @@ pub fn of_data(recorded: History, places: [Place]) -> Survey {
   for place in places {
     if place.role is not :data { continue }
     {
-      top = io.real_path(system.any_path(place.path))
+      top = pathnames.real_path(place.path)
       if walked.add(top) { surveyor.walk(top, places) }
     } catch e {
       surveyor.note_failure(place.path, e.reason)

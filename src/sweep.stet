@@ -4,13 +4,14 @@ import io
 import system
 import unix { Metadata }
 import ./history { History }
-import ./options
+import ./pathnames
 import ./procfs { Leases }
 import ./report { Outcome }
 import ./roles { Place, role_of }
 import ./samples { FileId }
 import ./search { KnownTexts }
 import ./survey
+import ./walks
 import ./wording
 
 // `tops` has each --data as it was given, and `left_out` the paths of files not to sweep.
@@ -26,42 +27,35 @@ type Listing { names: List<Name> = [], unlisted: Set<Text>, missing: Set<Text> =
 fn Listing.add(edit self, name: Str) { @names.push(Name { bytes: system.raw_name_bytes(name) }) }
 
 fn Listing.add_failure(edit self, name: Str, real_path: Str, reason: system.FsError) {
-  if survey.is_gone(reason) or not @unlisted.add(real_path) { return }
+  if pathnames.means_absent(reason) or not @unlisted.add(real_path) { return }
   @names.push(Name { bytes: system.raw_name_bytes(name), failure: reason })
 }
 
 // A place that has gone is listed once, however it's spelled.
 fn Listing.add_missing(edit self, given: Str) {
-  path = options.spellings(given)[0] catch _ { copy given }
+  path = pathnames.spellings(given)[0] catch _ { copy given }
   if not @missing.add(path) { return }
   @names.push(Name { bytes: system.raw_name_bytes(given), failure: :missing })
 }
 
-// Linux takes a name with a slash after it to be a folder's.
-fn without_slashes(given: Str) -> Str {
-  var name = given
-  while name.size > 1 and name.ends_with("/") { name = name.trim_suffix("/") }
-  name
-}
-
 fn Listing.add_place(edit self, given: Str, top: Str, places: [Place]) {
-  if io.stat(system.any_path(top))?.kind != :folder { return @add(without_slashes(given)) }
+  if not pathnames.is_folder(top) { return @add(pathnames.without_slashes(given)) }
 
-  survey.walk_data(top, places, (path, below, entry) => match entry.event {
-    :failed(reason) => @add_failure(survey.joined(given, below), path, reason)
-    :found(:file) | :found(:link) => @add(survey.joined(given, below))
+  walks.through_data(top, places, (path, below, entry) => match entry.event {
+    :failed(reason) => @add_failure(pathnames.joined(given, below), path, reason)
+    :found(:file) | :found(:link) => @add(pathnames.joined(given, below))
     else => {}
   })
 }
 
 fn Listing.list_names(edit self, places: [Place], tops: [Text]) -> List<Name> {
   for given in tops {
-    var top = copy without_slashes(given)
+    var top = copy pathnames.without_slashes(given)
     {
-      top = io.real_path(system.any_path(top))
+      top = pathnames.real_path(top)
       @add_place(given, top, places)
     } catch e {
-      if survey.is_gone(e.reason) {
+      if pathnames.means_absent(e.reason) {
         @add_missing(given)
       } else {
         @add_failure(given, top, e.reason)
@@ -77,7 +71,7 @@ fn Listing.list_names(edit self, places: [Place], tops: [Text]) -> List<Name> {
 // A place that goes during a sweep takes with it the names that were still to come.
 fn Listing.list_lost_places(edit self, tops: [Text]) -> List<Name> {
   for given in tops {
-    there = survey.target_of(without_slashes(given)) catch _ { continue }
+    there = pathnames.target_of(pathnames.without_slashes(given)) catch _ { continue }
     if there is none { @add_missing(given) }
   }
 
@@ -141,7 +135,7 @@ fn Sweeper.new(recorded: History, places: [Place], scope: Scope) -> Sweeper {
   var sweeper = Sweeper { watch_began: recorded.started.time, leases: Leases.new() }
 
   for path in scope.left_out {
-    details = (survey.target_of(path) catch _ { none }) else continue
+    details = (pathnames.target_of(path) catch _ { none }) else continue
     sweeper.settled[(details.device, details.inode)] = path
   }
 
@@ -172,7 +166,7 @@ fn Sweeper.is_settled(self, details: Metadata) -> Bool {
 
 // Returns none for anything that a sweep leaves out.
 fn Sweeper.open(edit self, path: Str) -> io.File? {
-  details = try survey.target_of(path)
+  details = try pathnames.target_of(path)
   if details.kind is not :file or @is_settled(details) { return none }
 
   @settled[(details.device, details.inode)] = path
@@ -180,7 +174,7 @@ fn Sweeper.open(edit self, path: Str) -> io.File? {
   // Opening it would send the board SIGIO.
   if @leases.has(details.inode) { fail io.error(system.any_path(path), :busy) }
 
-  file = file_details.open_regular_file(system.any_path(path))
+  file = pathnames.open_regular_file(path)
   if @logs.has(procfs.id_of(file)) { none } else { file }
 }
 
@@ -232,7 +226,7 @@ fn Sweeper.visit(edit self, name: Name, texts: KnownTexts) {
   if name.failure is some(reason) { return @print_gap(path, reason) }
 
   opened = @open(path) catch e {
-    if not survey.is_gone(e.reason) { @print_gap(path, e.reason) }
+    if not pathnames.means_absent(e.reason) { @print_gap(path, e.reason) }
     return
   }
 
