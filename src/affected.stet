@@ -1,11 +1,9 @@
 // Finds the files that the findings are about, which may have moved since, and searches them.
 import ./findings { Finding }
+import ./identity { FileId }
 import ./pathnames
-import ./procfs
-import ./samples { FileId }
 import ./search { KnownTexts }
 import ./stays { Stay }
-import ./survey
 import ./wording
 
 fn paths_of(stay: Stay) -> List<Text> {
@@ -16,11 +14,13 @@ fn paths_of(stay: Stay) -> List<Text> {
 // copies them to a new file of the same name. That search reports any that can't be opened.
 fn paths_to_search(file: FileId, paths: [Text]) -> List<Text> {
   for path in paths {
-    if not survey.has_inode_at(file, path) { continue }
-    there = procfs.id_of(pathnames.open_regular_file(path)) catch _ { continue }
+    if not file.to_inode().is_at(path) { continue }
+    there = FileId.of(pathnames.open_regular_file(path)) catch _ { continue }
 
     // The watch may not have learned the time of birth that can be read now.
-    if file == there or file == (FileId { ..there, born: none }) { return [path] }
+    if file == there or (file.born is none and file.to_inode() == there.to_inode()) {
+      return [path]
+    }
   }
 
   names = paths.map(path => wording.name(path)).join(" or ")

@@ -13,7 +13,7 @@ const all_paths: List<Text> = ["/bbs/1.msg", "/bbs/2.msg", "/bbs/error.log", "/s
 
 // Each file had an inode that any of the paths may have now.
 fn draw_stays() -> List<Stay> {
-  ids = all_paths.map(path => procfs.id_of(pathnames.open_regular_file(path)))
+  ids = all_paths.map(path => FileId.of(pathnames.open_regular_file(path)))
   List.filled_by(4, at => {
     var held = stay(0, [sim.one_of(all_paths)], 1 + at, 1 + at, 2 + Sim.below(2))
     held.occupant.file = FileId { ..sim.one_of(ids), born: none }

@@ -3,9 +3,9 @@ import file_details
 import io
 import unix { Metadata }
 import ./history { History }
+import ./identity { Inode }
 import ./pathnames
 import ./roles { Place }
-import ./samples { FileId }
 import ./saving { NotSaved }
 import ./survey
 import ./walks
@@ -78,10 +78,9 @@ pub fn check(path: Path, recorded: History, places: [Place], inputs: [Text]) {
   {
     there = file_details.metadata(path, false)
     if there is some(details) {
-      file = FileId { device: details.device, inode: details.inode }
       if details.kind is :link { refuse(path, "it's a link") }
       if details.kind is not :file { refuse(path, "it isn't a regular file") }
-      if inputs.any(input => survey.has_inode_at(file, input)) {
+      if inputs.any(input => Inode.of(details).is_at(input)) {
         refuse(path, "it's the history or the texts")
       }
     }

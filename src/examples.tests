@@ -1,6 +1,7 @@
 // Small values that several modules' tests share.
+import ./identity { FileId }
 import ./roles { Place }
-import ./samples { FileId, Occupant, ProcessId, ProcessSample, Reading, Sample, Slot, Stamp }
+import ./samples { Occupant, ProcessId, ProcessSample, Reading, Sample, Slot, Stamp }
 import ./stays { Ending, Stay }
 
 pub const board = ProcessId { pid: 40, started: 7 }

@@ -3,7 +3,8 @@ import sim
 import system { FakeDisk }
 import ./examples { born_at, places, replaced, stamp, stay }
 import ./history { Entry }
-import ./samples { FileId, Occupant, ProcessId, ProcessSample, Sample }
+import ./identity { FileId }
+import ./samples { Occupant, ProcessId, ProcessSample, Sample }
 import ./stays { Tracker }
 
 with Fs, Disk, FileInfo, FileControl = FakeDisk.new()

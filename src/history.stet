@@ -2,7 +2,8 @@
 import io
 import json { Json }
 import system
-import ./samples { FileId, ProcessId, Slot, Stamp }
+import ./identity { FileId }
+import ./samples { ProcessId, Slot, Stamp }
 import ./stays { Stay }
 
 // The first sample that couldn't read a descriptor, or with none, any of the process's.

@@ -4,7 +4,8 @@ import file_details
 import io
 import system
 import unix { Metadata }
-import ./samples { FileId, Kind, Occupant, ProcessId, Reading }
+import ./identity { FileId, Inode }
+import ./samples { Kind, Occupant, ProcessId, Reading }
 
 // `thread` is one that's still running, since one that's exiting lists no descriptors.
 pub data Status { id: ProcessId, parent: Size, name: Text, thread: Size }
@@ -86,7 +87,7 @@ pub fn descriptors(thread: Size) -> Map<Size, Reading>? {
 // An `unnamed` file showed no path, though it wasn't removed. It can only be opened through the
 // descriptor, which may be switching to a leased file, so that waits until the descriptor is
 // steady.
-type Attempt = certain(Reading) | doubtful(Reading) | unnamed(FileId) | spoiled
+type Attempt = certain(Reading) | doubtful(Reading) | unnamed(Inode) | spoiled
 
 // A board would have to change a descriptor at the same step of this many attempts in a row.
 const repeats_to_believe = 8
@@ -94,7 +95,7 @@ const repeats_to_believe = 8
 // Stet follows a link in /proc in several steps, and denies it if the descriptor comes or goes
 // between them. So no failure is final.
 fn read_descriptor(thread: Size, descriptor: Size, edit leases: Leases) -> Reading {
-  var previous = Attempt.spoiled, repeats = 0, steady: FileId? = none
+  var previous = Attempt.spoiled, repeats = 0, steady: Inode? = none
   for _ in 0..max_attempts * repeats_to_believe {
     attempt = try_descriptor(thread, descriptor, steady, edit leases) catch e {
       if e.reason is :missing { :certain(:closed) } else { :spoiled }
@@ -114,11 +115,11 @@ fn read_descriptor(thread: Size, descriptor: Size, edit leases: Leases) -> Readi
 
 // Each fact takes a call of its own, so each is checked against the first, or one file's path could
 // be given to another. It fails with `missing` only if the descriptor is closed.
-fn try_descriptor(thread: Size, descriptor: Size, steady: FileId?, edit leases: Leases) -> Attempt {
+fn try_descriptor(thread: Size, descriptor: Size, steady: Inode?, edit leases: Leases) -> Attempt {
   link = system.any_path("/proc/{thread}/fd/{descriptor}")
   info: Path = "/proc/{thread}/fdinfo/{descriptor}"
   target = file_details.metadata(link, true) else return :certain(:closed)
-  numbers = FileId { device: target.device, inode: target.inode }
+  inode = Inode.of(target)
   var (path, is_certain) = path_by_link(link, target)
   var fdinfo = io.read(info)
 
@@ -127,7 +128,7 @@ fn try_descriptor(thread: Size, descriptor: Size, steady: FileId?, edit leases: 
   var opened: io.File? = none
   if target.kind is :file and not may_be_leased(target, fdinfo, edit leases) {
     if path is none and not leads_to(link, target) { return :spoiled }
-    if not is_certain and steady != numbers { return :unnamed(numbers) }
+    if not is_certain and steady != inode { return :unnamed(inode) }
 
     // Only a denial of the file's own path is sure to be a matter of permission. This isn't
     // `open_regular_file`, which prints a warning if a link appears just as it looks.
@@ -142,8 +143,8 @@ fn try_descriptor(thread: Size, descriptor: Size, steady: FileId?, edit leases: 
   }
 
   if not leads_to(link, target) { return :spoiled }
-  file = if opened is some(held) { id_of(held) } else { numbers }
-  if (FileId { ..file, born: none }) != numbers { return :spoiled }
+  file = if opened is some(held) { FileId.of(held) } else { FileId.without_birth(inode) }
+  if file.to_inode() != inode { return :spoiled }
 
   is_writable = allows_writing(fdinfo) else return :spoiled
   reading = Reading.holds(Occupant { kind: kind_of(target.kind), file, is_writable }, path)
@@ -224,17 +225,6 @@ table kind_of(kind: system.FileKind) -> Kind {
   :socket                       => :socket
   :char_device or :block_device => :device
   :link or :unknown             => :other
-}
-
-pub fn id_of(file: io.File) -> FileId {
-  details = file_details.metadata_of(file)
-  born = match FileInfo.id_of(file.handle) {
-    :ok(identity) => identity.created
-    :unsupported => none
-    :failed(reason) => fail file.error(reason)
-  }
-
-  FileId { device: details.device, inode: details.inode, born }
 }
 
 // Returns the target's path, and whether that answer is certain.

@@ -3,7 +3,8 @@
 import sim
 import system { FakeDisk }
 import ./examples { board, places, stamp }
-import ./samples { FileId, Occupant, ProcessId, ProcessSample, Reading, Sample, Slot, Stamp }
+import ./identity { FileId }
+import ./samples { Occupant, ProcessId, ProcessSample, Reading, Sample, Slot, Stamp }
 import ./watch { Recorder }
 
 with Fs, Disk, FileInfo, FileControl = FakeDisk.new()

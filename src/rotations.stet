@@ -1,7 +1,8 @@
 // Recognizes a fresh log in whichever slot it lands, from what its process has written before.
 import ./history { History }
+import ./identity { FileId }
 import ./roles { Place, role_of, writes_log }
-import ./samples { FileId, ProcessId }
+import ./samples { ProcessId }
 import ./stays { Stay }
 
 // The first sample that has a process writing each file that may be a log, and a declared log at

@@ -1,4 +1,5 @@
 // What one look at the board's processes shows.
+import ./identity { FileId }
 
 // Samples are ordered by their numbers. The time is for people, and can step backward.
 pub data Stamp { number: Size, time: Moment }
@@ -9,10 +10,6 @@ pub data ProcessId { pid: Size, started: Size }
 pub data Slot { process: ProcessId, descriptor: Size }
 
 pub type Kind = file | folder | pipe | socket | device | other
-
-// A new file often gets the inode of one that was just removed. `born` tells the two apart, in
-// nanoseconds since 1970, on the disks that record it.
-pub data FileId { device: Int, inode: Int, born: Int? = none }
 
 // What a descriptor is open on. Its path is no part of it, since a rename changes no descriptor.
 pub data Occupant { kind: Kind, file: FileId, is_writable: Bool }

@@ -5,16 +5,16 @@ import io
 import system
 import unix { Metadata }
 import ./history { History, Survey }
+import ./identity { FileId, Inode }
 import ./pathnames
 import ./procfs
 import ./roles { Place, role_of_path }
-import ./samples { FileId }
 import ./walks
 
-// `inodes` has the device and inode of each sampled file with a time of birth, and `found` the
+// `inodes` has the inode of each sampled file with a time of birth, and `found` the
 // first data path so far of each file that has one of those.
 type Surveyor {
-  inodes: Set<(Int, Int)>,
+  inodes: Set<Inode>,
   leased_inodes: Set<Int>,
   found: Map<FileId, Text> = Map(),
   unexamined: Map<Text, system.FsError> = Map(),
@@ -23,7 +23,7 @@ type Surveyor {
 
 fn Surveyor.new(files: [FileId]) -> Surveyor {
   Surveyor {
-    inodes: Set.of(files.map(file => (file.device, file.inode))),
+    inodes: Set.of(files.map(file => file.to_inode())),
     leased_inodes: procfs.write_leased_inodes(),
   }
 }
@@ -38,14 +38,14 @@ fn Surveyor.examine(
   details: Metadata?,
   open: fn() -> io.File? fails io.Error,
 ) {
-  Metadata { kind: :file, device, inode, .. } = details else return
-  if not @inodes.has((device, inode)) { return }
+  there = details else return
+  if there.kind is not :file or not @inodes.has(Inode.of(there)) { return }
 
   // Opening it would send the board SIGIO.
-  if @leased_inodes.has(inode) { fail io.error(system.any_path(path), :busy) }
+  if @leased_inodes.has(there.inode) { fail io.error(system.any_path(path), :busy) }
 
   file = open() else return
-  edit first = @found.get_or_insert(procfs.id_of(file), path)
+  edit first = @found.get_or_insert(FileId.of(file), path)
   if system.raw_name_bytes(path) < system.raw_name_bytes(first) { first = path }
 }
 
@@ -77,11 +77,6 @@ fn Surveyor.walk(edit self, top: Str, places: [Place]) {
   })
 }
 
-pub fn has_inode_at(file: FileId, path: Str) -> Bool {
-  there = file_details.metadata(system.any_path(path), true) catch _ { return false }
-  there is some(details) and (details.device, details.inode) == (file.device, file.inode)
-}
-
 pub fn of_data(recorded: History, places: [Place]) -> Survey {
   var surveyor = Surveyor.new(recorded.paths.keys())
 
@@ -102,7 +97,7 @@ pub fn of_data(recorded: History, places: [Place]) -> Survey {
   for file, now in surveyor.found {
     sampled = recorded.paths.get(file) else continue
     data_paths = sampled.filter(path => role_of_path(places, path) == :data)
-    if not data_paths.any(path => path == now or has_inode_at(file, path)) { moved[file] = now }
+    if not data_paths.any(path => path == now or file.to_inode().is_at(path)) { moved[file] = now }
   }
 
   Survey { moved, unexamined: surveyor.unexamined, stray_links: surveyor.stray_links.keys() }

@@ -36,7 +36,7 @@ with Fs, Disk, FileInfo, FileControl = FakeDisk.new()
 fn sampled_as(paths: [Str], path: Str, born: Int? = 100) -> Stay {
   Fs.files[path] = []
   var held = stay(0, paths)
-  held.occupant.file = procfs.id_of(io.open(system.any_path(path)))
+  held.occupant.file = FileId.of(io.open(system.any_path(path)))
   born_at(born, held)
 }
 

@@ -4,13 +4,12 @@ import io
 import system
 import unix { Metadata }
 import ./history { History }
+import ./identity { FileId, Inode }
 import ./pathnames
 import ./procfs { Leases }
 import ./report { Outcome }
 import ./roles { Place, role_of }
-import ./samples { FileId }
 import ./search { KnownTexts }
-import ./survey
 import ./walks
 import ./wording
 
@@ -121,12 +120,12 @@ fn Tally.outcome(self) -> Outcome {
   if @has_fresh_damage { :alarming } else if @has_gap { :incomplete } else { :clean }
 }
 
-// `settled` has the device and inode of each file that needs no more searching, and a path to it.
+// `settled` has the inode of each file that needs no more searching, and a path to it.
 // `logs` has the declared logs that can be known by their times of birth.
 type Sweeper {
   watch_began: Moment,
   leases: Leases,
-  settled: Map<(Int, Int), Text> = Map(),
+  settled: Map<Inode, Text> = Map(),
   logs: Set<FileId> = Set(),
   tally: Tally = Tally {},
 }
@@ -136,7 +135,7 @@ fn Sweeper.new(recorded: History, places: [Place], scope: Scope) -> Sweeper {
 
   for path in scope.left_out {
     details = (pathnames.target_of(path) catch _ { none }) else continue
-    sweeper.settled[(details.device, details.inode)] = path
+    sweeper.settled[Inode.of(details)] = path
   }
 
   for _, stays in recorded.slots {
@@ -152,30 +151,30 @@ fn Sweeper.new(recorded: History, places: [Place], scope: Scope) -> Sweeper {
 fn Sweeper.leave_out_log(edit self, log: FileId, paths: [Text]) {
   if log.born is not none {
     @logs.add(log)
-  } else if paths.first_where(path => survey.has_inode_at(log, path)) is some(path) {
-    @settled[(log.device, log.inode)] = path
+  } else if paths.first_where(path => log.to_inode().is_at(path)) is some(path) {
+    @settled[log.to_inode()] = path
   }
 }
 
 // A board that rewrites its messages during a sweep gives one message's inode to the next. So an
 // inode stands for the same file only while it's still at the same path.
-fn Sweeper.is_settled(self, details: Metadata) -> Bool {
-  path = @settled.get((details.device, details.inode)) else return false
-  survey.has_inode_at(FileId { device: details.device, inode: details.inode }, path)
+fn Sweeper.is_settled(self, inode: Inode) -> Bool {
+  @settled.get(inode) is some(path) and inode.is_at(path)
 }
 
 // Returns none for anything that a sweep leaves out.
 fn Sweeper.open(edit self, path: Str) -> io.File? {
   details = try pathnames.target_of(path)
-  if details.kind is not :file or @is_settled(details) { return none }
+  inode = Inode.of(details)
+  if details.kind is not :file or @is_settled(inode) { return none }
 
-  @settled[(details.device, details.inode)] = path
+  @settled[inode] = path
 
   // Opening it would send the board SIGIO.
   if @leases.has(details.inode) { fail io.error(system.any_path(path), :busy) }
 
   file = pathnames.open_regular_file(path)
-  if @logs.has(procfs.id_of(file)) { none } else { file }
+  if @logs.has(FileId.of(file)) { none } else { file }
 }
 
 fn Sweeper.print_gap(edit self, path: Str, reason: system.FsError) {

@@ -30,7 +30,7 @@ test "a log with no time of birth is left out only while it's at a sampled path"
   for path in ["/bbs/calls.1", "/var/log/calls"] { Fs.files[path] = "no carrier".bytes }
   file_details.make_hard_link("/bbs/calls.1", "/var/log/linked")
   var log = stay(0, sampled)
-  log.occupant.file = FileId { ..procfs.id_of(io.open("/bbs/calls.1")), born: none }
+  log.occupant.file = FileId { ..FileId.of(io.open("/bbs/calls.1")), born: none }
   outcome = sweep_board(history_of([:started(stamp(1)), :stay(log)]), known_texts())
   expect outcome == if is_swept { :alarming } else { :clean }
 }
@@ -81,7 +81,7 @@ test "damage is old only if both times are more than two seconds before the firs
 
 test "a file with a write lease isn't opened, and one with a read lease is" {
   Fs.files["/bbs/1.msg"] = "no carrier".bytes
-  inode = procfs.id_of(io.open("/bbs/1.msg")).inode
+  inode = FileId.of(io.open("/bbs/1.msg")).inode
   (lease, outcome) = each(("WRITE", Outcome.incomplete), ("READ", Outcome.alarming))
   Fs.files["/proc/locks"] = "1: LEASE  ACTIVE    {lease} 40 fe:00:{inode} 0 EOF\n".bytes
   expect sweep_board(history_of([:started(stamp(1))]), known_texts()) == outcome
