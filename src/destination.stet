@@ -3,17 +3,29 @@ import file_details
 import io
 import unix { Metadata }
 import ./history { History }
-import ./identity { Inode }
+import ./identity { FileId, Inode }
+import ./leases { Leases }
 import ./pathnames
 import ./roles { Place }
 import ./saving { NotSaved }
-import ./survey
 import ./walks
 
 // The path is among the data or the logs, or a sample saw one of the board's files there.
 fn is_boards_path(path: Str, recorded: History, places: [Place]) -> Bool {
   places.any(place => place.covers(path))
     or recorded.slots.any((_, stays) => stays.any(stay => stay.paths.has(path)))
+}
+
+// Whether the path leads to a file that a sample saw, going by its time of birth. That means
+// opening the file, so it's done only if the inode matches.
+fn is_sampled(path: Str, recorded: History) -> Bool {
+  there = pathnames.target_of(path) else return false
+  may_match = recorded.paths.any((file, _) => file.to_inode() == Inode.of(there))
+  if there.kind is not :file or not may_match { return false }
+
+  var leases = Leases.read_once()
+  leases.fail_if_leased(path, there)
+  recorded.paths.has(FileId.of(pathnames.open_regular_file(path)))
 }
 
 // Where a report would go. `path` has no links in it, and `folders` are all those above it.
@@ -87,7 +99,7 @@ pub fn check(path: Path, recorded: History, places: [Place], inputs: [Text]) {
 
     spellings = pathnames.spellings(path.display())
     if spellings.any(spelled => is_boards_path(spelled, recorded, places))
-        or survey.is_sampled(path.display(), recorded)
+        or is_sampled(path.display(), recorded)
         or Spot.new(spellings, there).is_among(places) {
       if there is none { refuse(path, "it would be among the board's files") }
       refuse(path, "it's one of the board's files")

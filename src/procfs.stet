@@ -5,6 +5,7 @@ import io
 import system
 import unix { Metadata }
 import ./identity { FileId, Inode }
+import ./leases { Leases, may_be_write_lease }
 import ./samples { Kind, Occupant, ProcessId, Reading }
 
 // `thread` is one that's still running, since one that's exiting lists no descriptors.
@@ -78,7 +79,7 @@ pub fn presence(pid: Size) -> Presence {
 // Returns none if they can't be listed, as for another user's process.
 pub fn descriptors(thread: Size) -> Map<Size, Reading>? {
   numbers = numbers_in("/proc/{thread}/fd") catch _ { return none }
-  var leases = Leases.new()
+  var leases = Leases.kept_fresh()
   Map.of(numbers, descriptor => (descriptor, read_descriptor(thread, descriptor, edit leases)))
 }
 
@@ -176,46 +177,13 @@ fn may_be_leased(target: Metadata, fdinfo: [u8], edit leases: Leases) -> Bool {
   is_targets = field_of(fdinfo, "ino:")?.to_int() == target.inode
   has_access =
     flags_of(fdinfo) is some(flags) and (flags & 3) != 3 and (flags & path_only_flag) == 0
-  not (is_targets and has_access) and leases.has(target.inode)
+  not (is_targets and has_access) and leases.has(target)
 }
 
 // Linux gives the inode from 5.14 on. On a few kinds of disk, it's never the one that `stat` gives.
 fn may_describe(fdinfo: [u8], target: Metadata) -> Bool {
   inode = field_of(fdinfo, "ino:") else return true
   inode.to_int() == target.inode
-}
-
-// A lease is listed as in "lock: 1: LEASE ACTIVE WRITE 40 fe:00:12 0 EOF". One that's being broken
-// shows only the kind that it will become.
-fn may_be_write_lease(line: [u8]) -> Bool {
-  line.contains(" LEASE ") and not (line.contains(" ACTIVE ") and line.contains(" READ "))
-}
-
-// These are on any disk, since a lock's device isn't always the one that `stat` gives.
-pub fn write_leased_inodes() -> Set<Int> {
-  locks = io.read("/proc/locks") catch io.Error { reason: :missing | :denied, .. } { [] }
-  leases = locks.split('\n').filter(line => may_be_write_lease(line))
-  Set.of(leases.filter_map(line => line.cut_last(':').1?.cut(' ').0.to_int()))
-}
-
-// The files that have write leases, which the board may take at any time. They're read only when
-// they're asked for, since that can take longer than a whole sample.
-pub type Leases { inodes: Set<Int> = Set(), stale_at: MonotonicTime }
-
-pub fn Leases.new() -> Leases { Leases { stale_at: Clock.monotonic() } }
-
-const lease_interval = 1ms
-
-// Where there are thousands of locks, reading them is slow. It never takes over half of the time.
-pub fn Leases.has(edit self, inode: Int) -> Bool {
-  asked = Clock.monotonic()
-  if asked >= @stale_at {
-    @inodes = write_leased_inodes()
-    answered = Clock.monotonic()
-    @stale_at = answered + max(lease_interval, answered - asked)
-  }
-
-  @inodes.has(inode)
 }
 
 table kind_of(kind: system.FileKind) -> Kind {

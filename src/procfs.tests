@@ -37,12 +37,12 @@ fn hold_message(flags: Str) {
 }
 
 fn reading_of(descriptor: Size) -> Reading {
-  var leases = Leases.new()
+  var leases = Leases.kept_fresh()
   read_descriptor(40, descriptor, edit leases)
 }
 
 fn attempt_at(descriptor: Size) -> Attempt {
-  var leases = Leases.new()
+  var leases = Leases.kept_fresh()
   try_descriptor(40, descriptor, none, edit leases)
 }
 

@@ -1,21 +1,20 @@
 // Looks through the data for the files that the samples saw, which may have other names by now.
-import file_details
 import file_trees
 import io
 import system
 import unix { Metadata }
 import ./history { History, Survey }
 import ./identity { FileId, Inode }
+import ./leases { Leases }
 import ./pathnames
-import ./procfs
 import ./roles { Place, role_of_path }
 import ./walks
 
-// `inodes` has the inode of each sampled file with a time of birth, and `found` the
-// first data path so far of each file that has one of those.
+// `inodes` has the inode of each sampled file with a time of birth, and `found` the first data path
+// so far of each file that has one of those.
 type Surveyor {
   inodes: Set<Inode>,
-  leased_inodes: Set<Int>,
+  leases: Leases,
   found: Map<FileId, Text> = Map(),
   unexamined: Map<Text, system.FsError> = Map(),
   stray_links: Set<Text> = Set(),
@@ -24,7 +23,7 @@ type Surveyor {
 fn Surveyor.new(files: [FileId]) -> Surveyor {
   Surveyor {
     inodes: Set.of(files.map(file => file.to_inode())),
-    leased_inodes: procfs.write_leased_inodes(),
+    leases: Leases.read_once(),  // It opens only the files that may have been sampled.
   }
 }
 
@@ -41,9 +40,7 @@ fn Surveyor.examine(
   there = details else return
   if there.kind is not :file or not @inodes.has(Inode.of(there)) { return }
 
-  // Opening it would send the board SIGIO.
-  if @leased_inodes.has(there.inode) { fail io.error(system.any_path(path), :busy) }
-
+  @leases.fail_if_leased(path, there)
   file = open() else return
   edit first = @found.get_or_insert(FileId.of(file), path)
   if system.raw_name_bytes(path) < system.raw_name_bytes(first) { first = path }
@@ -101,11 +98,4 @@ pub fn of_data(recorded: History, places: [Place]) -> Survey {
   }
 
   Survey { moved, unexamined: surveyor.unexamined, stray_links: surveyor.stray_links.keys() }
-}
-
-// Whether the path leads to a file that a sample saw, going by its time of birth.
-pub fn is_sampled(path: Str, recorded: History) -> Bool {
-  var surveyor = Surveyor.new(recorded.paths.keys())
-  surveyor.follow(path, [])
-  surveyor.found.any((file, _) => recorded.paths.has(file))
 }

@@ -5,8 +5,8 @@ import system
 import unix { Metadata }
 import ./history { History }
 import ./identity { FileId, Inode }
+import ./leases { Leases }
 import ./pathnames
-import ./procfs { Leases }
 import ./report { Outcome }
 import ./roles { Place, role_of }
 import ./search { KnownTexts }
@@ -131,7 +131,7 @@ type Sweeper {
 }
 
 fn Sweeper.new(recorded: History, places: [Place], scope: Scope) -> Sweeper {
-  var sweeper = Sweeper { watch_began: recorded.started.time, leases: Leases.new() }
+  var sweeper = Sweeper { watch_began: recorded.started.time, leases: Leases.kept_fresh() }
 
   for path in scope.left_out {
     details = (pathnames.target_of(path) catch _ { none }) else continue
@@ -169,10 +169,7 @@ fn Sweeper.open(edit self, path: Str) -> io.File? {
   if details.kind is not :file or @is_settled(inode) { return none }
 
   @settled[inode] = path
-
-  // Opening it would send the board SIGIO.
-  if @leases.has(details.inode) { fail io.error(system.any_path(path), :busy) }
-
+  @leases.fail_if_leased(path, details)
   file = pathnames.open_regular_file(path)
   if @logs.has(FileId.of(file)) { none } else { file }
 }

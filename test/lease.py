@@ -1,5 +1,5 @@
 #!/usr/bin/env python3
-"""Checks that a watch, a look through the data and a sweep leave the board's leases alone."""
+"""Checks that a watch, a look through the data, a sweep and a save leave the board's leases alone."""
 import contextlib
 import fcntl
 import itertools
@@ -126,6 +126,18 @@ def look_through_leased_data():
     assert fcntl.fcntl(held, fcntl.F_GETLEASE) == fcntl.F_WRLCK
 
 
+def save_over_leased_file():
+    """The file has left its sampled path, so only opening it would show that it's the board's."""
+    held = os.open("spool", os.O_RDWR | os.O_CREAT, 0o644)
+    run("watch", "spooled", "--pid", str(os.getpid()), "--samples", "1")
+    os.rename("spool", "spool.1")
+    fcntl.fcntl(held, fcntl.F_SETLEASE, fcntl.F_WRLCK)
+    refusal = run("report", "spooled", "--data", "texts", "--output", "spool.1", code=2)
+    assert refusal == "fdtwo: the report can't be saved at spool.1: it's busy\n", refusal
+    assert fcntl.fcntl(held, fcntl.F_GETLEASE) == fcntl.F_WRLCK
+    os.close(held)
+
+
 def sweep_leased_data(is_taken_during_sweep):
     """No sample sees the leased file, which has two names."""
     top = f"swept-{is_taken_during_sweep}"
@@ -164,5 +176,6 @@ for flags, is_removed in itertools.product(WAYS_TO_OPEN, [False, True]):
 watch_file_that_lost_its_name()
 watch_changing_descriptors()
 look_through_leased_data()
+save_over_leased_file()
 sweep_leased_data(False)
 sweep_leased_data(True)
