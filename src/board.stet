@@ -2,6 +2,7 @@
 import error
 import system
 import unix
+import ./descriptors
 import ./procfs { Status }
 import ./samples { ProcessId, ProcessSample, Sample, Stamp }
 
@@ -92,12 +93,12 @@ pub fn Board.sample(edit self, stamp: Stamp) -> Sample {
 fn sample_process(known: Status) -> ProcessSample? {
   Status { id, parent, name, .. } = known
   var thread = known.thread
-  for _ in 0..procfs.max_attempts {
-    descriptors = procfs.descriptors(thread)
+  for _ in 0..procfs.max_thread_tries {
+    readings = descriptors.read_all(thread)
     match procfs.presence(id.pid) {
       :running(status) if status.id == id => {
         if status.thread == thread {
-          return ProcessSample { name: status.name, parent, descriptors }
+          return ProcessSample { name: status.name, parent, descriptors: readings }
         }
 
         // That thread began to exit, so what it listed may be only a part.
