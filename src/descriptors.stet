@@ -4,8 +4,9 @@ import file_details
 import io
 import system
 import unix { Metadata }
+import ./fdinfo { FdInfo }
 import ./identity { FileId, Inode }
-import ./leases { Leases, may_be_write_lease }
+import ./leases { Leases }
 import ./procfs
 import ./samples { Kind, Occupant, Reading }
 
@@ -35,7 +36,11 @@ fn read_descriptor(thread: Size, descriptor: Size, edit leases: Leases) -> Readi
   var previous = Attempt.spoiled, repeats = 0, steady: Inode? = none
   for _ in 0..max_tries {
     attempt = try_descriptor(thread, descriptor, steady, edit leases) catch e {
-      if e.reason is :missing { :certain(:closed) } else { :spoiled }
+      if e is io.Error(failure) and failure.reason is :missing {
+        :certain(:closed)
+      } else {
+        :spoiled
+      }
     }
 
     repeats = if attempt == previous { repeats + 1 } else { 1 }
@@ -50,76 +55,86 @@ fn read_descriptor(thread: Size, descriptor: Size, edit leases: Leases) -> Readi
   :unreadable
 }
 
-// Each fact takes a call of its own, so each is checked against the first, or one file's path could
-// be given to another. It fails with `missing` only if the descriptor is closed.
+// The descriptor or its file changed during an attempt.
+type Changed {}
+
+// Each fact takes a call of its own, so these steps have to stay in order. It fails with `missing`
+// only if the descriptor is closed.
 fn try_descriptor(thread: Size, descriptor: Size, steady: Inode?, edit leases: Leases) -> Attempt {
-  link = system.any_path("/proc/{thread}/fd/{descriptor}")
-  info: Path = "/proc/{thread}/fdinfo/{descriptor}"
-  target = file_details.metadata(link, true) else return :certain(:closed)
-  inode = Inode.of(target)
-  var (path, is_certain) = path_by_link(link, target)
-  var fdinfo = io.read(info)
+  // 1. Learn the target, and then its path and the descriptor's flags.
+  var probe = Probe.start(thread, descriptor) else return :certain(:closed)
+  inode = Inode.of(probe.target)
 
-  // A regular file is opened, which gives its time of birth. But opening a modem or a pipe would
-  // disturb the board, and opening a file that it has a write lease on would send it SIGIO.
-  var opened: io.File? = none
-  if target.kind is :file and not may_be_leased(target, fdinfo, edit leases) {
-    if path is none and not leads_to(link, target) { return :spoiled }
-    if not is_certain and steady != inode { return :unnamed(inode) }
-
-    // Only a denial of the file's own path is sure to be a matter of permission. This isn't
-    // `open_regular_file`, which prints a warning if a link appears just as it looks.
-    opened = io.open(if path is some(name) { system.any_path(name) } else { link }) catch e {
-      if e.reason is not :denied { return :spoiled }
-      if path is none { is_certain = false }
-      none
-    }
-
-    // While the file is held open, no other can be given its inode.
-    fdinfo = io.read(info)
+  // 2. Open the file for its time of birth, but only once it's known to have no lease. With no path
+  // it's opened through the descriptor, which mustn't have moved on to a file that has one.
+  if probe.is_harmless_to_open(edit leases) {
+    if probe.naming is not :named(_) { probe.check_target() }
+    if probe.naming is :unsure and steady != inode { return :unnamed(inode) }
+    probe.open()
   }
 
-  if not leads_to(link, target) { return :spoiled }
-  file = if opened is some(held) { FileId.of(held) } else { FileId.without_birth(inode) }
-  if file.to_inode() != inode { return :spoiled }
-
-  is_writable = allows_writing(fdinfo) else return :spoiled
-  reading = Reading.holds(Occupant { kind: kind_of(target.kind), file, is_writable }, path)
-  if is_certain and may_describe(fdinfo, target) { :certain(reading) } else { :doubtful(reading) }
+  // 3. Check the target after all else that asks /proc, or one file's facts could go to another.
+  probe.check_target()
+  probe.conclusion()
 }
 
-fn leads_to(link: Path, target: Metadata) -> Bool {
-  file_details.metadata(link, true) is some(now) and now.is_same_file(target)
+// What one attempt has learned. `target` is what the descriptor led to at first, and each later
+// fact is checked against it. While the file is `held` open, no other can be given its inode.
+type Probe {
+  link: Path,
+  info_path: Path,
+  target: Metadata,
+  naming: Naming,
+  info: FdInfo,
+  held: io.File? = none,
 }
 
-fn field_of(fdinfo: [u8], label: Str) -> [u8]? {
-  line = try fdinfo.split('\n').first_where(one => one.starts_with(label))
-  line[label.size..].trim()
+// Returns none if the descriptor is closed.
+fn Probe.start(thread: Size, descriptor: Size) -> Probe? {
+  link = system.any_path("/proc/{thread}/fd/{descriptor}")
+  info_path: Path = "/proc/{thread}/fdinfo/{descriptor}"
+  target = try file_details.metadata(link, true)
+  naming = naming_of(link, target)
+  info = FdInfo.read(info_path)
+  Probe { link, info_path, target, naming, info }
 }
 
-fn flags_of(fdinfo: [u8]) -> Int? { (try field_of(fdinfo, "flags:")).parse_digits(8) }
-
-// The low two bits of the flags are O_RDONLY, O_WRONLY or O_RDWR, or 3 for neither kind of access.
-fn allows_writing(fdinfo: [u8]) -> Bool? { (try flags_of(fdinfo) & 3) is 1 | 2 }
-
-// O_PATH, which gives no access either, whatever the low bits say.
-const path_only_flag = 0o10000000
-
-// A file with a write lease can be read or written only through the descriptor that took it and its
-// copies, which all show it. Any other descriptor says nothing about leases.
-fn may_be_leased(target: Metadata, fdinfo: [u8], edit leases: Leases) -> Bool {
-  if fdinfo.split('\n').any(line => may_be_write_lease(line)) { return true }
-
-  is_targets = field_of(fdinfo, "ino:")?.to_int() == target.inode
-  has_access =
-    flags_of(fdinfo) is some(flags) and (flags & 3) != 3 and (flags & path_only_flag) == 0
-  not (is_targets and has_access) and leases.has(target)
+// Opening a modem or a pipe would disturb the board, and so would breaking a lease.
+fn Probe.is_harmless_to_open(self, edit leases: Leases) -> Bool {
+  if @target.kind is not :file or @info.shows_write_lease() { return false }
+  @info.would_show_lease_on(@target) or not leases.has(@target)
 }
 
-// Linux gives the inode from 5.14 on. On a few kinds of disk, it's never the one that `stat` gives.
-fn may_describe(fdinfo: [u8], target: Metadata) -> Bool {
-  inode = field_of(fdinfo, "ino:") else return true
-  inode.to_int() == target.inode
+fn Probe.check_target(self) {
+  is_same = file_details.metadata(@link, true) is some(now) and now.is_same_file(@target)
+  if not is_same { fail Changed {} }
+}
+
+// A file that the watch may not read is left unopened.
+fn Probe.open(edit self) {
+  // This isn't `open_regular_file`, which prints a warning if a link appears just as it looks.
+  @held = io.open(if @naming is :named(path) { system.any_path(path) } else { @link }) catch e {
+    if e.reason is not :denied { fail Changed {} }
+
+    // Only a denial of the file's own path is sure to be a matter of permission.
+    if @naming is :nameless { @naming = :unsure }
+    none
+  }
+
+  // The flags that were read before may be those of a removed file that had the same inode.
+  @info = FdInfo.read(@info_path)
+}
+
+fn Probe.conclusion(self) -> Attempt {
+  inode = Inode.of(@target)
+  file = if @held is some(opened) { FileId.of(opened) } else { FileId.without_birth(inode) }
+  if file.to_inode() != inode { fail Changed {} }
+
+  is_writable = @info.allows_writing() else fail Changed {}
+  occupant = Occupant { kind: kind_of(@target.kind), file, is_writable }
+  reading = Reading.holds(occupant, if @naming is :named(path) { some(path) } else { none })
+  is_certain = @naming is not :unsure and @info.may_describe(@target)
+  if is_certain { :certain(reading) } else { :doubtful(reading) }
 }
 
 table kind_of(kind: system.FileKind) -> Kind {
@@ -131,17 +146,20 @@ table kind_of(kind: system.FileKind) -> Kind {
   :link or :unknown             => :other
 }
 
-// Returns the target's path, and whether that answer is certain.
-fn path_by_link(link: Path, target: Metadata) -> (Text?, Bool) {
+// A `nameless` target is sure to have no path. An `unsure` one showed none, but a change to the
+// descriptor could explain that.
+type Naming = named(Text) | nameless | unsure
+
+fn naming_of(link: Path, target: Metadata) -> Naming {
   is_removed = target.links == 0
   FileInfo.forget_causes()
   path = io.real_path(link) catch e {
     // For an open descriptor with no name, it's Stet that says `missing`, and not the system.
-    is_nameless = e.reason is :missing and FileInfo.take_cause(e.reason) is none
-    return (none, is_removed or (is_nameless and may_be_nameless(target)))
+    has_no_name = e.reason is :missing and FileInfo.take_cause(e.reason) is none
+    return if is_removed or (has_no_name and may_be_nameless(target)) { :nameless } else { :unsure }
   }
 
-  if is_named(path, target) { (path, true) } else { (none, is_removed) }
+  if is_named(path, target) { :named(path) } else if is_removed { :nameless } else { :unsure }
 }
 
 // Only its mode tells an unnamed pipe from most named ones.
