@@ -1,8 +1,8 @@
 // Draws files that share inodes and have no times of birth, and checks which ones are searched.
 import sim
 import system { FakeDisk, FakeStdout }
-import ./examples { closed, places, stamp, stay }
-import ./history { Entry }
+import ./examples { closed, places, stay, written }
+import ./fake_files { history_of }
 import ./report
 import ./stays { Stay }
 import ./verdicts { Policy }
@@ -23,9 +23,7 @@ fn draw_stays() -> List<Stay> {
 
 test "each affected file's path is searched once, and no other, whoever has its inode" (_run: Int) {
   for path in all_paths + ["texts"] { Fs.files[path] = "no carrier\n".bytes }
-  entries = [Entry.started(stamp(1))] + draw_stays().map(held => Entry.stay(held))
-  Fs.files["history"] = history.encode(entries).bytes
-  recorded = history.load("history")
+  recorded = history_of(written(draw_stays()))
   policy = Policy.new(recorded, places(), [])
   _ = report.print(recorded, policy, KnownTexts.load("texts"))
 

@@ -1,8 +1,8 @@
-import file_details
 import io
 import system { FakeDisk }
 import unix { FakeProcess }
 import ./examples { stamp, stat_line, thread_line }
+import ./fake_files { show_descriptor }
 import ./samples { Reading, Slot }
 
 with Fs, Disk, FileInfo, FileControl = FakeDisk.new(), Process = FakeProcess.new()
@@ -49,11 +49,8 @@ test "a child that's orphaned during a sample keeps its parent for that sample" 
 }
 
 test "a call that fails during a sample never looks like a close, an exit or another file" {
-  Fs.files["/bbs/1.msg"] = []
   Fs.files["/proc/40/stat"] = stat_line(examples.board, 1, "bbs").bytes
-  Fs.files["/proc/40/fdinfo/2"] = "flags:\t01\n".bytes
-  io.make_folders("/proc/40/fd")
-  file_details.make_symlink("/bbs/1.msg", "/proc/40/fd/2")
+  show_descriptor(40, 2, "/bbs/1.msg")
 
   var board = Board.new([40], [])
   slot = Slot { process: examples.board, descriptor: 2 }
@@ -84,7 +81,6 @@ test "a call that fails during a sample never looks like a close, an exit or ano
 // exiting lists no descriptors.
 fn show_threads(are_running: [Bool]) {
   io.remove_tree("/proc")
-  Fs.files["/bbs/1.msg"] = []
   Fs.files["/proc/9/stat"] = stat_line(ProcessId { pid: 9, started: 1 }, 1, "listener").bytes
   for at, is_running in are_running {
     thread = 40 + at
@@ -94,10 +90,7 @@ fn show_threads(are_running: [Bool]) {
     if at == 0 { Fs.files["/proc/40/stat"] = line.bytes }
 
     io.make_folders("/proc/{thread}/fd")
-    if is_running {
-      Fs.files["/proc/{thread}/fdinfo/2"] = "flags:\t01\n".bytes
-      file_details.make_symlink("/bbs/1.msg", "/proc/{thread}/fd/2")
-    }
+    if is_running { show_descriptor(thread, 2, "/bbs/1.msg") }
   }
 }
 

@@ -1,13 +1,9 @@
 import system { FakeDisk }
+import ./fake_files { show_descriptor }
 
 with Fs, Disk, FileInfo, FileControl = FakeDisk.new()
 
-fn hold_message(flags: Str) {
-  Fs.files["/bbs/1.msg"] = []
-  Fs.files["/proc/40/fdinfo/2"] = "pos:\t0\nflags:\t{flags}\n".bytes
-  io.make_folders("/proc/40/fd")
-  file_details.make_symlink("/bbs/1.msg", "/proc/40/fd/2")
-}
+fn hold_message(flags: Str) { show_descriptor(40, 2, "/bbs/1.msg", flags) }
 
 fn reading_of(descriptor: Size) -> Reading {
   var leases = Leases.kept_fresh()

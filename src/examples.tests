@@ -1,4 +1,5 @@
 // Small values that several modules' tests share.
+import ./history { BlindSpot, Entry, Fork }
 import ./identity { FileId }
 import ./roles { Place }
 import ./samples { Occupant, ProcessId, ProcessSample, Reading, Sample, Slot, Stamp }
@@ -56,6 +57,15 @@ pub fn closed(earlier: Stay) -> Stay {
   Stay { ..earlier, ending: Ending { cause: :closed, noticed: stamp(earlier.last.number + 1) } }
 }
 
+pub fn exited(earlier: Stay) -> Stay {
+  Stay { ..earlier, ending: Ending { cause: :exited, noticed: stamp(earlier.last.number + 1) } }
+}
+
+pub fn held_by(pid: Size, program: Str, take held: Stay) -> Stay {
+  held.slot.process.pid = pid
+  Stay { ..held, program }
+}
+
 pub fn born_at(born: Int?, take held: Stay) -> Stay {
   held.occupant.file.born = born
   held
@@ -64,6 +74,25 @@ pub fn born_at(born: Int?, take held: Stay) -> Stay {
 pub fn read_only(take held: Stay) -> Stay {
   held.occupant.is_writable = false
   held
+}
+
+pub fn written(stays: [Stay]) -> List<Entry> { stays.map(one => Entry.stay(one)) }
+
+// The entries of these stays, and then the end of the watch.
+pub fn finished(stays: [Stay], last: Size = 9) -> List<Entry> {
+  written(stays) + [Entry.stopped(stamp(last))]
+}
+
+pub fn blind_spot(descriptor: Size?, number: Size = 2, program: Str = "bbs") -> Entry {
+  :blind_spot(BlindSpot { process: board, program, descriptor, stamp: stamp(number) })
+}
+
+pub fn forked(child: Size, parent: Size, number: Size) -> Entry {
+  :fork(Fork {
+    child: ProcessId { ..board, pid: child },
+    parent: ProcessId { ..board, pid: parent },
+    noticed: stamp(number),
+  })
 }
 
 pub fn places() -> List<Place> {

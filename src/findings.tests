@@ -2,7 +2,7 @@
 import sim
 import system { FakeDisk }
 import ./examples { born_at, places, replaced, stamp, stay }
-import ./history { Entry }
+import ./fake_files { history_of }
 import ./identity { FileId }
 import ./samples { Occupant, ProcessId, ProcessSample, Sample }
 import ./stays { Tracker }
@@ -47,12 +47,10 @@ fn sample_of(seen: [Sighting], number: Int) -> Sample {
   Sample { stamp: stamp(number), processes }
 }
 
-fn history_of(seen: [Sighting]) -> History {
-  var tracker = Tracker.new(), written = List<Stay>()
-  for number in 1..=sample_count { written.append(tracker.add(sample_of(seen, number))) }
-  entries = [Entry.started(stamp(1))] + written.map(stay => Entry.stay(stay))
-  Fs.files["history"] = history.encode(entries).bytes
-  history.load("history")
+fn record(seen: [Sighting]) -> History {
+  var tracker = Tracker.new(), changed = List<Stay>()
+  for number in 1..=sample_count { changed.append(tracker.add(sample_of(seen, number))) }
+  history_of(examples.written(changed))
 }
 
 fn previous(seen: [Sighting], one: Sighting) -> Sighting? {
@@ -93,7 +91,7 @@ fn is_exposed(seen: [Sighting], one: Sighting) -> Bool {
 test "data in a message slot is found, whichever of its paths was seen first" (_run: Int) {
   paths = ["/tmp/draft", "/tmp/spool", data_path] + log_paths
   drawn = draw_sightings(_ => paths.get(Sim.below(paths.size + 1)))
-  recorded = history_of(drawn)
+  recorded = record(drawn)
   seen = with_ties_as_in(recorded, drawn)
   reviewed = review(recorded, Policy.new(recorded, places(), []))
 
@@ -126,7 +124,7 @@ test "a replaced log is a rotation in whichever slot it lands, and nothing else 
     homes.get_or_insert(file, sim.one_of(log_paths + [data_path]))
   })
 
-  recorded = history_of(seen)
+  recorded = record(seen)
   policy = Policy.new(recorded, places(), [])
   var found = Set<(Slot, Size)>()
   for slot, stays in recorded.slots {
@@ -143,8 +141,7 @@ test "a replaced log is a rotation in whichever slot it lands, and nothing else 
 test "a path that a file has only now makes no rotation" {
   first = born_at(1, replaced(stay(11, ["/var/log/errors", "/bbs/archive"], 1, 2)))
   second = born_at(2, stay(12, ["/var/log/calls"], 3, 4))
-  Fs.files["history"] = history.encode([:started(stamp(1)), :stay(first), :stay(second)]).bytes
-  var recorded = history.load("history")
+  var recorded = history_of([:stay(first), :stay(second)])
   moved: Map<FileId, Text> = Map.of_pairs([(second.occupant.file, "/bbs/archive")])
   recorded.add_survey(history.Survey { moved, unexamined: Map() })
   expect review(recorded, Policy.new(recorded, places(), [])).rotations == 0

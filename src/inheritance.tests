@@ -1,11 +1,11 @@
 // Watches drawn families of processes through a fake /proc, and compares the findings with a model.
-import file_details
 import io
 import sim
 import system { FakeDisk }
 import unix { FakeProcess }
 import ./board { Board }
 import ./examples { places, stat_line }
+import ./fake_files { show_descriptor }
 import ./findings
 import ./verdicts { Policy }
 import ./watch { Schedule }
@@ -59,14 +59,12 @@ fn show_in_proc(family: Map<Int, Life>, number: Int) {
     stat = stat_line(ProcessId { pid, started: 7 }, life.parent, look.name)
     Fs.files["/proc/{pid}/stat"] = stat.bytes
     for descriptor, held in look.descriptors {
-      Fs.files["/proc/{pid}/fdinfo/{descriptor}"] = "flags:\t{held.flags}\n".bytes
-      file_details.make_symlink(system.any_path(held.path), "/proc/{pid}/fd/{descriptor}")
+      show_descriptor(pid, descriptor, held.path, held.flags)
     }
   }
 }
 
-fn history_of(family: Map<Int, Life>) -> History {
-  for held in Held.all { Fs.files[held.path] = [] }
+fn watch_family(family: Map<Int, Life>) -> History {
   var number = 1
   show_in_proc(family, number)
   schedule = Schedule { interval: 1s, max_samples: sample_count }
@@ -113,7 +111,7 @@ fn expected_alarms(family: Map<Int, Life>) -> Set<Alarm> {
 
 test "data is found in every message slot, own or inherited, and in no other" (_run: Int) {
   family = draw_family()
-  recorded = history_of(family)
+  recorded = watch_family(family)
   review = findings.review(recorded, Policy.new(recorded, places(), []))
   alarms = review.findings.map(finding => Alarm {
     pid: finding.later.slot.process.pid,

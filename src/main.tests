@@ -2,20 +2,19 @@
 import file_details
 import sim
 import server/scenarios { CommandResult, read_file, run_command, write_file }
-import ./examples { board, born_at, closed, read_only, replaced, stamp, stay }
+import ./examples {
+  blind_spot, board, born_at, closed, exited, finished, forked, held_by, read_only, replaced, stamp,
+  stay,
+}
 import ./history { BlindSpot, Entry, Fork }
 import ./samples { ProcessId, Stamp }
-import ./stays { Ending, Stay }
+import ./stays { Stay }
 
 fn with_entries(entries: [Entry], scene: fn()) {
   scenarios.run(main, autostart: false, files: [("/bbs/1.msg", "Hi!\nmodem: no carrier\n")], () => {
     write_file("seen", history.encode([:started(stamp(1))]) + history.encode(entries))
     scene()
   })
-}
-
-fn finished(stays: [Stay]) -> List<Entry> {
-  stays.map(one => Entry.stay(one)) + [Entry.stopped(stamp(9))]
 }
 
 // The log is rotated and then closed, and a message file takes its slot.
@@ -106,17 +105,13 @@ test "a data file that was there from the start is a suspect" with scenarios {
   })
 }
 
-fn blind_spot(descriptor: Size?) -> List<Entry> {
-  [:blind_spot(BlindSpot { process: board, program: "bbs", descriptor, stamp: stamp(2) })]
-}
-
 test "a board that wasn't fully seen isn't called clean" with scenarios {
   quiet = finished([stay(901, ["/log"]), stay(901, ["/log"], descriptor: 5)])
   (entries, gap) = each(
     (finished([]), "no sample has any"),
     (copy quiet[..1], "the watch is still running, or was cut short"),
-    (blind_spot(none) + quiet, `the descriptors of "bbs" (pid 40) couldn't be read`),
-    (blind_spot(2) + quiet, `descriptor 2 of "bbs" (pid 40) couldn't be read, first in sample 2`),
+    ([blind_spot(none)] + quiet, `the descriptors of "bbs" (pid 40) couldn't be read`),
+    ([blind_spot(2)] + quiet, `descriptor 2 of "bbs" (pid 40) couldn't be read, first in sample 2`),
     (finished([stay(901, [])]), `descriptor 2 of "bbs" (pid 40) held a file with no path`),
   )
 
@@ -136,7 +131,7 @@ test "a damaged history is refused, and isn't called clean" with scenarios {
 }
 
 test "a descriptor that couldn't be read matters only if it's used for messages" with scenarios {
-  with_entries(blind_spot(5) + finished([stay(901, ["/log"], descriptor: 5)]), () => {
+  with_entries([blind_spot(5)] + finished([stay(901, ["/log"], descriptor: 5)]), () => {
     expect run_command("report seen --data /bbs").exit_code == 0
     expect run_command("report seen --data /bbs --log /log").exit_code == 3
   })
@@ -199,8 +194,8 @@ test "an inherited slot that wasn't fully seen isn't called clean" with scenario
   // Without the fork, it's a history from before those were recorded.
   fork = Entry.fork(Fork { child: board, parent, noticed: stamp(2) })
   (forks, exit_code) = each((List.filled(1, fork), 3), (List<Entry>(), 0))
-  unseen = each(blind_spot(5), [Entry.stay(stay(902, [], 2, 2, 5))])
-  with_entries(forks + unseen + finished([log]), () => {
+  unseen = each(blind_spot(5), :stay(stay(902, [], 2, 2, 5)))
+  with_entries(forks + [unseen] + finished([log]), () => {
     expect run_command("report seen --data /bbs --log /log").exit_code == exit_code
   })
 }
@@ -525,7 +520,7 @@ test "a vacant slot alone doesn't change the exit code" with scenarios {
 
 test "damage outweighs what the watch didn't see, which outweighs a clean sweep" with scenarios {
   (contents, exit_code) = each(("disk full", 1), ("Welcome!", 3))
-  with_files(each(blind_spot(2) + healthy_board(), copy healthy_board()[..3]), [], () => {
+  with_files(each([blind_spot(2)] + healthy_board(), copy healthy_board()[..3]), [], () => {
     write_file("messages/1.msg", contents)
     expect run_command(sweep_messages).exit_code == exit_code
   })
@@ -940,15 +935,6 @@ test "two reports that are saved at once aren't mixed" with scenarios {
   with_last_report(() => scenarios.check_concurrent(save_nightly, "{save_nightly} --sweep"))
 }
 
-fn exited(held: Stay) -> Stay {
-  Stay { ..held, ending: Ending { cause: :exited, noticed: stamp(held.last.number + 1) } }
-}
-
-fn held_by(pid: Size, program: Str, take held: Stay) -> Stay {
-  held.slot.process.pid = pid
-  Stay { ..held, program }
-}
-
 test "history takes the oldest process first, and says how each stay ended" with scenarios {
   var pipe = read_only(stay(5, [], 1, 9, 0))
   pipe.occupant.kind = :pipe
@@ -1007,14 +993,6 @@ test "search stops at the first file that it can't read" with scenarios {
     ran = run_command("search texts 1.msg gone.msg 2.msg")
     expect ran.exit_code == 2 and ran.stderr.contains("gone.msg")
     expect ran.stdout == "In \"1.msg\"\n  byte 0: \"disk full\"\n"
-  })
-}
-
-fn forked(child: Size, parent: Size, number: Size) -> Entry {
-  :fork(Fork {
-    child: ProcessId { ..board, pid: child },
-    parent: ProcessId { ..board, pid: parent },
-    noticed: stamp(number),
   })
 }
 
@@ -1078,7 +1056,7 @@ test "a process that couldn't be read is listed before a file of unknown role" w
     Not seen: whether the log in descriptor 2 of "bbs" (pid 40) was moved, or a data file got its inode: file "/bbs/error.log", later "/bbs/messages/1.msg", from sample 1 at 1970-01-01T00:00:01.000Z
     {no_findings}
     """
-  with_entries(blind_spot(5) + [unlisted] + finished([merged]), () => {
+  with_entries([blind_spot(5), unlisted] + finished([merged]), () => {
     expect run_command("report seen --data /bbs/messages --log /bbs/error.log")
       == CommandResult { exit_code: 3, stdout: expected }
   })

@@ -3,6 +3,7 @@
 import sim
 import system { FakeDisk }
 import ./examples { board, places, stamp }
+import ./fake_files { load_history }
 import ./identity { FileId }
 import ./samples { Occupant, ProcessId, ProcessSample, Reading, Sample, Slot, Stamp }
 import ./watch { Recorder }
@@ -208,8 +209,7 @@ fn expected(seen: [Sample], is_cut_short: Bool) -> Told {
 }
 
 fn report_on(saved: [u8]) -> Told {
-  Fs.files["history"] = saved
-  recorded = history.load("history")
+  recorded = load_history(saved)
   review = findings.review(recorded, Policy.new(recorded, places(), []))
   changes = review.findings.map(finding => Change {
     slot: finding.later.slot,

@@ -2,7 +2,8 @@ import file_details
 import io
 import system { FakeDisk }
 import unix { FileIdentity }
-import ./examples { born_at, places, stamp, stay }
+import ./examples { born_at, places, stay }
+import ./fake_files { history_of }
 import ./stays { Stay }
 
 // The fake disk has no times of birth of its own.
@@ -40,11 +41,6 @@ fn sampled_as(paths: [Str], path: Str, born: Int? = 100) -> Stay {
   born_at(born, held)
 }
 
-fn history_of(held: Stay) -> History {
-  Fs.files["history"] = history.encode([:started(stamp(1)), :stay(held)]).bytes
-  history.load("history")
-}
-
 fn surveyed(recorded: History) -> Survey {
   with FileInfo = Births {} { of_data(recorded, places()) }
 }
@@ -52,12 +48,12 @@ fn surveyed(recorded: History) -> Survey {
 test "a file matches only if it has the same time of birth" {
   born: Int? = each(100, 99, none)
   held = sampled_as(["/draft"], "/bbs/sub/3.msg", born)
-  expect surveyed(history_of(held)).moved.values()
+  expect surveyed(history_of([:stay(held)])).moved.values()
     == if born == 100 { ["/bbs/sub/3.msg"] } else { [] }
 }
 
 test "a file that may match and can't be opened is unexamined, and no other file is" {
-  recorded = history_of(sampled_as(["/draft"], "/bbs/3.msg"))
+  recorded = history_of([:stay(sampled_as(["/draft"], "/bbs/3.msg"))])
   Fs.files["/bbs/4.msg"] = []
   for path in ["/bbs/3.msg", "/bbs/4.msg"] { file_details.chmod(system.any_path(path), 0) }
   expect surveyed(recorded)
@@ -65,7 +61,7 @@ test "a file that may match and can't be opened is unexamined, and no other file
 }
 
 test "a folder that can't be listed matters only if it's among the data" {
-  recorded = history_of(sampled_as(["/draft"], "/bbs/sub/3.msg"))
+  recorded = history_of([:stay(sampled_as(["/draft"], "/bbs/sub/3.msg"))])
   (folder, is_data) = each(("/bbs", true), ("/bbs/sub", true), ("/bbs/error.log", false))
   io.make_folders("/bbs/error.log")
   file_details.chmod(system.any_path(folder), 0)
@@ -74,7 +70,7 @@ test "a folder that can't be listed matters only if it's among the data" {
 
 test "a call that fails never hides a linked folder in silence" {
   // With no time of birth, there's no file to look for.
-  recorded = history_of(sampled_as(["/draft"], "/disk2/3.msg", each(some(100), none)))
+  recorded = history_of([:stay(sampled_as(["/draft"], "/disk2/3.msg", each(some(100), none)))])
   io.make_folders("/bbs")
   file_details.make_symlink("/disk2", "/bbs/general")
 
@@ -96,7 +92,7 @@ test "a call that fails never hides a file in silence" {
   io.make_folders("/bbs/sub")
   if is_linked { file_details.make_symlink("/draft", "/bbs/sub/3.msg") }
 
-  recorded = history_of(held)
+  recorded = history_of([:stay(held)])
   for passing in 0..99 {
     Fs.failing_calls = [passing]
     survey = surveyed(recorded) catch e {

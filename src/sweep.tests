@@ -1,13 +1,8 @@
 import system { FakeDisk, FakeStdout }
-import ./examples { places, stamp, stay }
-import ./history { Entry }
+import ./examples { places, stay }
+import ./fake_files { history_of }
 
 with Fs, Disk, FileInfo, FileControl = FakeDisk.new(), Stdout, Console = FakeStdout.new()
-
-fn history_of(entries: [Entry]) -> History {
-  Fs.files["history"] = history.encode(entries).bytes
-  history.load("history")
-}
 
 fn known_texts() -> KnownTexts {
   Fs.files["texts"] = "no carrier\n".bytes
@@ -31,7 +26,7 @@ test "a log with no time of birth is left out only while it's at a sampled path"
   file_details.make_hard_link("/bbs/calls.1", "/var/log/linked")
   var log = stay(0, sampled)
   log.occupant.file = FileId { ..FileId.of(io.open("/bbs/calls.1")), born: none }
-  outcome = sweep_board(history_of([:started(stamp(1)), :stay(log)]), known_texts())
+  outcome = sweep_board(history_of([:stay(log)]), known_texts())
   expect outcome == if is_swept { :alarming } else { :clean }
 }
 
@@ -43,7 +38,7 @@ test "a call that fails never hides known text in silence" {
   io.make_folders("/bbs/sub")
   if is_linked { file_details.make_symlink("/draft", "/bbs/sub/3.msg") }
 
-  (recorded, texts) = (history_of([:started(stamp(1))]), known_texts())
+  (recorded, texts) = (history_of([]), known_texts())
   damage: List<Text> = [
     `DAMAGED: "/bbs/sub/3.msg"`,
     `  byte 0: "no carrier"`,
@@ -84,5 +79,5 @@ test "a file with a write lease isn't opened, and one with a read lease is" {
   inode = FileId.of(io.open("/bbs/1.msg")).inode
   (lease, outcome) = each(("WRITE", Outcome.incomplete), ("READ", Outcome.alarming))
   Fs.files["/proc/locks"] = "1: LEASE  ACTIVE    {lease} 40 fe:00:{inode} 0 EOF\n".bytes
-  expect sweep_board(history_of([:started(stamp(1))]), known_texts()) == outcome
+  expect sweep_board(history_of([]), known_texts()) == outcome
 }

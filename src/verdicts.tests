@@ -1,5 +1,6 @@
 import system { FakeDisk }
-import ./examples { board, places, stamp, stay }
+import ./examples { board, places, stay }
+import ./fake_files { history_of }
 
 with Fs, Disk, FileInfo, FileControl = FakeDisk.new()
 
@@ -9,8 +10,7 @@ fn verdicts_at(descriptor: Size, paths: [Str]) -> List<Verdict> {
 }
 
 fn verdicts_of(descriptor: Size, stays: [Stay]) -> List<Verdict> {
-  Fs.files["empty"] = history.encode([:started(stamp(1))]).bytes
-  policy = Policy.new(history.load("empty"), places(), [])
+  policy = Policy.new(history_of([]), places(), [])
   policy.judge(Slot { process: board, descriptor }, stays).map(judgment => judgment.verdict)
 }
 

@@ -1,24 +1,18 @@
-import file_details
 import sim
 import system { FakeDisk }
 import tasks
 import unix { FakeProcess }
 import ./examples { stat_line }
+import ./fake_files { show_descriptor }
 import ./findings
 import ./verdicts { Policy }
 
 with Fs, Disk, FileInfo, FileControl = FakeDisk.new(), Process = FakeProcess.new()
 
-fn put_in_descriptor_two(path: Path) {
-  io.save(path, "")
-  io.remove("/proc/40/fd/2")
-  file_details.make_symlink(path, "/proc/40/fd/2")
-}
+fn put_in_descriptor_two(path: Str) { show_descriptor(40, 2, path, "0100001") }
 
 fn start_board() -> Board {
   Fs.files["/proc/40/stat"] = stat_line(examples.board, 1, "bbs").bytes
-  Fs.files["/proc/40/fdinfo/2"] = "flags:\t0100001\n".bytes
-  io.make_folders("/proc/40/fd")
   put_in_descriptor_two("/log")
   Board.new([40], [])
 }
