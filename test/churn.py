@@ -2,12 +2,9 @@
 """Changes descriptors at random while they're read, and checks every occupant that's recorded."""
 import os
 import random
-import subprocess
 import time
 
-from harness import PROGRAM, append_to, stays
-
-ME = str(os.getpid())
+from harness import append_to, stays, watch_while
 
 
 def described(stay):
@@ -31,15 +28,6 @@ def hold_each_kind():
     return held
 
 
-def watch(history, samples, meanwhile):
-    command = [PROGRAM, "watch", history, "--pid", ME, "--every", "1us", "--samples", str(samples)]
-    with subprocess.Popen(command, stdout=subprocess.PIPE, stderr=subprocess.STDOUT) as watcher:
-        while watcher.poll() is None:
-            meanwhile()
-        printed = watcher.stdout.read()
-    assert (watcher.returncode, printed) == (0, b""), printed
-
-
 def churn(choices, longest_pause):
     """Each slot gets one of its choices, with or without being closed first."""
     for slot, held in choices.items():
@@ -53,7 +41,7 @@ def churn(choices, longest_pause):
 
 # A watch of the descriptors at rest says what each occupant is.
 held = hold_each_kind()
-watch("rest", 1, lambda: time.sleep(0.001))
+watch_while("rest", lambda: time.sleep(0.001), samples=1)
 truth = {descriptor: described(stays("rest", descriptor)[0]) for descriptor in held}
 
 # Each occupant has a slot in which it's only reopened, and they all share two more.
@@ -62,7 +50,7 @@ choices |= {os.dup(held[0]): held for _ in range(2)}
 
 for longest_pause in [0, 0.00003, 0.0001, 0.001]:
     history = f"seen-{longest_pause}"
-    watch(history, 500, lambda: churn(choices, longest_pause))
+    watch_while(history, lambda: churn(choices, longest_pause))
     for slot, possible in choices.items():
         for stay in stays(history, slot):
             assert described(stay) in [truth[one] for one in possible], stay

@@ -3,7 +3,7 @@
 import os
 from pathlib import Path
 
-from harness import HERE, append_to, run, stays, wait_until, watching
+from harness import HERE, ME, append_to, run, stays, wait_until, watching
 
 os.mkdir("messages")
 Path("draft").write_text("Welcome!\n")
@@ -13,7 +13,7 @@ os.close(2)
 assert append_to("draft") == 2
 os.write(2, b"modem: no carrier\n")
 
-with watching("seen", "--pid", str(os.getpid())):
+with watching("seen", "--pid", ME):
     os.dup2(log, 2)
     wait_until(lambda: len(stays("seen", 2)) == 2)
     os.rename("draft", "messages/3.msg")

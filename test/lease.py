@@ -1,5 +1,5 @@
 #!/usr/bin/env python3
-"""Checks that a watch, a look through the data, a sweep and a save leave the board's leases alone."""
+"""Checks that a watch, a look through the data, a sweep and a save all leave leases alone."""
 import contextlib
 import fcntl
 import itertools
@@ -9,7 +9,7 @@ import signal
 import subprocess
 from pathlib import Path
 
-from harness import HERE, PROGRAM, append_to, run, stays
+from harness import HERE, ME, PROGRAM, append_to, run, stays, watch_once, watch_while
 
 LEASES = [(os.O_RDONLY, fcntl.F_RDLCK), (os.O_RDONLY, fcntl.F_WRLCK), (os.O_RDWR, fcntl.F_WRLCK)]
 
@@ -31,7 +31,7 @@ def watch_leased_file(name, access, lease, is_locked):
         fcntl.flock(held, fcntl.LOCK_SH)
     fcntl.fcntl(held, fcntl.F_SETLEASE, lease)
     with subprocess.Popen(["cat"], stdin=subprocess.PIPE, stderr=held):
-        run("watch", name, "--pid", str(os.getpid()), "--samples", "2", "--every", "1ms")
+        run("watch", name, "--pid", ME, "--samples", "2", "--every", "1ms")
 
     assert fcntl.fcntl(held, fcntl.F_GETLEASE) == lease
     for descriptor in [held, copy]:
@@ -73,7 +73,7 @@ def watch_any_descriptor(flags, is_removed):
         with contextlib.suppress(BlockingIOError):
             fcntl.fcntl(held, fcntl.F_SETLEASE, lease)
         before = fcntl.fcntl(held, fcntl.F_GETLEASE)
-        run("watch", f"{name}-{lease}", "--pid", str(os.getpid()), "--samples", "1")
+        watch_once(f"{name}-{lease}")
         assert fcntl.fcntl(held, fcntl.F_GETLEASE) == before
         [stay] = stays(f"{name}-{lease}", other)
         assert stay["paths"] == ([] if is_removed else [f"{HERE}/{name}"]), stay
@@ -88,7 +88,7 @@ def watch_file_that_lost_its_name():
     held = append_to("lost")
     os.link("lost", "found")
     os.remove("lost")
-    run("watch", "nameless", "--pid", str(os.getpid()), "--samples", "1")
+    watch_once("nameless")
     [stay] = stays("nameless", held)
     assert stay["paths"] == [] and stay["occupant"]["file"]["born"], stay
     os.close(held)
@@ -100,15 +100,15 @@ def watch_changing_descriptors():
     fcntl.fcntl(held, fcntl.F_SETLEASE, fcntl.F_WRLCK)
     choices = [held, os.open("coming", os.O_PATH), append_to("going"), append_to("staying")]
     slots = [os.dup(held) for _ in range(4)]
-    options = ["--pid", str(os.getpid()), "--every", "1us", "--samples", "500"]
-    with subprocess.Popen([PROGRAM, "watch", "changing", *options]) as watcher:
-        while watcher.poll() is None:
-            for slot in slots:
-                if random.random() < 0.2:
-                    os.close(slot)
-                os.dup2(random.choice(choices), slot)
 
-    assert watcher.returncode == 0 and all(stays("changing", slot) for slot in slots)
+    def change_slots():
+        for slot in slots:
+            if random.random() < 0.2:
+                os.close(slot)
+            os.dup2(random.choice(choices), slot)
+
+    watch_while("changing", change_slots)
+    assert all(stays("changing", slot) for slot in slots)
     assert fcntl.fcntl(held, fcntl.F_GETLEASE) == fcntl.F_WRLCK
     for descriptor in choices + slots:
         os.close(descriptor)
@@ -117,7 +117,7 @@ def watch_changing_descriptors():
 def look_through_leased_data():
     """The file is sampled before it's leased, so it has a time of birth to compare."""
     held = os.open("draft", os.O_RDWR | os.O_CREAT, 0o644)
-    run("watch", "before", "--pid", str(os.getpid()), "--samples", "1")
+    watch_once("before")
     os.rename("draft", "messages/draft")
     fcntl.fcntl(held, fcntl.F_SETLEASE, fcntl.F_WRLCK)
     run("history", "before", "--data", "messages")
@@ -129,7 +129,7 @@ def look_through_leased_data():
 def save_over_leased_file():
     """The file has left its sampled path, so only opening it would show that it's the board's."""
     held = os.open("spool", os.O_RDWR | os.O_CREAT, 0o644)
-    run("watch", "spooled", "--pid", str(os.getpid()), "--samples", "1")
+    watch_once("spooled")
     os.rename("spool", "spool.1")
     fcntl.fcntl(held, fcntl.F_SETLEASE, fcntl.F_WRLCK)
     refusal = run("report", "spooled", "--data", "texts", "--output", "spool.1", code=2)
@@ -145,7 +145,7 @@ def sweep_leased_data(is_taken_during_sweep):
     Path(f"{top}/1.msg").write_text("modem: no carrier\n" * 20_000 if is_taken_during_sweep else "")
     Path(f"{top}/2.msg").write_text("modem: no carrier\n")
     os.link(f"{top}/2.msg", f"{top}/3.msg")
-    run("watch", f"{top}/seen", "--pid", str(os.getpid()), "--samples", "1")
+    watch_once(f"{top}/seen")
     held = os.open(f"{top}/2.msg", os.O_RDWR)
     if not is_taken_during_sweep:
         fcntl.fcntl(held, fcntl.F_SETLEASE, fcntl.F_WRLCK)

@@ -6,7 +6,7 @@ import re
 import subprocess
 from pathlib import Path
 
-from harness import HERE, PROGRAM, run
+from harness import HERE, PROGRAM, run, silence, watch_once
 
 FOLDERS = ["a", "a/b", "a/b/c", "ab", "d", "d/e", "f", "f/g"]
 TEXT = "no carrier"
@@ -95,10 +95,9 @@ def check_output(output, places):
             os.remove(output)
 
 
-for descriptor in [1, 2]:
-    os.dup2(os.open("/dev/null", os.O_WRONLY), descriptor)
+silence(1, 2)
 Path("texts").write_text(f"{TEXT}\n")
-run("watch", "seen", "--pid", str(os.getpid()), "--samples", "1")
+watch_once()
 for seed in range(60):
     random.seed(seed)
     os.mkdir(f"{HERE}/{seed}")

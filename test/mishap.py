@@ -4,9 +4,7 @@ import os
 import time
 from pathlib import Path
 
-from harness import HERE, append_to, run, stays, wait_until, watching
-
-ME = str(os.getpid())
+from harness import HERE, ME, append_to, run, stays, wait_until, watching
 
 
 def reopen_descriptor_two(path):

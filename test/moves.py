@@ -7,7 +7,7 @@ import re
 import select
 import time
 
-from harness import HERE, append_to, run
+from harness import HERE, append_to, run, silence, watch_once
 
 # As whole paths in byte order, these sort otherwise than by folder, or as text.
 DATA = [b"data", b"data/a", b"data/a/deep", b"data/a.b", b"data/\xff", b"data/\xef\xbf\xbd"]
@@ -101,7 +101,7 @@ def check_board():
         os.makedirs(folder, exist_ok=True)
     os.close(append_to("data/stranger"))
     sampled = {append_to(path): path for path in [fresh_path() for _ in range(40)]}
-    run("watch", "seen", "--pid", str(os.getpid()), "--samples", "1")
+    watch_once()
 
     # The kernel's clock has to tick before a new file can have another time of birth.
     time.sleep(0.02)
@@ -127,8 +127,7 @@ def check_board():
     check_sweep(logs)
 
 
-for descriptor in [1, 2]:
-    os.dup2(os.open("/dev/null", os.O_WRONLY), descriptor)
+silence(1, 2)
 for seed in range(30):
     random.seed(seed)
     os.mkdir(f"{HERE}/{seed}")

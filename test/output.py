@@ -6,21 +6,18 @@ import stat
 import subprocess
 from pathlib import Path
 
-from harness import HERE, PROGRAM, append_to, run, wait_until
+from harness import ME, PROGRAM, append_to, enter_board, run, wait_until, watch_once
 
 TEXT = "modem: no carrier\n"
 REPORT = ["report", "seen", "texts", "--data", "messages", "--log", "logs", "--slot", "2", "--sweep"]
 
 
-def enter_board(name):
+def enter_watched_board(name):
     """Its descriptor 2 has a log that no option declares."""
-    for folder in ["messages", "logs", "reports"]:
-        os.makedirs(f"{HERE}/{name}/{folder}")
-    os.chdir(f"{HERE}/{name}")
-    for path in ["texts", "messages/1.msg", "logs/calls"]:
+    enter_board(name, ["messages", "logs", "reports"])
+    for path in ["messages/1.msg", "logs/calls"]:
         Path(path).write_text(TEXT)
-    os.dup2(append_to("error.log"), 2)
-    run("watch", "seen", "--pid", str(os.getpid()), "--samples", "1")
+    watch_once()
 
 
 def files():
@@ -43,7 +40,7 @@ def check_saved(output):
 
 
 def a_report_is_private_whatever_it_replaces():
-    enter_board("private")
+    enter_watched_board("private")
     check_saved("report.txt")
     for mode in [0o666, 0o444]:
         os.chmod("report.txt", mode)
@@ -53,15 +50,16 @@ def a_report_is_private_whatever_it_replaces():
 
 
 def only_a_regular_file_is_replaced():
-    enter_board("special")
+    enter_watched_board("special")
     os.mkfifo("pipe")
     os.symlink("pipe", "linked")
-    for output in ["pipe", "linked", "reports", "reports/", "nowhere/", "texts/x", "/dev/stdout"]:
+    os.symlink("/proc/self/fd/1", "stdout")  # A slip mustn't be able to replace /dev/stdout itself.
+    for output in ["pipe", "linked", "reports", "reports/", "nowhere/", "texts/x", "stdout"]:
         check_refused(output)
 
 
 def the_boards_files_are_kept_under_any_name():
-    enter_board("named")
+    enter_watched_board("named")
     os.makedirs("elsewhere/sub")
     for name in ["message", "log", "sub/2.msg"]:
         Path(f"elsewhere/{name}").write_text(TEXT)
@@ -82,7 +80,7 @@ def the_boards_files_are_kept_under_any_name():
 
 
 def a_linked_folder_is_the_boards():
-    enter_board("disk2")
+    enter_watched_board("disk2")
     for top in ["messages", "logs"]:
         os.makedirs(f"{top}2/sub")
         os.symlink(f"../{top}2", f"{top}/general")
@@ -92,7 +90,7 @@ def a_linked_folder_is_the_boards():
 
 
 def a_free_name_of_the_boards_is_refused():
-    enter_board("free")
+    enter_watched_board("free")
     os.rename("error.log", "error.log.1")
     os.symlink("../reports/n.txt", "messages/2.msg")
     for output in ["error.log", "messages/mon.txt", "logs/nightly.txt", "reports/n.txt"]:
@@ -100,7 +98,7 @@ def a_free_name_of_the_boards_is_refused():
 
 
 def a_link_is_never_replaced():
-    enter_board("link")
+    enter_watched_board("link")
     check_saved("report.txt")
     for number, target in enumerate(["report.txt", "nowhere", "/proc/self/fd/1"]):
         link = f"link{number}"
@@ -118,9 +116,9 @@ def a_link_is_never_replaced():
 
 
 def a_report_may_have_the_inode_of_a_removed_log():
-    enter_board("reused")
+    enter_watched_board("reused")
     held = append_to("gone.log")
-    run("watch", "again", "--pid", str(os.getpid()), "--samples", "20", "--every", "1ms")
+    run("watch", "again", "--pid", ME, "--samples", "20", "--every", "1ms")
     os.rename("again", "seen")
     os.close(held)
     os.remove("gone.log")
@@ -129,7 +127,7 @@ def a_report_may_have_the_inode_of_a_removed_log():
 
 
 def a_long_report_is_whole_or_absent():
-    enter_board("long")
+    enter_watched_board("long")
     nightly = [PROGRAM, *REPORT, "--output", "reports/nightly.txt"]
     check_saved(nightly[-1])
     last = Path(nightly[-1]).read_text()
@@ -158,7 +156,6 @@ def a_long_report_is_whole_or_absent():
     assert os.listdir("reports") == ["nightly.txt"]
 
 
-os.dup2(os.open("/dev/null", os.O_WRONLY), 1)
 a_report_is_private_whatever_it_replaces()
 only_a_regular_file_is_replaced()
 the_boards_files_are_kept_under_any_name()

@@ -3,7 +3,7 @@
 import itertools
 import os
 
-from harness import HERE, append_to, run
+from harness import HERE, append_to, run, watch_once
 
 IS_STRAY = "is a link to a folder that no --data or --log covers"
 
@@ -27,7 +27,7 @@ os.mkdir("other")
 os.symlink("..", "other/up")
 os.dup2(append_to("bbs/messages/error.log"), 1)
 os.dup2(append_to("bbs/messages/1.msg"), 2)
-run("watch", "seen", "--pid", str(os.getpid()), "--samples", "1")
+watch_once()
 expected = run("report", "seen", "--data", "bbs", "--log", "bbs/messages/error.log", code=1)
 assert "0 dangerous changes, 1 suspect," in expected, expected
 *finding, counts = expected.splitlines(keepends=True)

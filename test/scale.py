@@ -4,12 +4,11 @@ import os
 import shutil
 from pathlib import Path
 
-from harness import append_to, run
+from harness import append_to, run, silence, watch_once
 
-for descriptor in [1, 2]:
-    os.dup2(os.open("/dev/null", os.O_WRONLY), descriptor)
+silence(1, 2)
 Path("texts").write_text("no carrier\n")
-run("watch", "seen", "--pid", str(os.getpid()), "--samples", "1")
+watch_once()
 
 for folder in range(30):
     os.makedirs(f"messages/{folder}")

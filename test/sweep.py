@@ -6,26 +6,14 @@ import subprocess
 import time
 from pathlib import Path
 
-from harness import HERE, PROGRAM, append_to, run, stays, wait_until, watching
+from harness import (
+    ME, PROGRAM, append_to, enter_board, run, silence, stays, wait_until, watch_once, watching
+)
 
-ME = str(os.getpid())
 TEXT = "modem: no carrier"
 HIT = f'  byte 0: "{TEXT}"'
 REPORT = ["report", "seen", "texts", "--data", "messages", "--log", "error.log", "--sweep"]
-
-
-def enter_board(name):
-    os.makedirs(f"{HERE}/{name}/messages")
-    os.chdir(f"{HERE}/{name}")
-    Path("texts").write_text(f"{TEXT}\n")
-    os.dup2(quiet, 2)
-    opened = append_to("error.log")
-    os.dup2(opened, log)
-    os.close(opened)
-
-
-def watch_once():
-    run("watch", "seen", "--pid", ME, "--samples", "1")
+LOG_SLOT = 50
 
 
 def swept(code):
@@ -38,7 +26,7 @@ def was_two_seen_closed():
 
 
 def each_brief_mishap_is_shown_once():
-    enter_board("brief")
+    enter_board("brief", log_slot=LOG_SLOT)
     with watching("seen", "--pid", ME):
         os.close(2)
         wait_until(was_two_seen_closed)
@@ -48,7 +36,7 @@ def each_brief_mishap_is_shown_once():
             os.write(2, TEXT.encode())
             time.sleep(0.05 if number % 10 == 0 else 0)
             os.close(2)
-        os.dup2(quiet, 2)
+        silence(2)
 
     report = run(*REPORT, code=1)
     shown = re.findall(rf'^(?:In|DAMAGED:) ".*messages/(\d+).msg"\n{HIT}$', report, re.M)
@@ -57,7 +45,7 @@ def each_brief_mishap_is_shown_once():
 
 
 def a_finding_is_not_swept_under_another_name():
-    enter_board("finding")
+    enter_board("finding", log_slot=LOG_SLOT)
     os.close(2)
     assert append_to("messages/1.msg") == 2
     os.write(2, TEXT.encode())
@@ -69,7 +57,7 @@ def a_finding_is_not_swept_under_another_name():
 
 
 def a_file_goes_by_its_first_name():
-    enter_board("linked")
+    enter_board("linked", log_slot=LOG_SLOT)
     watch_once()
     Path("messages/c.msg").write_text(TEXT)
     os.link("messages/c.msg", "messages/b.msg")
@@ -80,7 +68,7 @@ def a_file_goes_by_its_first_name():
 
 
 def a_linked_folder_is_not_seen_until_it_is_named():
-    enter_board("disk2")
+    enter_board("disk2", log_slot=LOG_SLOT)
     os.mkdir("disk2")
     os.symlink("../disk2", "messages/general")
     os.mkdir("messages/2027")
@@ -101,7 +89,7 @@ def a_linked_folder_is_not_seen_until_it_is_named():
 
 
 def a_broken_link_is_not_seen_if_it_is_a_place():
-    enter_board("unmounted")
+    enter_board("unmounted", log_slot=LOG_SLOT)
     watch_once()
     for link in ["gone", "messages/broken"]:
         os.symlink("nowhere", link)
@@ -113,14 +101,14 @@ def a_broken_link_is_not_seen_if_it_is_a_place():
 
 
 def a_rotated_log_is_not_swept():
-    enter_board("rotated")
-    os.write(log, TEXT.encode())
+    enter_board("rotated", log_slot=LOG_SLOT)
+    os.write(LOG_SLOT, TEXT.encode())
     watch_once()
     os.rename("error.log", "messages/error.log")
     assert swept(code=0) == ["Swept 0 files: 0 damaged, 0 with old damage"]
 
     # This message usually gets the log's inode, once the kernel's clock has ticked.
-    os.dup2(quiet, log)
+    silence(LOG_SLOT)
     time.sleep(0.02)
     os.remove("messages/error.log")
     Path("messages/error.log").write_text(TEXT)
@@ -128,7 +116,7 @@ def a_rotated_log_is_not_swept():
 
 
 def backdating_hides_nothing():
-    enter_board("backdated")
+    enter_board("backdated", log_slot=LOG_SLOT)
     Path("messages/1.msg").write_text(TEXT)
     time.sleep(2.1)
     with watching("seen", "--pid", ME):
@@ -143,7 +131,7 @@ def backdating_hides_nothing():
 
 
 def text_that_is_written_ahead_of_the_search_is_fresh(is_clock_wrong):
-    enter_board(f"ahead-{is_clock_wrong}")
+    enter_board(f"ahead-{is_clock_wrong}", log_slot=LOG_SLOT)
     Path("messages/base").write_text(TEXT * 20_000)
     os.truncate("messages/base", 100_000_000)
     time.sleep(0.02 if is_clock_wrong else 2.1)
@@ -167,7 +155,7 @@ def text_that_is_written_ahead_of_the_search_is_fresh(is_clock_wrong):
 
 
 def files_change_during_a_sweep():
-    enter_board("busy")
+    enter_board("busy", log_slot=LOG_SLOT)
     watch_once()
     for name in "acde":
         Path(f"messages/{name}").write_text(TEXT)
@@ -188,7 +176,7 @@ def files_change_during_a_sweep():
 
 
 def the_texts_may_be_a_pipe():
-    enter_board("piped")
+    enter_board("piped", log_slot=LOG_SLOT)
     watch_once()
     Path("messages/1.msg").write_text(TEXT)
     command = [PROGRAM, *REPORT[:2], "/dev/stdin", *REPORT[3:]]
@@ -196,9 +184,6 @@ def the_texts_may_be_a_pipe():
     assert report.returncode == 1 and HIT in report.stdout, report
 
 
-quiet = os.open("/dev/null", os.O_WRONLY)
-log = os.dup(quiet)
-os.dup2(quiet, 1)
 each_brief_mishap_is_shown_once()
 a_finding_is_not_swept_under_another_name()
 a_file_goes_by_its_first_name()

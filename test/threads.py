@@ -6,9 +6,7 @@ import sys
 import threading
 from pathlib import Path
 
-from harness import run, wait_until
-
-ME = str(os.getpid())
+from harness import ME, run, wait_until
 
 # The first thread exits, and leaves the work to a second.
 SESSION = """

@@ -5,9 +5,9 @@ import shutil
 import socket
 import subprocess
 
-from harness import HERE, PROGRAM, append_to, entries, run, stays, wait_until, watching
-
-ME = str(os.getpid())
+from harness import (
+    HERE, ME, PROGRAM, append_to, entries, run, stays, wait_until, watch_once, watching
+)
 
 
 def every_kind_of_occupant():
@@ -72,7 +72,7 @@ def mistakes_leave_no_file():
 
 def lost_output_is_a_failure():
     watched = append_to("watched")
-    run("watch", "lost", "--pid", ME, "--samples", "1")
+    watch_once("lost")
     report = ["report", "lost", "--data", "watched"]
     alarm = [*report, "--slot", str(watched)]
     for arguments in [alarm, report, ["history", "lost"], ["search", "lost", "lost"]]:
