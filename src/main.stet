@@ -8,7 +8,7 @@ import ./board { Board }
 import ./destination
 import ./findings
 import ./history { History }
-import ./options { Command, Layout, Watch }
+import ./options { Command, Layout, Request, Watch }
 import ./report { Outcome, Printed }
 import ./saving
 import ./search { KnownTexts }
@@ -41,23 +41,46 @@ fn run_history(path: Path, layout: Layout) -> u8 {
   0
 }
 
-fn print_report(recorded: History, policy: Policy, known: KnownTexts?, scope: Scope?) -> Outcome {
-  Printed { outcome, searched } = report.print(recorded, policy, known)
-  (some(whole), some(wanted)) = (scope, known) else return outcome
-  for line in vacancies.lines(recorded, policy) { Console.print(line) }
-  rest = Scope { ..whole, left_out: whole.left_out + searched }
-  report.worse(outcome, sweep.print(recorded, policy.places, rest, wanted))
+// What a report does after its findings.
+type Plan = no_search | search(KnownTexts) | search_and_sweep(KnownTexts, Scope)
+
+fn Plan.load(request: Request) -> Plan {
+  claim if succeeds {
+    (result is :search_and_sweep(_, _)) == (request.search is :all_data(_))
+  }
+
+  match request.search {
+    :nowhere => :no_search
+    :affected_files(texts) => :search(KnownTexts.load(texts))
+    :all_data(texts) => {
+      tops = request.layout.data_places.map(given => copy given.text())
+      :search_and_sweep(KnownTexts.load(texts), Scope { tops, left_out: request.inputs() })
+    }
+  }
 }
 
-fn run_report(path: Path, texts: cli.File?, layout: Layout, is_sweep: Bool, output: Path?) -> u8 {
-  // The exit code is the one that's due for the history at this path.
-  claim if succeeds and not layout.data_places.is_empty() and not (is_sweep and texts is none) {
+fn print_report(recorded: History, policy: Policy, plan: Plan) -> Outcome {
+  match plan {
+    :no_search => report.print(recorded, policy, none).outcome
+    :search(known) => report.print(recorded, policy, known).outcome
+    :search_and_sweep(known, scope) => {
+      Printed { outcome, searched } = report.print(recorded, policy, known)
+      for line in vacancies.lines(recorded, policy) { Console.print(line) }
+      rest = Scope { ..scope, left_out: scope.left_out + searched }
+      report.worse(outcome, sweep.print(recorded, policy.places, rest, known))
+    }
+  }
+}
+
+fn run_report(request: Request) -> u8 {
+  // The exit code is the one that's due for the history that was asked for.
+  claim if succeeds {
     any history.load(from) returned sampled {
-      from == path
+      from == request.history
         and any Layout.apply(given, basis) returned applied {
-          identical(given, layout)
+          identical(given, request.layout)
             and identical(basis, sampled)
-            and if is_sweep {
+            and if request.search is :all_data(_) {
               any sweep.print returned swept {
                 result
                   == report.worse_code(report.due_exit_code(applied.0, applied.1), swept.exit_code)
@@ -71,26 +94,13 @@ fn run_report(path: Path, texts: cli.File?, layout: Layout, is_sweep: Bool, outp
 
   claim before saving.save(saved) { destination.check(saved) returned _ }
 
-  if is_sweep and texts is none {
-    return cli.report(cli.invalid("fdtwo", "--sweep needs TEXTS, the file of texts to search for"))
-  }
-
-  if layout.data_places.is_empty() {
-    return cli.report(cli.invalid("fdtwo", "say where the data files are, with --data"))
-  }
-
-  sampled = history.load(path)
-  known = texts.map(file => KnownTexts.load(file.path()))
-  (recorded, policy) = layout.apply(sampled)
-  var inputs: List<Text> = [path.display()]
-  if texts is some(file) { inputs.push(file.path().display()) }
-  tops = layout.data_places.map(given => copy given.text())
-  scope = if is_sweep { some(Scope { tops, left_out: inputs }) } else { none }
-
-  target = output else return print_report(recorded, policy, known, scope).exit_code
-  destination.check(target, recorded, policy.places, inputs)
+  sampled = history.load(request.history)
+  plan = Plan.load(request)
+  (recorded, policy) = request.layout.apply(sampled)
+  target = request.output else return print_report(recorded, policy, plan).exit_code
+  destination.check(target, recorded, policy.places, request.inputs())
   saving.save(target, (edit draft) => {
-    with Console = edit draft { print_report(recorded, policy, known, scope).exit_code }
+    with Console = edit draft { print_report(recorded, policy, plan).exit_code }
   })
 }
 
@@ -117,9 +127,7 @@ fn run(command: Command) -> u8 {
   code = match command {
     :watch(file, given) => run_watch(file.path(), given)
     :history(file, layout) => run_history(file.path(), layout)
-    :report(file, texts, layout, given) => {
-      run_report(file.path(), texts, layout, given.sweep, given.output?.path())
-    }
+    :report(file, texts, layout, given) => run_report(Request(file, texts, layout, given))
     :search(texts, files) => run_search(texts.path(), files)
   }
 
@@ -140,5 +148,7 @@ fn main() -> u8 {
 
   system.private_file_modes()  // A history has what /proc shows only to the board's user.
   command = cli.read<Command>("fdtwo") catch e { return cli.report(e) }
-  run(command) catch e { io.report(2, "fdtwo: {e}") }
+  run(command) catch e {
+    if e is cli.Error(mistake) { cli.report(mistake) } else { io.report(2, "fdtwo: {e}") }
+  }
 }

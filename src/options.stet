@@ -60,6 +60,41 @@ pub data Report {
 
 pub Report is cli.Cli { output as "--output FILE" }
 
+// Where a report looks for known text, with the path of TEXTS.
+pub type Search = nowhere | affected_files(texts: Path) | all_data(texts: Path)
+
+// A report's command line, once its parts are known to go together.
+pub data Request { history: Path, layout: Layout, search: Search, output: Path? }
+
+pub fn Request.new(file: cli.File, texts: cli.File?, layout: Layout, given: Report) -> Request {
+  claim succeeds == not (layout.data_places.is_empty() or (given.sweep and texts is none))
+  claim if succeeds {
+    identical(result.layout, layout) and (result.search is :all_data(_)) == given.sweep
+  }
+
+  search: Search = match (texts?.path(), given.sweep) {
+    (none, false) => :nowhere
+    (some(path), false) => :affected_files(path)
+    (some(path), true) => :all_data(path)
+    (none, true) =>
+      fail cli.invalid("fdtwo", "--sweep needs TEXTS, the file of texts to search for")
+  }
+
+  if layout.data_places.is_empty() {
+    fail cli.invalid("fdtwo", "say where the data files are, with --data")
+  }
+
+  Request { history: file.path(), layout, search, output: given.output?.path() }
+}
+
+// The paths of the history and any texts, which are neither swept nor replaced.
+pub fn Request.inputs(self) -> List<Text> {
+  match @search {
+    :nowhere => [@history.display()]
+    :affected_files(texts) | :all_data(texts) => [@history.display(), texts.display()]
+  }
+}
+
 // Adds to the history where its files are now, and returns it with the policy to judge it by.
 pub fn Layout.apply(self, take recorded: History) -> (History, Policy) {
   claim if succeeds { result.1.fits(result.0) }

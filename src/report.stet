@@ -65,7 +65,7 @@ pub spec fn worse_code(one: Int, other: Int) -> Int {
 // `searched` has the paths whose known text has been shown under the findings.
 pub data Printed { outcome: Outcome, searched: List<Text> }
 
-pub fn print(recorded: History, policy: Policy, texts: KnownTexts?) -> Printed {
+pub fn print(recorded: History, policy: Policy, texts: read KnownTexts?) -> Printed {
   claim result.outcome.exit_code == due_exit_code(recorded, policy)
 
   // No finding or gap is left unprinted.
