@@ -6,76 +6,15 @@ import unix { Metadata }
 import ./history { History }
 import ./identity { FileId, Inode }
 import ./leases { Leases }
+import ./listing { Lister, Name }
 import ./pathnames
 import ./report { Outcome }
 import ./roles { Place, role_of }
 import ./search { KnownTexts }
-import ./walks
 import ./wording
 
 // `tops` has each --data as it was given, and `left_out` the paths of files not to sweep.
 pub data Scope { tops: List<Text>, left_out: List<Text> }
-
-// A path among the data, as it's spelled from its --data. One with a `failure` couldn't be listed.
-data Name { bytes: List<u8>, failure: system.FsError? = none }
-
-// `unlisted` has the real paths of the folders that are already known to have failed, and `missing`
-// those of the places that have gone.
-type Listing { names: List<Name> = [], unlisted: Set<Text>, missing: Set<Text> = Set() }
-
-fn Listing.add(edit self, name: Str) { @names.push(Name { bytes: system.raw_name_bytes(name) }) }
-
-fn Listing.add_failure(edit self, name: Str, real_path: Str, reason: system.FsError) {
-  if pathnames.means_absent(reason) or not @unlisted.add(real_path) { return }
-  @names.push(Name { bytes: system.raw_name_bytes(name), failure: reason })
-}
-
-// A place that has gone is listed once, however it's spelled.
-fn Listing.add_missing(edit self, given: Str) {
-  path = pathnames.spellings(given)[0] catch _ { copy given }
-  if not @missing.add(path) { return }
-  @names.push(Name { bytes: system.raw_name_bytes(given), failure: :missing })
-}
-
-fn Listing.add_place(edit self, given: Str, top: Str, places: [Place]) {
-  if not pathnames.is_folder(top) { return @add(pathnames.without_slashes(given)) }
-
-  walks.through_data(top, places, (path, below, entry) => match entry.event {
-    :failed(reason) => @add_failure(pathnames.joined(given, below), path, reason)
-    :found(:file) | :found(:link) => @add(pathnames.joined(given, below))
-    else => {}
-  })
-}
-
-fn Listing.list_names(edit self, places: [Place], tops: [Text]) -> List<Name> {
-  for given in tops {
-    var top = copy pathnames.without_slashes(given)
-    {
-      top = pathnames.real_path(top)
-      @add_place(given, top, places)
-    } catch e {
-      if pathnames.means_absent(e.reason) {
-        @add_missing(given)
-      } else {
-        @add_failure(given, top, e.reason)
-      }
-    }
-  }
-
-  @names.sort_by(name => name.bytes[..])
-  @names.dedup()
-  replace(edit @names, [])
-}
-
-// A place that goes during a sweep takes with it the names that were still to come.
-fn Listing.list_lost_places(edit self, tops: [Text]) -> List<Name> {
-  for given in tops {
-    there = pathnames.target_of(pathnames.without_slashes(given)) catch _ { continue }
-    if there is none { @add_missing(given) }
-  }
-
-  replace(edit @names, [])
-}
 
 table Age | label: Str {
   fresh   | "DAMAGED"
@@ -239,18 +178,18 @@ fn Sweeper.visit_all(edit self, names: [Name], texts: KnownTexts) {
 }
 
 pub fn print(recorded: History, places: [Place], scope: Scope, texts: KnownTexts) -> Outcome {
-  claim after Listing.list_names returned names { Sweeper.visit_all(_, names) called }
-  claim after Listing.list_lost_places returned names { Sweeper.visit_all(_, names) called }
+  claim after Lister.names returned names { Sweeper.visit_all(_, names) called }
+  claim after Lister.lost_places returned names { Sweeper.visit_all(_, names) called }
 
   // Old damage has no say in the exit code.
   claim result.exit_code
     == if print_heading(:fresh) called { 1 } else if report.print_gap called { 3 } else { 0 }
 
   var sweeper = Sweeper.new(recorded, places, scope)
-  var listing = Listing { unlisted: Set.of(recorded.unexamined.keys()) }
+  var lister = Lister.new(recorded.unexamined.keys())
   tops = scope.tops.sorted_by(given => system.raw_name_bytes(given))
-  sweeper.visit_all(listing.list_names(places, tops), texts)
-  sweeper.visit_all(listing.list_lost_places(tops), texts)
+  sweeper.visit_all(lister.names(places, tops), texts)
+  sweeper.visit_all(lister.lost_places(tops), texts)
   Console.print(sweeper.tally.summary())
   sweeper.tally.outcome()
 }
