@@ -29,7 +29,7 @@ fn paths_to_search(file: FileId, paths: [Text]) -> List<Text> {
 }
 
 // Returns the paths that were searched to their end. One that can't be doesn't stop the others.
-pub fn print_hits(findings: [Finding], texts: KnownTexts) -> List<Text> {
+pub fn search_files(findings: [Finding], texts: KnownTexts) -> List<Text> {
   files = Set.of(findings.map(finding => (finding.later.occupant.file, paths_of(finding.later))))
   var chosen = Set<Text>()
   for (file, paths) in files { chosen.extend(paths_to_search(file, paths)) }
@@ -37,7 +37,7 @@ pub fn print_hits(findings: [Finding], texts: KnownTexts) -> List<Text> {
   var searched = List<Text>()
   for path in chosen {
     Console.print("In {wording.name(path)}")
-    _ = texts.print_hits(pathnames.open_regular_file(path)) catch e {
+    _ = texts.print_hits_or_say_none(pathnames.open_regular_file(path)) catch e {
       Console.print("  couldn't be searched: {e.reason}")
       continue
     }

@@ -64,13 +64,16 @@ spec fn is_watch_whole(recorded: History, policy: Policy) -> Bool {
     and recorded.unmatched.is_empty()
     and is_log_slot_known(recorded, policy)
     and not recorded.slots.is_empty()
-    and recorded.unexamined.is_empty()
-    and recorded.stray_links.is_empty()
     and every spot in recorded.blind_spots { not may_hide_messages(recorded, policy, spot) }
+}
+
+spec fn is_survey_whole(recorded: History) -> Bool {
+  recorded.unexamined.is_empty() and recorded.stray_links.is_empty()
 }
 
 pub spec fn is_fully_seen(recorded: History, policy: Policy) -> Bool {
   is_watch_whole(recorded, policy)
+    and is_survey_whole(recorded)
     and every slot, stays in recorded.slots { are_roles_known(policy, slot, stays) }
 }
 
@@ -209,8 +212,8 @@ fn may_have_missed_log(recorded: History, policy: Policy) -> Bool {
     and not recorded.slots.any((_, stays) => stays.any(stay => writes_log(policy.places, stay)))
 }
 
-fn gaps_in_data(recorded: History) -> List<Text> {
-  claim result.is_empty() == (recorded.unexamined.is_empty() and recorded.stray_links.is_empty())
+fn gaps_in_survey(recorded: History) -> List<Text> {
+  claim result.is_empty() == is_survey_whole(recorded)
 
   var gaps = List<Text>()
   for path, reason in recorded.unexamined { gaps.push(wording.unexamined(path, reason)) }
@@ -248,7 +251,7 @@ fn gaps_in_watch(recorded: History, policy: Policy) -> List<Text> {
     gaps.push("{what} of {process} couldn't be read, first in {wording.sample(spot.stamp)}")
   }
 
-  gaps + gaps_in_data(recorded)
+  gaps
 }
 
 pub fn review(recorded: History, policy: Policy) -> Review {
@@ -267,7 +270,8 @@ pub fn review(recorded: History, policy: Policy) -> Review {
 
   claim result.gaps.is_empty() == is_fully_seen(recorded, policy)
 
-  var findings = List<Finding>(), gaps = gaps_in_watch(recorded, policy), rotations = 0, reuses = 0
+  var findings = List<Finding>(), rotations = 0, reuses = 0
+  var gaps = gaps_in_watch(recorded, policy) + gaps_in_survey(recorded)
   slots = recorded.sorted_slots()
   for done, slot in slots {
     invariant every past in slots[..done] {
@@ -277,6 +281,7 @@ pub fn review(recorded: History, policy: Policy) -> Review {
     invariant every finding in findings { is_genuine(recorded, policy, finding) }
     invariant gaps.is_empty()
       == (is_watch_whole(recorded, policy)
+        and is_survey_whole(recorded)
         and every past in slots[..done] { are_roles_known(policy, past, recorded.stays_in(past)) })
 
     stays = recorded.stays_in(slot)

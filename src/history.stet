@@ -42,7 +42,8 @@ pub data Survey {
 
 // `paths` has every path that a file with a time of birth was seen under, in any slot or by a
 // survey. `forks` are by child. `started` is the first sample and `stopped` the last, which is none
-// if the watch is still running or was killed.
+// if the watch is still running or was killed. `unexamined` and `stray_links` come from no history
+// file, and are empty until `add_survey` brings them from a look through the data.
 pub type History {
   pub readonly slots: Map<Slot, List<Stay>>,
   pub readonly paths: Map<FileId, List<Text>>,

@@ -110,7 +110,7 @@ fn run_search(texts: Path, files: [cli.File]) -> u8 {
   for given in files {
     file = file_details.open_regular_file(given.path())
     Console.print("In {wording.name(given.path().display())}")
-    hits += known.print_hits(file)
+    hits += known.print_hits_or_say_none(file)
   }
 
   if hits > 0 { 1 } else { 0 }

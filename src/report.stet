@@ -78,7 +78,7 @@ pub fn print(recorded: History, policy: Policy, texts: read KnownTexts?) -> Prin
   review = findings.review(recorded, policy)
   for finding in review.findings { print_finding(finding) }
   for gap in review.gaps { print_gap(gap) }
-  searched = if texts is some(known) { affected.print_hits(review.findings, known) } else { [] }
+  searched = if texts is some(known) { affected.search_files(review.findings, known) } else { [] }
   Console.print(summary(review))
   Printed { outcome: outcome(review), searched }
 }

@@ -4,7 +4,9 @@ import ./stays { Stay }
 
 pub type Role = data | log
 
-// A file, or a folder and all that's below it. The path is absolute and has no links in it.
+// A file, or a folder and all that's below it. The path is absolute. A --data or a --log has a
+// place for each way that a sample may have spelled it, so the path may go through what's now a
+// link.
 pub data Place { path: Text, role: Role }
 
 pub fn Place.covers(self, path: Str) -> Bool {

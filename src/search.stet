@@ -100,7 +100,7 @@ fn KnownTexts.print(self, hits: [Hit], contents: ProofOnly<List<u8>>) -> Int {
 
 // Prints every occurrence in order of offset, and returns how many there were. They come in
 // batches, and `before_batch` is called after each has been read, and before it's printed.
-pub fn KnownTexts.print_any_hits(self, file: io.File, before_batch: fn() fails io.Error) -> Int {
+pub fn KnownTexts.print_hits(self, file: io.File, before_batch: fn() fails io.Error) -> Int {
   var scan = Scan {}, count = 0
   file.read_with(piece => {
     hits = scan.add(self, piece)
@@ -113,8 +113,8 @@ pub fn KnownTexts.print_any_hits(self, file: io.File, before_batch: fn() fails i
   count + @print(last_hits, scan.contents)
 }
 
-pub fn KnownTexts.print_hits(self, file: io.File) -> Int {
-  count = @print_any_hits(file, () => {})
+pub fn KnownTexts.print_hits_or_say_none(self, file: io.File) -> Int {
+  count = @print_hits(file, () => {})
   if count == 0 { Console.print("  no known text") }
   count
 }

@@ -18,7 +18,7 @@ pub data Scope { tops: List<Text>, left_out: List<Text> }
 
 table Age | label: Str {
   fresh   | "DAMAGED"
-  earlier | "OLD DAMAGE"
+  old     | "OLD DAMAGE"
 }
 
 // Some disks keep times only to this much.
@@ -34,24 +34,24 @@ fn age_of(details: Metadata, watch_began: Moment) -> Age {
   claim if watch_began >= Moment.epoch()
       and is_normal(details.modified)
       and is_normal(details.changed) {
-    (result is :earlier) == (nanos(details.modified) < limit and nanos(details.changed) < limit)
+    (result is :old) == (nanos(details.modified) < limit and nanos(details.changed) < limit)
   }
 
   cutoff = system.FileTime.of(watch_began - time_margin)
-  if details.modified < cutoff and details.changed < cutoff { :earlier } else { :fresh }
+  if details.modified < cutoff and details.changed < cutoff { :old } else { :fresh }
 }
 
 // The counts are of the files that were searched to their end.
 type Tally {
   swept: Int = 0,
-  fresh: Int = 0,
-  earlier: Int = 0,
+  damaged: Int = 0,
+  with_old_damage: Int = 0,
   has_fresh_damage: Bool = false,
   has_gap: Bool = false,
 }
 
 fn Tally.summary(self) -> Text {
-  damage = "{@fresh.with_commas()} damaged, {@earlier.with_commas()} with old damage"
+  damage = "{@damaged.with_commas()} damaged, {@with_old_damage.with_commas()} with old damage"
   "Swept {@swept.with_noun("file")}: {damage}"
 }
 
@@ -59,8 +59,8 @@ fn Tally.outcome(self) -> Outcome {
   if @has_fresh_damage { :alarming } else if @has_gap { :incomplete } else { :clean }
 }
 
-// `settled` has the inode of each file that needs no more searching, and a path to it.
-// `logs` has the declared logs that can be known by their times of birth.
+// `settled` has the inode of each file that needs no more searching, and a path to it. `logs` has
+// the declared logs that can be known by their times of birth.
 type Sweeper {
   watch_began: Moment,
   leases: Leases,
@@ -123,11 +123,11 @@ fn print_heading(age: Age, path: Str) { Console.print("{age.label}: {wording.nam
 fn Sweeper.search(edit self, path: Str, file: io.File, texts: KnownTexts) {
   claim @tally.has_fresh_damage == (old @tally.has_fresh_damage or print_heading(:fresh) called)
   claim @tally.has_gap == old @tally.has_gap
-  claim if succeeds { KnownTexts.print_any_hits returned _ }
+  claim if succeeds { KnownTexts.print_hits returned _ }
 
   opened = file_details.metadata_of(file)
   var heading: Age? = none
-  _ = texts.print_any_hits(file, () => {
+  _ = texts.print_hits(file, () => {
     if heading == :fresh { return }
 
     // Linux sets a file's times before it writes, so these show any change to what has been read.
@@ -141,15 +141,15 @@ fn Sweeper.search(edit self, path: Str, file: io.File, texts: KnownTexts) {
 
   @tally.swept += 1
   match heading {
-    some(:fresh) => @tally.fresh += 1
-    some(:earlier) => @tally.earlier += 1
+    some(:fresh) => @tally.damaged += 1
+    some(:old) => @tally.with_old_damage += 1
     none => {}
   }
 }
 
 fn Sweeper.visit(edit self, name: Name, texts: KnownTexts) {
   // It's searched to its end, or is said not to have been seen, unless it's left out or has gone.
-  claim KnownTexts.print_any_hits returned _
+  claim KnownTexts.print_hits returned _
     or report.print_gap called
     or Sweeper.open returned none
     or any Sweeper.open failed e { e.reason is :missing | :not_folder }

@@ -71,7 +71,7 @@ test "damage is old only if both times are more than two seconds before the firs
   details.modified = system.FileTime.from_nanos(each(-1, 7_999_999_999, 8_000_000_000, 1 << 62))
   details.changed = system.FileTime.from_nanos(each(-1, 7_999_999_999, 8_000_000_000, 1 << 62))
   is_old = details.modified.seconds < 8 and details.changed.seconds < 8
-  expect age_of(details, Moment.from_seconds(10)) == if is_old { :earlier } else { :fresh }
+  expect age_of(details, Moment.from_seconds(10)) == if is_old { :old } else { :fresh }
 }
 
 test "a file with a write lease isn't opened, and one with a read lease is" {
