@@ -158,25 +158,3 @@ pub proof fn rotations_are_exact(recorded: History, policy: Policy, slot: Slot, 
   claim (policy.judge(slot, stays)[at].verdict is :rotation)
     == (policy.rotates_in_slot(slot, stays, at) or replaces_log(recorded, policy.places, stays[at]))
 }
-
-// A log that's replaced in its own slot by a fresh file, at a path that it once had, is rotation
-// unless that file is data. In a message slot, such as descriptor 2, the log needn't be declared.
-pub proof fn a_replaced_log_is_rotation(
-  policy: Policy,
-  slot: Slot,
-  stays: [Stay],
-  at: Size,
-  path: Text,
-) {
-  require 0 < at < stays.size
-  require every stay in [stays[at - 1], stays[at]] {
-    stay.occupant.kind is :file
-      and role_of(policy.places, stay) != :data
-      and stay.paths_by_its_end().has(path)
-  }
-
-  require role_of(policy.places, stays[at - 1]) == :log
-    or policy.carries_messages(slot, stays[..at])
-  require stays[at - 1].occupant.file != stays[at].occupant.file
-  claim policy.judge(slot, stays)[at].verdict == :rotation
-}
